@@ -1,0 +1,78 @@
+// An arch as statics sees it: a row of joints, and the weights between them.
+//
+// Lengths are whole millimetres, with y upward, and forces are whole newtons. Nothing in this
+// folder is rounded, so a line that just touches a face is told apart from one that just misses.
+
+pub data Point { x: Int, y: Int }
+
+// The flat bed between two stones, or between a stone and its abutment.
+pub data Joint { inner: Point, outer: Point }
+
+// A force that acts straight down, along the vertical at x.
+pub data Weight { newtons: Int, x: Int }
+
+pub data HungWeight { stone: Int, newtons: Int, x: Int }
+
+// The coefficient of friction, in hundredths.
+pub type Friction = Int where 5 <= it <= 100
+
+// Everything is numbered from the left, so stone i lies between joints i and i + 1.
+pub data Arch {
+  joints: List<Joint>,
+  stones: List<Weight>,
+  loads: List<HungWeight>,
+  friction: Friction,
+} where joints.size == stones.size + 1 and loads.all(load => 0 <= load.stone < stones.size)
+
+// Several weights added up, with their moment about x = 0.
+pub data Burden { newtons: Int, moment: Int }
+
+// The weight of all that lies to the left of a joint.
+pub spec fn weight_before(arch: Arch, joint: Int) -> Int {
+  require 0 <= joint <= arch.stones.size
+
+  arch.stones[..joint].sum(stone => stone.newtons)
+    + arch.loads.sum(load => if load.stone < joint { load.newtons } else { 0 })
+}
+
+// The moment of all that lies to the left of a joint.
+pub spec fn moment_before(arch: Arch, joint: Int) -> Int {
+  require 0 <= joint <= arch.stones.size
+
+  arch.stones[..joint].sum(stone => stone.newtons * stone.x)
+    + arch.loads.sum(load => if load.stone < joint { load.newtons * load.x } else { 0 })
+}
+
+pub fn Arch.burden_before(self, joint: Int) -> Burden {
+  require 0 <= joint < @joints.size
+  claim result.newtons == weight_before(self, joint)
+  claim result.moment == moment_before(self, joint)
+
+  stones = @stones[..joint]
+  hung = @loads.sum(load => if load.stone < joint { load.newtons } else { 0 })
+  hung_moment = @loads.sum(load => if load.stone < joint { load.newtons * load.x } else { 0 })
+  Burden {
+    newtons: stones.sum(stone => stone.newtons) + hung,
+    moment: stones.sum(stone => stone.newtons * stone.x) + hung_moment,
+  }
+}
+
+pub fn Arch.total_weight(self) -> Int {
+  claim result == @stones.sum(stone => stone.newtons) + @loads.sum(load => load.newtons)
+
+  @burden_before(@stones.size).newtons
+}
+
+// Every weight is counted exactly once. The count starts from nothing, and passing a stone adds
+// that stone and what hangs from it, each where it acts, and nothing else.
+pub proof fn counts_each_weight_once(arch: Arch, index: Int) {
+  require 0 <= index < arch.stones.size
+
+  spec stone = arch.stones[index]
+  spec hung = arch.loads.filter(load => load.stone == index)
+  claim weight_before(arch, 0) == 0 and moment_before(arch, 0) == 0
+  claim weight_before(arch, index + 1) - weight_before(arch, index)
+    == stone.newtons + hung.sum(load => load.newtons)
+  claim moment_before(arch, index + 1) - moment_before(arch, index)
+    == stone.newtons * stone.x + hung.sum(load => load.newtons * load.x)
+}

@@ -1,0 +1,18 @@
+import ./arch { Arch, Friction, HungWeight, Joint, Point, Weight }
+
+pub fn joint(inner: (Int, Int), outer: (Int, Int)) -> Joint {
+  Joint { inner: Point { x: inner.0, y: inner.1 }, outer: Point { x: outer.0, y: outer.1 } }
+}
+
+// Two 1 kN stones that lean together, with level beds and an upright joint at the crown. It's
+// simple enough to work out by hand.
+pub fn gable(friction: Friction = 100, loads: List<HungWeight> = []) -> Arch {
+  Arch {
+    joints: [
+      joint((-1500, 0), (-2500, 0)), joint((0, 1500), (0, 2500)), joint((1500, 0), (2500, 0)),
+    ],
+    stones: [Weight { newtons: 1000, x: -1000 }, Weight { newtons: 1000, x: 1000 }],
+    loads,
+    friction,
+  }
+}
