@@ -1,4 +1,5 @@
 import ./arch { Arch, Friction, HungWeight, Joint, Point, Weight }
+import ./thrust { Line, Waypoint, line_through }
 
 pub fn joint(inner: (Int, Int), outer: (Int, Int)) -> Joint {
   Joint { inner: Point { x: inner.0, y: inner.1 }, outer: Point { x: outer.0, y: outer.1 } }
@@ -15,4 +16,14 @@ pub fn gable(friction: Friction = 100, loads: List<HungWeight> = []) -> Arch {
     loads,
     friction,
   }
+}
+
+// The gable's line that starts `reach` to either side of the middle, and rises to `height`.
+pub fn gable_line(arch: Arch, reach: Int, height: Int) -> Line {
+  line_through(arch, waypoint(0, -reach, 0), waypoint(1, 0, height), waypoint(2, reach, 0))
+    else panic("the points are in a row")
+}
+
+pub fn waypoint(at: Int, x: Int, y: Int) -> Waypoint {
+  Waypoint { joint: at, point: Point { x, y } }
 }
