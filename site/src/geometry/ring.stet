@@ -1,0 +1,108 @@
+// The band of masonry between the inner and the outer curve.
+import ../statics/arch { Point }
+import ./curve { Curve, follow }
+import ./vec { Vec }
+
+// An arch has to fit on the drawing sheet, and be thick enough to see. These are in millimetres.
+pub const max_reach = 4200
+pub const max_height = 4700
+const min_thickness = 50.0
+
+pub type Face = inner | outer
+
+pub data Shape { inner: Curve, outer: Curve }
+
+pub fn Shape.handle(self, face: Face, index: Int) -> Point {
+  if face == :inner { @inner[index] } else { @outer[index] }
+}
+
+// A straight cut across the ring.
+pub data Rung { inner: Vec, outer: Vec }
+
+pub fn Rung.middle(self) -> Vec { @inner.toward(@outer, 0.5) }
+
+// A ladder of close rungs that never folds or crosses itself, so it can be cut into any number of
+// stones. Each rung's place is how far along the centre line it is, from 0 to 1.
+pub type Ring { pub readonly rungs: List<Rung>, places: List<F64> }
+
+// This is none if nothing could be built to the shape.
+pub fn Ring.from_shape(shape: Shape) -> Ring? {
+  if not (shape.inner + shape.outer).all(point => is_on_sheet(Vec.at(point))) { return none }
+  if shape.inner[0].x >= shape.inner[curve.handle_count - 1].x { return none }
+
+  (inner, outer) = (follow(shape.inner), follow(shape.outer))
+  rungs = List.filled_by(inner.size, at => Rung { inner: inner[at], outer: outer[at] })
+  if not is_sound(rungs) { return none }
+
+  var distances: List<F64> = [0.0], length = 0.0
+  for at in 1..rungs.size {
+    length += (rungs[at].middle() - rungs[at - 1].middle()).length()
+    distances.push(length)
+  }
+
+  Ring { rungs, places: distances.map(distance => distance / length) }
+}
+
+pub fn Ring.rung_at(self, place: F64) -> Rung {
+  next = @places.partition_point(other => other < place).clamp(1, @places.size - 1)
+  fraction = (place - @places[next - 1]) / (@places[next] - @places[next - 1])
+  (from, to) = (@rungs[next - 1], @rungs[next])
+  Rung {
+    inner: from.inner.toward(to.inner, fraction),
+    outer: from.outer.toward(to.outer, fraction),
+  }
+}
+
+// The outline of the part between two places.
+pub fn Ring.outline_between(self, from: F64, to: F64) -> List<Vec> {
+  var part: List<Rung> = [@rung_at(from)]
+  for at, place in @places {
+    if from < place < to { part.push(@rungs[at]) }
+  }
+
+  part.push(@rung_at(to))
+  outline_of(part)
+}
+
+// This goes anticlockwise: along the inner curve, and back along the outer.
+fn outline_of(rungs: [Rung]) -> List<Vec> {
+  rungs.map(rung => rung.inner) + rungs.reversed().map(rung => rung.outer)
+}
+
+fn is_sound(rungs: [Rung]) -> Bool {
+  for at in 1..rungs.size {
+    if not is_open_strip(rungs[at - 1], rungs[at]) { return false }
+  }
+
+  outline = outline_of(rungs)
+  outline.all(is_on_sheet) and not crosses_itself(outline)
+}
+
+fn is_on_sheet(point: Vec) -> Bool {
+  point.x.round().abs() <= F64(max_reach) and 0.0 <= point.y.round() <= F64(max_height)
+}
+
+// Whether both curves advance from one rung to the next, with enough stone between them.
+fn is_open_strip(left: Rung, right: Rung) -> Bool {
+  [right.inner - left.inner, right.outer - left.outer].all(advance => {
+    direction = advance.with_length(1.0)
+    [left, right].all(rung => direction.cross(rung.outer - rung.inner) >= min_thickness)
+  })
+}
+
+fn crosses_itself(outline: [Vec]) -> Bool {
+  for later in 2..outline.size {
+    (c, d) = (outline[later], outline[(later + 1) % outline.size])
+    for earlier in 0..later - 1 {
+      (a, b) = (outline[earlier], outline[earlier + 1])
+      if side(a, b, c) * side(a, b, d) < 0.0 and side(c, d, a) * side(c, d, b) < 0.0 { return true }
+    }
+  }
+
+  false
+}
+
+// This is positive if a point is to the left of a line, and negative if it's to the right.
+fn side(from: Vec, to: Vec, point: Vec) -> F64 {
+  (to.x - from.x) * (point.y - from.y) - (to.y - from.y) * (point.x - from.x)
+}
