@@ -1,0 +1,66 @@
+// Cuts a ring into stones, weighs them and hangs the loads. The arch is taken to be one metre deep.
+import ../geometry/ring { Ring }
+import ../geometry/vec { Vec, nearest_int }
+import ../statics/arch { Arch, HungWeight, Joint, Weight }
+import ./pins { Place, whole }
+import ./study { Load, Material, Study }
+
+pub data Stone { outline: List<Vec>, centre: Vec, newtons: Int }
+
+pub data Masonry { ring: Ring, stones: List<Stone>, arch: Arch }
+
+// This is none if nothing could be built to the study's shape.
+pub fn build(study: Study) -> Masonry? {
+  // The statics gets each stone that's drawn and each load that's hung, once and at full weight.
+  claim if result is some(built) {
+    built.stones.size == study.stone_count
+      and built.arch.stones.map(stone => stone.newtons) == built.stones.map(stone => stone.newtons)
+      and built.arch.loads.map(load => load.newtons)
+        == study.loads.map(load => load.kilonewtons * 1000)
+      and built.arch.friction == study.friction
+  }
+
+  band = try Ring.from_shape(study.shape)
+  count = study.stone_count
+  cuts = List.filled_by(count + 1, at => F64(at) / F64(count))
+  stones =
+    List.filled_by(count, at => weigh(band.outline_between(cuts[at], cuts[at + 1]), study.material))
+  loaded = Arch {
+    joints: cuts.map(cut => joint_at(band, cut)),
+    stones: stones.map(stone => Weight { newtons: stone.newtons, x: nearest_int(stone.centre.x) }),
+    loads: study.loads.map(load => hang(load, band, count)),
+    friction: study.friction,
+  }
+
+  Masonry { ring: band, stones, arch: loaded }
+}
+
+pub fn hook_at(band: Ring, place: Place) -> Vec { band.rung_at(F64(place) / F64(whole)).inner }
+
+fn joint_at(band: Ring, cut: F64) -> Joint {
+  rung = band.rung_at(cut)
+  Joint { inner: rung.inner.rounded(), outer: rung.outer.rounded() }
+}
+
+// A hook that's exactly at a joint belongs to the stone on its right, if there is one.
+fn hang(load: Load, band: Ring, stone_count: Int) -> HungWeight {
+  HungWeight {
+    stone: min(load.place * stone_count / whole, stone_count - 1),
+    newtons: load.kilonewtons * 1000,
+    x: nearest_int(hook_at(band, load.place).x),
+  }
+}
+
+// Finds an outline's area and centre by the shoelace formula.
+fn weigh(outline: List<Vec>, material: Material) -> Stone {
+  var area = 0.0, moment = Vec(0.0, 0.0)
+  for at, corner in outline {
+    next = outline[(at + 1) % outline.size]
+    triangle = corner.cross(next) / 2.0
+    area += triangle
+    moment += (corner + next) * (triangle / 3.0)
+  }
+
+  kilonewtons = area / 1e6 * F64(material.kilonewtons_per_cubic_metre)
+  Stone { outline, centre: moment / area, newtons: nearest_int(kilonewtons * 1000.0) }
+}
