@@ -1,0 +1,116 @@
+// A verdict in everyday units, for drawing and for reading. Nothing here decides whether a line is
+// accepted.
+import ../geometry/ring { Face }
+import ../geometry/vec { Vec }
+import ../statics/arch { Arch }
+import ../statics/thrust { Force }
+import ../statics/verdict { Contact, Verdict }
+
+// A line this near a face, as a fraction of the joint's length, counts as touching it.
+const hinge_zone = 0.02
+
+// Where a force presses on a joint. `across` is 0 at the inner face, and 1 at the outer.
+pub data Bearing { point: Vec, across: F64, friction_used: F64 }
+
+// What happens at one joint. Forces are in newtons. There's no bearing if the joint is being
+// pulled apart. A hinge is named for the face that it turns on, and opens on the other.
+pub data Reading {
+  key joint: Int,
+  force: Vec,
+  bearing: Bearing?,
+  escapes: Bool,
+  slides: Bool,
+  hinge: Face? = none,
+}
+
+// This is 0 in the middle of the joint, and 1 at either face.
+pub fn Bearing.thickness_used(self) -> F64 { (2.0 * @across - 1.0).abs() }
+
+pub fn read_joints(judged: Verdict) -> List<Reading> {
+  var readings = List<Reading>()
+  for joint, contact in judged.contacts { readings.push(read_joint(judged.arch, joint, contact)) }
+  mark_hinges(edit readings)
+  readings
+}
+
+fn read_joint(loaded: Arch, joint: Int, contact: Contact) -> Reading {
+  (inner, outer) = (Vec.at(loaded.joints[joint].inner), Vec.at(loaded.joints[joint].outer))
+  var bearing: Bearing? = none
+  if contact.pressure() > 0 {
+    across = ratio(contact.on_outer, contact.pressure())
+    friction_used = ratio(contact.shear.abs() * 100, contact.pressure() * loaded.friction)
+    bearing = Bearing { point: inner.toward(outer, across), across, friction_used }
+  }
+
+  force = contact.force
+  Reading {
+    joint,
+    force: Vec(ratio(force.rightward, force.scale), ratio(force.upward, force.scale)),
+    escapes: not contact.is_inside(),
+    slides: bearing is not none and not contact.grips,
+    bearing,
+  }
+}
+
+fn ratio(top: i128, bottom: i128) -> F64 { F64(top) / F64(bottom) }
+
+// A run of joints that touch or pass the same face has one hinge, where the line is furthest out.
+fn mark_hinges(edit readings: List<Reading>) {
+  var start = 0
+  while start < readings.size {
+    face = face_reached(readings[start])
+    var end = start + 1
+    while end < readings.size and face_reached(readings[end]) == face { end += 1 }
+
+    furthest = readings[start..end].max_by(it => it.bearing?.thickness_used() else 0.0)?.joint
+    readings[furthest else start].hinge = face
+    start = end
+  }
+}
+
+fn face_reached(reading: Reading) -> Face? {
+  across = try reading.bearing?.across
+  if across <= hinge_zone { :inner } else if across >= 1.0 - hinge_zone { :outer } else { none }
+}
+
+// The most that any joint uses of a limit. It's none if a joint is being pulled apart.
+pub fn most_used(readings: [Reading], used: fn(Bearing) -> F64) -> F64? {
+  var most = 0.0
+  for reading in readings { most = max(most, used(try reading.bearing)) }
+  most
+}
+
+// Where the force turns in each stone: on the vertical through that stone's weight and loads.
+// From one corner to the next, it's parallel to a ray of the force polygon.
+pub fn corners(judged: Verdict) -> List<Vec> {
+  if judged.line.reaction.rightward == 0 { return [] }
+
+  List.filled_by(judged.arch.stones.size, stone => {
+    (before, after) = (judged.contacts[stone].force, judged.contacts[stone + 1].force)
+    point_on(before, ratio(before.moment - after.moment, before.upward - after.upward))
+  })
+}
+
+fn point_on(force: Force, x: F64) -> Vec {
+  Vec(x, x * ratio(force.upward, force.rightward) - ratio(force.moment, force.rightward))
+}
+
+// The line as it's drawn, through the point where it bears on each joint. In a steep stone the
+// corner can lie beyond a joint, and then it's cut so that the line doesn't double back.
+pub fn path(judged: Verdict, readings: [Reading]) -> List<Vec> {
+  turns = corners(judged)
+  var points = List<Vec>()
+  for joint, reading in readings {
+    from = reading.bearing?.point
+    if from is some(point) { points.push(point) }
+
+    corner = turns.get(joint) else continue
+    if from is some(a) and readings[joint + 1].bearing?.point is some(b) {
+      if (corner.x - a.x) * (b.x - corner.x) < 0.0 { continue }
+    }
+
+    points.push(corner)
+  }
+
+  points
+}
