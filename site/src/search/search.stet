@@ -1,0 +1,73 @@
+// Looks for a better line. The optimiser proposes, and the exact judge decides.
+import ../statics/arch { Arch }
+import ../study/pins { Pins, Trial, try_pins }
+import ../study/reading { Reading, most_used, read_joints }
+import ./propose { Aim, max_thrust, propose }
+
+pub table Goal | label: Str {
+  safest       | "Safest line"
+  least_thrust | "Least thrust"
+  most_thrust  | "Most thrust"
+}
+
+// There's no case for "the arch falls", since a search that fails hasn't shown that.
+pub type Outcome = found(Trial) | no_line(nearest: Trial)
+
+// An extreme line grazes its limits, so rounding can put it outside. These leave more and more
+// room.
+const allowances = [0.996, 0.98, 0.9]
+
+pub fn search(loaded: Arch, current: Pins, goal: Goal) -> Outcome {
+  require loaded.stones.size >= 2
+  claim if result is :found(trial) {
+    trial.verdict is some(judged) and judged.is_accepted and judged.arch == loaded
+  }
+
+  claim if result is :no_line(nearest) { not nearest.is_accepted() }
+
+  // Someone who already has a line that fits is never told that none was found.
+  claim if try_pins(loaded, current).is_accepted() { result is :found(_) }
+
+  var best = try_pins(loaded, current)
+  for aim in aims(goal) {
+    trial = try_pins(loaded, propose(loaded, aim) else continue)
+    is_done = trial.is_accepted()
+    if is_better(trial, best, goal) { best = trial }
+    if is_done { break }
+  }
+
+  if best.is_accepted() { :found(best) } else { :no_line(best) }
+}
+
+// Whether a line pushes about as hard as the search will look, so that harder ones may fit too.
+pub fn is_at_ceiling(trial: Trial) -> Bool {
+  judged = trial.verdict else return false
+  read_joints(judged)[0].force.x >= 0.95 * max_thrust * F64(judged.arch.total_weight())
+}
+
+// What to try for a goal, from the boldest to the most careful.
+fn aims(goal: Goal) -> List<Aim> {
+  bold: List<Aim> = match goal {
+    :safest => []
+    :least_thrust => allowances.map(allowance => Aim.least_thrust(allowance))
+    :most_thrust => allowances.map(allowance => Aim.most_thrust(allowance))
+  }
+
+  bold + [Aim.least_used]
+}
+
+fn is_better(trial: Trial, other: Trial, goal: Goal) -> Bool {
+  if trial.is_accepted() != other.is_accepted() { return trial.is_accepted() }
+  cost(trial, goal) < cost(other, goal)
+}
+
+// Lines that don't fit are ranked by how near they come, whatever the goal.
+fn cost(trial: Trial, goal: Goal) -> F64 {
+  readings = read_joints(trial.verdict else return F64.infinity())
+  match goal {
+    :least_thrust if trial.is_accepted() => readings[0].force.x
+    :most_thrust if trial.is_accepted() => -readings[0].force.x
+    else =>
+      most_used(readings, it => max(it.thickness_used(), it.friction_used)) else F64.infinity()
+  }
+}

@@ -1,0 +1,88 @@
+import ../geometry/compass { circular }
+import ../statics/samples { gable }
+import ../study/masonry { build }
+import ../study/pins { Pin, centred }
+import ../study/study { Loads, Study }
+import ../statics/arch { Friction }
+
+fn arch_of(plan: Study) -> Arch { build(plan)?.arch else panic("the shape is sound") }
+
+fn found(loaded: Arch, goal: Goal) -> List<Reading>? {
+  :found(trial) = search(loaded, centred, goal) else return none
+  read_joints(try trial.verdict)
+}
+
+// A semicircle whose centre line has a radius of 3 m.
+fn semicircle(thickness: F64, friction: Friction = 100) -> Arch {
+  shape = circular(3000.0 - thickness / 2.0, thickness, 90.0, 0.0)
+  arch_of(Study { shape, stone_count: 40, friction })
+}
+
+test "a semicircle needs to be 10.75% of its radius thick, as Milankovitch found" {
+  expect found(semicircle(326.0), :safest) is not none
+  expect found(semicircle(319.0), :safest) is none
+}
+
+test "at that limit it has hinges at the crown, 54° to each side and the springings" {
+  readings = found(semicircle(326.0), :safest) else panic("it stands")
+  hinges = readings.filter_map(it => it.hinge.map(face => (it.joint, face)))
+  expect hinges == [(0, :outer), (8, :inner), (20, :outer), (32, :inner), (40, :outer)]
+}
+
+test "and it needs a friction coefficient of 0.396" {
+  expect found(semicircle(326.0, friction: 40), :safest) is not none
+  expect found(semicircle(326.0, friction: 39), :safest) is none
+}
+
+test "the extreme thrusts of the gable are those worked out by hand" {
+  // The weight acts 0.5 to 1.5 m from the foot, and the thrust 1.5 to 2.5 m above it.
+  (goal, friction, expected) = each(
+    (Goal.least_thrust, 100, 200.0),
+    (Goal.most_thrust, 100, 1000.0),
+    (Goal.most_thrust, 60, 600.0),
+  )
+  readings = found(gable(friction: friction), goal) else panic("it stands")
+  expect (readings[0].force.x / expected - 1.0).abs() < 0.005
+}
+
+test "the search for the most thrust stops at ten times the weight, and knows that it has" {
+  shallow = arch_of(Study { shape: circular(2500.0, 398.0, 30.0, 0.0), stone_count: 4 })
+  :found(trial) = search(shallow, centred, :most_thrust) else panic("it stands")
+  expect is_at_ceiling(trial) and not is_at_ceiling(try_pins(shallow, centred))
+  expect (-cost(trial, :most_thrust) / F64(shallow.total_weight())).is_near(10.0, 0.2)
+}
+
+type Thickness = Int where 200 <= it <= 1200
+type Sweep = Int where 30 <= it <= 90
+type FewStones = Int where 3 <= it <= 12
+
+test "no line on a grid of pins beats the search" (
+  thickness: Thickness,
+  sweep: Sweep,
+  count: FewStones,
+  friction: Friction,
+  loads: Loads,
+  goal: Goal,
+) {
+  shape = circular(2500.0, F64(thickness), F64(sweep), 0.0)
+  loaded = arch_of(Study { shape, stone_count: count, friction, loads })
+  outcome = search(loaded, centred, goal)
+  grid = [60, 280, 500, 720, 940]
+  for left in grid {
+    for middle in grid {
+      for right in grid {
+        trial = try_pins(loaded, [
+          Pin { place: 0, across: left },
+          Pin { place: 500, across: middle },
+          Pin { place: 1000, across: right },
+        ])
+
+        // The search keeps a little clear of the limits, so it needn't match a line that doesn't.
+        if cost(trial, :safest) > 0.98 { continue }
+        :found(best) = outcome else panic("the search missed a line")
+        if goal == :most_thrust and is_at_ceiling(best) { continue }
+        expect cost(best, goal) <= cost(trial, goal) + max(0.02 * cost(trial, goal).abs(), 0.01)
+      }
+    }
+  }
+}
