@@ -1,5 +1,5 @@
 // Cuts a ring into stones, weighs them and hangs the loads. The arch is taken to be one metre deep.
-import ../geometry/ring { Ring }
+import ../geometry/ring { Ring, Rung }
 import ../geometry/vec { Vec, nearest_int }
 import ../statics/arch { Arch, HungWeight, Joint, Weight }
 import ./pins { Place, whole }
@@ -33,6 +33,10 @@ pub fn build(study: Study) -> Masonry? {
   }
 
   Masonry { ring: band, stones, arch: loaded }
+}
+
+pub fn Masonry.bed(self, joint: Int) -> Rung {
+  Rung { inner: Vec.at(@arch.joints[joint].inner), outer: Vec.at(@arch.joints[joint].outer) }
 }
 
 pub fn hook_at(band: Ring, place: Place) -> Vec { band.rung_at(F64(place) / F64(whole)).inner }

@@ -16,7 +16,7 @@ pub table Preset | label: Str {
 
 pub fn Preset.shape(self) -> Shape {
   match self {
-    :semicircle => compass.circular(3000.0, 700.0, 90.0, 0.0)
+    :semicircle => compass.circular(3000.0, 600.0, 90.0, 0.0)
     :segmental => compass.circular(4200.0, 500.0, 50.0, -1600.0)
     :pointed => compass.pointed(4000.0, 550.0, 1500.0)
     :basket => compass.elliptical(3200.0, 2000.0, 650.0, 700.0)

@@ -1,0 +1,37 @@
+// The outlines of things that are drawn round the arch, in millimetres.
+import ../geometry/ring { Face, Rung }
+import ../geometry/vec { Vec, pi }
+import ./sheet
+
+const abutment_shoulder = 380.0
+const crack_width = 130.0
+
+// The pier under a springing. `outward` is -1 on the left, and 1 on the right.
+pub fn abutment(springing: Rung, outward: F64) -> List<Vec> {
+  (inner, outer) = (springing.inner, springing.outer)
+  back = outward * (max(inner.x * outward, outer.x * outward) + abutment_shoulder)
+  [inner, outer, Vec(back, outer.y), Vec(back, sheet.ground), Vec(inner.x, sheet.ground)]
+}
+
+// The wedge that opens as a joint turns on one face. Its middle corner is the hinge.
+pub fn crack(joint: Rung, hinge: Face) -> List<Vec> {
+  (pivot, mouth) = if hinge == :inner {
+    (joint.inner, joint.outer)
+  } else {
+    (joint.outer, joint.inner)
+  }
+
+  half = (mouth - pivot).turned(pi / 2.0).with_length(crack_width / 2.0)
+  lip = mouth + (mouth - pivot).with_length(10.0)
+  [lip + half, pivot, lip - half]
+}
+
+// A half arrow beside a joint, which shows the way that the stone on that side would slip. `side`
+// is 1 for the stone before the joint, which slips the way that it pushes, and -1 for the other.
+pub fn slip_arrow(joint: Rung, force: Vec, side: F64) -> List<Vec> {
+  bed = (joint.outer - joint.inner).with_length(1.0)
+  away = bed.turned(pi / 2.0) * side
+  along = bed * (force.dot(bed).sign() * side)
+  middle = joint.middle() + away * 75.0
+  [middle - along * 170.0, middle + along * 170.0, middle + along * 60.0 + away * 75.0]
+}

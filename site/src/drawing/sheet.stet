@@ -1,0 +1,23 @@
+// The drawing sheet. One of its units is ten millimetres, and its y axis points down.
+import ../geometry/vec { Vec }
+
+pub const left = -460.0
+pub const top = -510.0
+pub const width = 920.0
+pub const height = 620.0
+pub const millimetres_per_unit = 10.0
+
+// The level of the ground, in millimetres.
+pub const ground = -650.0
+
+pub fn place(point: Vec) -> Vec {
+  Vec(
+    (point.x / millimetres_per_unit).round_to(1),
+    (0.0 - point.y / millimetres_per_unit).round_to(1),
+  )
+}
+
+// The `points` of a polygon or a polyline.
+pub fn points(corners: [Vec]) -> Text {
+  corners.map(place).map(corner => "{corner.x.to_fixed(1)},{corner.y.to_fixed(1)}").join(" ")
+}

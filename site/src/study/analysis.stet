@@ -1,0 +1,26 @@
+// A study with all that follows from it, so that no two parts of the page can disagree.
+import ../geometry/vec { Vec }
+import ./masonry { Masonry, build }
+import ./pins { Trial, try_pins }
+import ./reading { Reading, read_joints }
+import ./study { Study }
+
+// There are no readings if the pins don't settle a line.
+pub type Analysis {
+  pub readonly study: Study,
+  pub readonly masonry: Masonry,
+  pub readonly trial: Trial,
+  pub readonly readings: List<Reading>,
+}
+  // The verdict is always about the arch as it is now.
+  claim if @trial.verdict is some(judged) { judged.arch == @masonry.arch }
+
+// This is none if nothing could be built to the study's shape.
+pub fn analyse(plan: Study) -> Analysis? {
+  built = try build(plan)
+  trial = try_pins(built.arch, plan.pins)
+  readings = trial.verdict.map(read_joints) else []
+  Analysis { study: plan, masonry: built, trial, readings }
+}
+
+pub fn Analysis.path(self) -> List<Vec> { reading.path(@trial.verdict else return [], @readings) }

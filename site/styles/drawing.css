@@ -1,0 +1,31 @@
+.elevation { display: block; width: 100%; user-select: none }
+svg text { fill: var(--pencil); font-size: 13px }
+svg polyline { fill: none; stroke-linecap: round; stroke-linejoin: round }
+
+/* The sheet */
+.grid-line { fill: none; stroke: var(--rule); opacity: 0.7 }
+.ground { fill: var(--rule) }
+.scale-bar path { fill: none; stroke: var(--pencil); stroke-width: 1.3 }
+
+/* The masonry */
+.tuff { --stone: light-dark(#e6dfc0, #69654f) }
+.brick { --stone: light-dark(#e6b59b, #7a5140) }
+.sandstone { --stone: light-dark(#e8d0a2, #6f5e3f) }
+.granite { --stone: light-dark(#cfced0, #58585d) }
+.stone { fill: var(--stone); stroke: light-dark(#75634a, #171614); stroke-width: 1.2; stroke-linejoin: round }
+.stone.tint-1 { fill: color-mix(in oklab, var(--stone), white 14%) }
+.stone.tint-2 { fill: color-mix(in oklab, var(--stone), #4b3517 8%) }
+.abutment { fill: url(#courses); stroke: light-dark(#a89c85, #57524a); stroke-linejoin: round }
+.course { fill: light-dark(#e3dccd, #3b3832) }
+.course-line { fill: none; stroke: light-dark(#c6bca7, #282622) }
+
+/* The line and its marks */
+.thrust { stroke: var(--line); stroke-width: 3 }
+.thrust-halo { stroke: var(--paper); stroke-width: 6; opacity: 0.55 }
+.crossing { fill: var(--line) }
+.crossing.escape { fill: var(--escapes); r: 4.6px }
+.overshoot { stroke: var(--escapes); stroke-width: 2.5 }
+.pulled { stroke: var(--escapes); stroke-width: 4; stroke-dasharray: 3 7 }
+.slip polyline { stroke: var(--slides); stroke-width: 2.4 }
+.crack { fill: var(--paper); stroke: var(--ink); stroke-width: 1.2; stroke-linejoin: round }
+.hinge { fill: var(--paper); stroke: var(--ink); stroke-width: 2.4 }

@@ -1,0 +1,10 @@
+html, body { background: var(--desk) }
+
+.page { max-width: 1760px; margin: 0 auto; padding: 0 20px 32px; outline: none }
+
+.masthead { display: flex; flex-wrap: wrap; align-items: center; justify-content: space-between; gap: 4px 16px; padding: 14px 0 }
+.masthead hgroup { display: flex; flex-wrap: wrap; align-items: baseline; gap: 0 16px }
+.masthead h1 { margin: 0; font-size: 1.55rem; font-weight: 600; color: var(--ink) }
+.masthead p { margin: 0; color: var(--pencil) }
+
+.board { overflow: hidden; background: var(--paper); border: 1px solid var(--rule); border-radius: 10px }
