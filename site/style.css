@@ -1,6 +1,7 @@
 @import "stet/look";
 @import "./styles/layout.css";
 @import "./styles/drawing.css";
+@import "./styles/panels.css";
 
 @palette { color: #1f56a8; gray: warm }
 

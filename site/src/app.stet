@@ -1,5 +1,6 @@
 import ./bench
 import ./drawing/elevation { Elevation }
+import ./panels/results { Banner, Figures }
 
 view Page() {
   <div class="page" class.accepted={bench.current.trial.is_accepted()}>
@@ -12,6 +13,8 @@ view Page() {
     <main class="bench">
       <section class="board" aria-label="Drawing">
         <Elevation/>
+        <Banner/>
+        <Figures/>
       </section>
     </main>
   </div>

@@ -1,0 +1,43 @@
+// The verdict and the main figures.
+import icons { Icon }
+import ../bench
+import ../study/reading { most_used }
+import ./words
+
+pub view Banner() {
+  shown = bench.current
+
+  <div class="banner" role="status">
+    <Icon name={if shown.trial.is_accepted() { icons.circle_check } else { icons.circle_alert }}/>
+    <div>
+      <h2>{words.headline(shown)}</h2>
+      <p class="findings">{words.findings(shown)}</p>
+      <p class="meaning">{words.meaning(shown)}</p>
+    </div>
+  </div>
+}
+
+pub view Figures() {
+  readings = bench.current.readings
+  weight = F64(bench.current.masonry.arch.total_weight())
+
+  <dl class="figures">
+    <Force label="Total weight" newtons={weight}/>
+    <Force label="Thrust" newtons={readings.first()?.force.x}/>
+    <Force label="Left support" newtons={readings.first()?.force.y}/>
+    <Force label="Right support" newtons={readings.last().map(it => -it.force.y)}/>
+    <Limit label="Thickness used" used={most_used(readings, it => it.thickness_used())}/>
+    <Limit label="Friction used" used={most_used(readings, it => it.friction_used)}/>
+  </dl>
+}
+
+view Force(label: Str, newtons: F64?) {
+  <div><dt>{label}</dt><dd>{newtons.map(words.kilonewtons) else "–"}</dd></div>
+}
+
+view Limit(label: Str, used: F64?) {
+  <div>
+    <dt>{label}</dt>
+    <dd class.over={(used else 0.0) > 1.0}>{used.map(words.percent_used) else "–"}</dd>
+  </div>
+}

@@ -1,0 +1,68 @@
+// How results are put into words.
+import ../study/analysis { Analysis }
+import ../study/reading { Reading }
+
+pub fn kilonewtons(newtons: F64) -> Text { "{(newtons / 1000.0).to_fixed(1)} kN" }
+
+// This rounds up, so that a line that's just over a limit never reads as 100%.
+pub fn percent_used(fraction: F64) -> Text {
+  if fraction > 9.99 { return "over 999%" }
+  percent =
+    (fraction * 100.0 - 1e-9).ceil().to_int_clamped(if fraction > 1.0 { 101 } else { 0 }, 999)
+  "{percent}%"
+}
+
+// Names joints, which are given in order, as in "joints 0, 4–7 and 9".
+pub fn joint_names(joints: [Int]) -> Text {
+  var parts = List<Text>(), start = 0
+  while start < joints.size {
+    var end = start + 1
+    while end < joints.size and joints[end] == joints[end - 1] + 1 { end += 1 }
+
+    is_run = end - start >= 3
+    parts.push(if is_run { "{joints[start]}–{joints[end - 1]}" } else { "{joints[start]}" })
+    start = if is_run { end } else { start + 1 }
+  }
+
+  last = parts.pop() else return "no joints"
+  noun = if joints.size == 1 { "joint" } else { "joints" }
+  if parts.is_empty() { "{noun} {last}" } else { "{noun} {parts.join(", ")} and {last}" }
+}
+
+pub fn headline(shown: Analysis) -> Text {
+  if shown.trial.verdict is none { return "These points give no line" }
+  if shown.trial.is_accepted() { "This line fits" } else { "This line doesn’t fit" }
+}
+
+// What the line does at the joints.
+pub fn findings(shown: Analysis) -> Text {
+  if shown.trial.verdict is none { return "A, B and C are in a straight row." }
+
+  readings = shown.readings
+  var sentences: List<Text> = [
+    sentence("It escapes at", readings, it => it.escapes and it.bearing is not none),
+    sentence("It slides at", readings, it => it.slides),
+    sentence("It would have to pull on", readings, it => it.bearing is none),
+    sentence("It would open a hinge at", readings, it => it.hinge is not none),
+  ]
+  if shown.trial.is_accepted() {
+    sentences.insert(0, "It stays inside all {readings.size} joints and within the friction limit.")
+  }
+
+  sentences.filter(it => not it.is_empty()).join(" ")
+}
+
+fn sentence(opening: Str, readings: [Reading], applies: fn(Reading) -> Bool) -> Text {
+  joints = readings.filter(applies).map(it => it.joint)
+  if joints.is_empty() { "" } else { "{opening} {joint_names(joints)}." }
+}
+
+// What that does and doesn't say about the arch.
+pub fn meaning(shown: Analysis) -> Text {
+  if shown.trial.verdict is none { return "Move one of them out of the row." }
+  if shown.trial.is_accepted() {
+    return "So the arch can stand, as long as its abutments hold."
+  }
+
+  "Another line may still fit. Drag A, B and C, or search for one."
+}
