@@ -1,5 +1,6 @@
 import ./bench
 import ./drawing/elevation { Elevation }
+import ./drawing/forces { ForcePolygon }
 import ./panels/results { Banner, Figures }
 
 view Page() {
@@ -16,6 +17,15 @@ view Page() {
         <Banner/>
         <Figures/>
       </section>
+      <div class="side answers">
+        <section>
+          <h2>"Force polygon"</h2>
+          <ForcePolygon/>
+          <p class="hint">
+            "The weights are stacked to scale. Each ray from O is the force across one joint."
+          </p>
+        </section>
+      </div>
     </main>
   </div>
 }

@@ -29,3 +29,13 @@ svg polyline { fill: none; stroke-linecap: round; stroke-linejoin: round }
 .slip polyline { stroke: var(--slides); stroke-width: 2.4 }
 .crack { fill: var(--paper); stroke: var(--ink); stroke-width: 1.2; stroke-linejoin: round }
 .hinge { fill: var(--paper); stroke: var(--ink); stroke-width: 2.4 }
+
+/* The force polygon */
+.forces { display: block; width: 100%; max-width: 360px; margin: 0 auto }
+.fan { fill: var(--line); opacity: 0.07 }
+.ray { stroke: var(--line); stroke-width: 1.1 }
+.ray.sliding { stroke: var(--slides) }
+.ray.escaping { stroke: var(--escapes) }
+.pole { fill: var(--line) }
+.hung { fill: var(--iron) }
+.guide { fill: none; stroke: var(--pencil); stroke-dasharray: 2 4 }

@@ -8,3 +8,9 @@ html, body { background: var(--desk) }
 .masthead p { margin: 0; color: var(--pencil) }
 
 .board { overflow: hidden; background: var(--paper); border: 1px solid var(--rule); border-radius: 10px }
+
+.bench { display: grid; grid-template-columns: minmax(0, 1fr) clamp(260px, 20vw, 340px); gap: 14px; align-items: start }
+.side { display: grid; gap: 14px; align-items: start }
+.side > section { display: grid; grid-template-columns: minmax(0, 1fr); gap: 10px; padding: 12px 14px 14px; background: var(--paper); border: 1px solid var(--rule); border-radius: 10px }
+.side h2 { margin: 0; font-size: 1.15rem }
+.hint { margin: 0; font-size: 0.86rem; color: var(--pencil) }

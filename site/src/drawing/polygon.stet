@@ -1,0 +1,48 @@
+// Lays out the force polygon. The weights go end to end down a load line, and the ray from the pole
+// to each division is the force across one joint.
+import ../geometry/vec { Vec }
+import ../statics/arch { Arch }
+
+pub const width = 300.0
+pub const height = 340.0
+
+// The box that the pole and the load line are fitted into.
+const box_right = 262.0
+const box_top = 16.0
+const box_width = 232.0
+const box_height = 280.0
+
+// One stone's weight, or what hangs from one stone.
+pub data Stretch { top: F64, bottom: F64, is_hung: Bool }
+
+pub data Polygon {
+  pole: Vec,
+  divisions: List<Vec>,
+  stretches: List<Stretch>,
+  units_per_newton: F64,
+}
+
+pub fn lay_out(loaded: Arch, reaction: Vec) -> Polygon {
+  total = F64(loaded.total_weight())
+  above = max(-reaction.y, 0.0)
+  scale = min(box_height / (above + max(total, reaction.y)), box_width / max(reaction.x.abs(), 1.0))
+
+  // The load line holds still while the pole moves, until the pole needs more than half the box.
+  spare = box_width - max(reaction.x.abs() * scale, box_width / 2.0)
+  start = Vec(box_right - spare / 2.0 + min(reaction.x, 0.0) * scale, box_top + above * scale)
+  divisions = List.filled_by(loaded.joints.size, joint => {
+    start + Vec(0.0, F64(loaded.burden_before(joint).newtons) * scale)
+  })
+
+  var stretches = List<Stretch>()
+  for at, stone in loaded.stones {
+    bottom = divisions[at].y + F64(stone.newtons) * scale
+    stretches.push(Stretch { top: divisions[at].y, bottom, is_hung: false })
+    if loaded.loads.any(load => load.stone == at) {
+      stretches.push(Stretch { top: bottom, bottom: divisions[at + 1].y, is_hung: true })
+    }
+  }
+
+  pole = start + Vec(-reaction.x, reaction.y) * scale
+  Polygon { pole, divisions, stretches, units_per_newton: scale }
+}

@@ -1,0 +1,29 @@
+import ../study/analysis { analyse }
+import ../study/pins { Pin }
+import ../study/presets { Preset }
+import ../study/reading { corners }
+import ../study/study { Loads, StoneCount, Study }
+
+test "each ray is its joint's force to scale, is parallel to the line there, and is in view" (
+  preset: Preset,
+  stone_count: StoneCount,
+  loads: Loads,
+  a: Pin,
+  b: Pin,
+  c: Pin,
+) {
+  plan = Study { shape: preset.shape(), stone_count, loads, pins: [a, b, c] }
+  shown = analyse(plan) else panic("presets are sound")
+  turns = corners(shown.trial.verdict else return)
+  drawn = lay_out(shown.masonry.arch, shown.readings[0].force)
+  for joint, division in drawn.divisions {
+    ray = Vec(division.x - drawn.pole.x, drawn.pole.y - division.y)
+    expect (ray - shown.readings[joint].force * drawn.units_per_newton).length() < 1e-6
+    if 0 < joint < turns.size {
+      link = turns[joint] - turns[joint - 1]
+      expect ray.cross(link).abs() < 1e-6 * (1.0 + turns[joint].length())
+    }
+  }
+
+  expect (drawn.divisions + [drawn.pole]).all(it => 0.0 < it.x < width and 0.0 < it.y < height)
+}
