@@ -21,6 +21,17 @@ pub data Rung { inner: Vec, outer: Vec }
 
 pub fn Rung.middle(self) -> Vec { @inner.toward(@outer, 0.5) }
 
+// How far across the rung a point is, from 0 at the inner end to 1 at the outer.
+pub fn Rung.fraction_at(self, point: Vec) -> F64 {
+  along = @outer - @inner
+  (point - @inner).dot(along) / along.dot(along)
+}
+
+// The distance to the part of the rung's line that's between two fractions.
+pub fn Rung.distance_to(self, point: Vec, low: F64, high: F64) -> F64 {
+  (@inner.toward(@outer, @fraction_at(point).clamp(low, high)) - point).length()
+}
+
 // A ladder of close rungs that never folds or crosses itself, so it can be cut into any number of
 // stones. Each rung's place is how far along the centre line it is, from 0 to 1.
 pub type Ring { pub readonly rungs: List<Rung>, places: List<F64> }

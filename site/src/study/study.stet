@@ -1,7 +1,8 @@
 // All that a person chooses. Everything else on the page is worked out from a Study.
-import ../geometry/ring { Shape }
-import ../statics/arch { Friction }
-import ./pins { Pins, Place }
+import ../geometry/curve { Curve, crown, handle_count }
+import ../geometry/ring { Face, Shape, max_height, max_reach }
+import ../statics/arch { Friction, Point }
+import ./pins { Pin, Pins, Place, joints_of }
 
 pub const min_stones = 3
 pub const max_stones = 41
@@ -29,4 +30,47 @@ pub data Study {
   friction: Friction = 60,
   loads: Loads = [],
   pins: Pins = pins.centred,
+}
+
+// The first and the last joint that a pin may go to, which keeps the three in order.
+pub fn Study.pin_range(self, index: Int) -> (Int, Int) {
+  joints = joints_of(@pins, @stone_count)
+  first = if index == 0 { 0 } else { joints[index - 1] + 1 }
+  last = if index == 2 { @stone_count } else { joints[index + 1] - 1 }
+  (first, last)
+}
+
+pub fn Study.with_pin(self, index: Int, joint: Int, across: Int) -> Study {
+  (first, last) = @pin_range(index)
+  joints = joints_of(@pins, @stone_count)
+
+  // The others are fixed where they are, in case this one had been crowding them out of place.
+  var moved = List.filled_by(3, at => Pin.on_joint(joints[at], @stone_count, @pins[at].across))
+  pin = Pin.on_joint(joint.clamp(first, last), @stone_count, across)
+  if pin == moved[index] { return self }
+
+  moved[index] = pin
+  Study { ..self, pins: moved }
+}
+
+// Moves a handle on each of the given faces. With `mirrors`, its twin moves the opposite way.
+pub fn Study.reshaped(self, faces: [Face], index: Int, by: Point, mirrors: Bool) -> Study {
+  var shape = @shape
+  if faces.has(:inner) { shape.inner = bent(@shape.inner, index, by, mirrors) }
+  if faces.has(:outer) { shape.outer = bent(@shape.outer, index, by, mirrors) }
+  Study { ..self, shape }
+}
+
+fn bent(take handles: Curve, index: Int, by: Point, mirrors: Bool) -> Curve {
+  handles[index] = shifted(handles[index], if mirrors and index == crown { 0 } else { by.x }, by.y)
+  twin = handle_count - 1 - index
+  if mirrors and twin != index { handles[twin] = shifted(handles[twin], -by.x, by.y) }
+  handles
+}
+
+fn shifted(point: Point, right: Int, up: Int) -> Point {
+  Point {
+    x: (point.x + right).clamp(-max_reach, max_reach),
+    y: (point.y + up).clamp(0, max_height),
+  }
 }

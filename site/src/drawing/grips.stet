@@ -1,0 +1,116 @@
+// The things in the drawing that can be moved: where each is, and what moving it does.
+import ../geometry/curve { handle_count }
+import ../geometry/ring { Face, Rung, Shape }
+import ../geometry/vec { Vec, nearest_int }
+import ../statics/arch { Point }
+import ../study/analysis { Analysis }
+import ../study/masonry { hook_at }
+import ../study/pins { max_across, min_across, whole }
+import ../study/study { Study, max_load_kilonewtons }
+
+// A `pair` is both curves at once, which is what's held when the stones themselves are dragged.
+pub type Grip = pin(Int) | load(Int) | handle(Face, Int) | pair(Int)
+
+// Handles stand off from their curves, so that a pin on a face doesn't cover one.
+const stalk_length = 270.0
+const chain_length = 950.0
+
+// A pin that's dragged to within this many thousandths of a face lands exactly on it.
+const snap = 25
+
+pub fn position(shown: Analysis, grip: Grip) -> Vec {
+  match grip {
+    :pin(index) => Vec.at(shown.trial.waypoints[index].point)
+    :load(index) => hook(shown, index) - Vec(0.0, chain_length)
+    :pair(index) => handles_at(shown.study.shape, index).middle()
+    :handle(face, index) => {
+      rung = handles_at(shown.study.shape, index)
+      stalk = (rung.outer - rung.inner).with_length(stalk_length)
+      if face == :inner { rung.inner - stalk } else { rung.outer + stalk }
+    }
+  }
+}
+
+pub fn hook(shown: Analysis, load: Int) -> Vec {
+  hook_at(shown.masonry.ring, shown.study.loads[load].place)
+}
+
+fn handles_at(shape: Shape, index: Int) -> Rung {
+  Rung { inner: Vec.at(shape.inner[index]), outer: Vec.at(shape.outer[index]) }
+}
+
+// What a press at `point` takes hold of: the nearest grip in reach, or else the stones.
+pub fn grip_at(shown: Analysis, point: Vec, reach: F64) -> Grip? {
+  marked = List.filled_by(3, index => Grip.pin(index))
+    + List.filled_by(shown.study.loads.size, index => Grip.load(index))
+    + List.filled_by(handle_count, index => Grip.handle(:inner, index))
+    + List.filled_by(handle_count, index => Grip.handle(:outer, index))
+  nearest = try marked.min_by(grip => (position(shown, grip) - point).length())
+  if (position(shown, nearest) - point).length() <= reach { return nearest }
+  if not shown.masonry.stones.any(stone => encloses(stone.outline, point)) { return none }
+
+  pairs = List.filled_by(handle_count, index => Grip.pair(index))
+  pairs.min_by(grip => (position(shown, grip) - point).length())
+}
+
+fn encloses(outline: [Vec], point: Vec) -> Bool {
+  var winding = 0.0
+  for at, corner in outline {
+    winding += (corner - point).angle_to(outline[(at + 1) % outline.size] - point)
+  }
+
+  winding.abs() > vec.pi
+}
+
+// The study after a grip has been dragged `by` so many millimetres.
+pub fn dragged(start: Analysis, grip: Grip, by: Vec, mirrors: Bool) -> Study {
+  match grip {
+    :pin(index) => pin_near(start, index, position(start, grip) + by)
+    :load(index) => hook_near(start, index, hook(start, index) + by)
+    :handle(face, index) => start.study.reshaped([face], index, by.rounded(), mirrors)
+    :pair(index) => start.study.reshaped(Face.all, index, by.rounded(), mirrors)
+  }
+}
+
+fn pin_near(start: Analysis, index: Int, target: Vec) -> Study {
+  (first, last) = start.study.pin_range(index)
+  (low, high) = (F64(min_across) / F64(whole), F64(max_across) / F64(whole))
+  joint = nearest_of(first, last, at => start.masonry.bed(at).distance_to(target, low, high))
+  across = nearest_int(start.masonry.bed(joint).fraction_at(target) * F64(whole))
+  snapped = [0, whole].first_where(face => (across - face).abs() <= snap)
+  start.study.with_pin(index, joint, snapped else across)
+}
+
+// Height counts for little, so that the weight stays under the pointer as it's drawn sideways.
+fn hook_near(start: Analysis, index: Int, target: Vec) -> Study {
+  var plan = start.study
+  plan.loads[index].place = nearest_of(0, whole, place => {
+    gap = hook_at(start.masonry.ring, place) - target
+    Vec(gap.x, gap.y / 10.0).length()
+  })
+
+  plan
+}
+
+pub fn nearest_of(first: Int, last: Int, distance: fn(Int) -> F64) -> Int {
+  List.filled_by(last - first + 1, at => first + at).min_by(at => distance(at)) else first
+}
+
+// The study after an arrow key. A step is a millimetre for a handle, and a thousandth for the rest.
+pub fn nudged(shown: Analysis, grip: Grip, steps: Point, mirrors: Bool) -> Study {
+  var plan = shown.study
+  match grip {
+    :pin(index) => {
+      joint = shown.trial.waypoints[index].joint + steps.x.sign()
+      plan.with_pin(index, joint, plan.pins[index].across + steps.y)
+    }
+    :load(index) => {
+      edit load = plan.loads[index]
+      load.place = (load.place + steps.x).clamp(0, whole)
+      load.kilonewtons = (load.kilonewtons + steps.y.sign()).clamp(1, max_load_kilonewtons)
+      plan
+    }
+    :handle(face, index) => plan.reshaped([face], index, steps, mirrors)
+    :pair(index) => plan.reshaped(Face.all, index, steps, mirrors)
+  }
+}

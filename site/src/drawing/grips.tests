@@ -1,0 +1,61 @@
+import ../study/analysis { analyse }
+import ../study/pins { Pin, joints_of }
+import ../study/presets { Preset, opening }
+import ../study/study { StoneCount }
+
+fn start() -> Analysis { analyse(opening) else panic("it's sound") }
+
+test "a press takes the nearest grip, or the stones, or nothing" {
+  expect grip_at(start(), Vec(-3400.0, 50.0), 300.0) == Grip.pin(0)
+  expect grip_at(start(), Vec(-3700.0, 0.0), 300.0) == Grip.handle(:outer, 0)
+  expect grip_at(start(), Vec(2858.0, 1650.0), 300.0) == Grip.pair(5)
+  expect grip_at(start(), Vec(0.0, 500.0), 300.0) is none
+}
+
+test "a pin snaps to a face, and stops short of its neighbour" {
+  expect dragged(start(), :pin(0), Vec(-290.0, 0.0), true).pins[0] == Pin { place: 0, across: 1000 }
+  expect joints_of(dragged(start(), :pin(0), Vec(5000.0, 3000.0), true).pins, 15) == [7, 8, 15]
+}
+
+test "moving one pin never moves another" (count: StoneCount, a: Pin, b: Pin, c: Pin, joint: i8) {
+  index = each(0..3)
+  plan = Study { ..opening, stone_count: count, pins: [a, b, c] }
+  moved = plan.with_pin(index, joint, 123).pins
+  for other in [0, 1, 2].filter(it => it != index) {
+    expect joints_of(moved, count)[other] == joints_of(plan.pins, count)[other]
+    expect moved[other].across == plan.pins[other].across
+  }
+}
+
+test "a mirrored drag moves the twin, keeps the crown in the middle and stays above the springing" {
+  feet = dragged(start(), :handle(:outer, 0), Vec(-200.0, -90.0), true).shape
+  expect [feet.outer[0], feet.outer[6]] == [Point { x: -3800, y: 0 }, Point { x: 3800, y: 0 }]
+  expect feet.inner == opening.shape.inner
+  expect dragged(start(), :pair(3), Vec(70.0, 100.0), true).shape.inner[3]
+    == Point { x: 0, y: 3100 }
+  expect dragged(start(), :pair(0), Vec(-200.0, 0.0), false).shape.outer[6].x == 3600
+}
+
+test "a dragged load stays under the pointer" {
+  moved = analyse(dragged(start(), :load(0), Vec(3000.0, 0.0), true)) else panic("it's sound")
+  expect (hook(moved, 0).x - hook(start(), 0).x - 3000.0).abs() < 15.0
+}
+
+type Handle = Int where 0 <= it < handle_count
+
+test "however an arch is bent, its stones are solid and weigh the same as when it's cut in three" (
+  preset: Preset,
+  count: StoneCount,
+  drags: List<(Face, Handle, i8, i8)>,
+) {
+  var shown = analyse(Study { shape: preset.shape(), stone_count: count }) else panic("it's sound")
+  for (face, index, right, up) in drags {
+    plan = dragged(shown, :handle(face, index), Vec(F64(right), F64(up)) * 6.0, false)
+    shown = analyse(plan) else continue
+  }
+
+  coarse = analyse(Study { ..shown.study, stone_count: 3 }) else panic("it's the same shape")
+  expect shown.masonry.stones.all(stone => stone.newtons > 0)
+  expect (shown.masonry.arch.total_weight() - coarse.masonry.arch.total_weight()).abs()
+    <= (count + 3) / 2
+}
