@@ -1,15 +1,26 @@
+import widgets/shortcuts
 import ./bench
 import ./drawing/elevation { Elevation }
 import ./drawing/forces { ForcePolygon }
 import ./panels/results { Banner, Figures }
+import ./panels/toolbar { Toolbar }
 
 view Page() {
-  <div class="page" class.accepted={bench.current.trial.is_accepted()}>
+  var listener = shortcuts.Listener()
+
+  <div
+    class="page"
+    class.accepted={bench.current.trial.is_accepted()}
+    on.keydown={
+      if @listener.press(event, toolbar.commands) is some(order) { toolbar.carry_out(order) }
+    }
+  >
     <header class="masthead">
       <hgroup>
         <h1>"Stone Arch Thrust Line"</h1>
         <p>"An arch of loose blocks can stand if a line of compression fits inside it."</p>
       </hgroup>
+      <Toolbar/>
     </header>
     <main class="bench">
       <section class="board" aria-label="Drawing">

@@ -1,5 +1,62 @@
-// The state of the page: the study that's on the bench.
+// The study that's on the bench, and its history.
+//
+// A drag or a slide is one edit: it's previewed many times, and then committed or canceled.
+import extra/undo { History }
 import ./study/analysis { Analysis, analyse }
 import ./study/presets
+import ./study/study { Study }
 
 pub var current: Analysis = analyse(presets.opening) else panic("the opening arch can't be built")
+
+// Whether the latest preview was turned down, because nothing could be built to its shape.
+pub var is_blocked = false
+
+var before_edit: Study? = none
+var history = History<Study>.new()
+
+pub live is_editing = @before_edit is not none
+pub live can_undo = @history.can_undo()
+pub live can_redo = @history.can_redo()
+
+pub fn preview(plan: Study) {
+  if @before_edit is none { @before_edit = @current.study }
+  @is_blocked = not show(plan)
+}
+
+pub fn commit() {
+  before = @before_edit.take() else return
+  @is_blocked = false
+  if before != @current.study { @history.record(before) }
+}
+
+pub fn cancel() {
+  before = @before_edit.take() else return
+  @is_blocked = false
+  show(before)
+}
+
+// Makes a whole edit at once.
+pub fn change(plan: Study) {
+  commit()
+  preview(plan)
+  commit()
+}
+
+pub fn step_back() {
+  commit()
+  var plan = copy @current.study
+  if @history.undo(edit plan) { show(plan) }
+}
+
+pub fn step_forward() {
+  commit()
+  var plan = copy @current.study
+  if @history.redo(edit plan) { show(plan) }
+}
+
+// Returns false, and changes nothing, if the study can't be built.
+fn show(plan: Study) -> ignorable Bool {
+  if plan == @current.study { return true }
+  @current = analyse(plan) else return false
+  true
+}

@@ -19,3 +19,20 @@ pub fn number(tab: BrowserTab, selector: Str, attribute: Str) -> F64 {
 pub fn is_about(found: F64, expected: F64, within: F64 = 0.2) -> Bool {
   (found - expected).abs() <= within
 }
+
+pub fn drawing() -> Text { css(".elevation") }
+
+// Points are given in metres, with y upward.
+pub fn point(tab: BrowserTab, x: F64, y: F64) { tab.point_at(drawing(), x * 100.0, y * -100.0) }
+
+// Starts a drag, and leaves the button down.
+pub fn pull(tab: BrowserTab, from: (F64, F64), to: (F64, F64)) {
+  point(tab, from.0, from.1)
+  tab.pointer_down()
+  point(tab, to.0, to.1)
+}
+
+pub fn drag(tab: BrowserTab, from: (F64, F64), to: (F64, F64)) {
+  pull(tab, from, to)
+  tab.pointer_up()
+}

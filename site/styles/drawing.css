@@ -39,3 +39,20 @@ svg polyline { fill: none; stroke-linecap: round; stroke-linejoin: round }
 .pole { fill: var(--line) }
 .hung { fill: var(--iron) }
 .guide { fill: none; stroke: var(--pencil); stroke-dasharray: 2 4 }
+
+/* The things that can be moved */
+.elevation { touch-action: none }
+.movable, .elevation .stone { cursor: grab; outline: none }
+.elevation.dragging, .elevation.dragging * { cursor: grabbing }
+.movable > * { scale: calc(var(--knob-size, 1) * var(--lift, 1)); transition: scale 0.12s }
+.movable:is(:hover, .held, :focus-visible) { --lift: 1.2 }
+.movable:focus-visible .knob { stroke: light-dark(#d97706, #fbbf24); stroke-width: 3 }
+.stalk { stroke: var(--pencil); opacity: 0.6 }
+.handle { fill: var(--paper); stroke: var(--pencil); stroke-width: 1.6 }
+.movable:is(:hover, .held) .handle { fill: var(--pencil) }
+.chain { stroke: var(--iron); stroke-width: 2.2; stroke-dasharray: 4 4 }
+.pin circle { fill: var(--line); stroke: var(--paper); stroke-width: 2 }
+.movable text { fill: var(--paper); font-weight: 700; text-anchor: middle }
+.movable .unit { font-size: 9px; font-weight: 400 }
+svg .prompt { fill: var(--ink); font-size: 15px }
+svg .prompt.blocked { fill: var(--escapes); font-weight: 600 }

@@ -1,6 +1,8 @@
 // The main drawing.
 import ../bench
+import ./hand
 import ./marks { ThrustLine }
+import ./movables { Handles, HungLoads, Pins }
 import ./sheet
 import ./stonework { Backdrop, Stonework }
 
@@ -10,9 +12,29 @@ pub view Elevation() {
     viewBox="{sheet.left} {sheet.top} {sheet.width} {sheet.height}"
     role="group"
     aria-label="The arch and its line of thrust"
+    class.dragging={hand.held is not none}
+    on.pointerdown={hand.press(event)}
+    on.pointermove={hand.move(event)}
+    on.pointerup={hand.release(event)}
+    on.pointercancel={hand.abandon(event)}
   >
     <Backdrop/>
     <Stonework built={bench.current.masonry}/>
+    <HungLoads shown={bench.current}/>
+    <Handles shown={bench.current}/>
     <ThrustLine shown={bench.current}/>
+    <Pins shown={bench.current}/>
+    <text
+      class="prompt"
+      class.blocked={bench.is_blocked}
+      x={sheet.left + 18.0}
+      y={sheet.top + sheet.height - 18.0}
+    >
+      if bench.is_blocked {
+        "The curves can’t touch, fold or leave the sheet."
+      } else {
+        "Drag A, B and C, the square handles, the stones or a weight."
+      }
+    </text>
   </svg>
 }

@@ -21,3 +21,14 @@ pub fn place(point: Vec) -> Vec {
 pub fn points(corners: [Vec]) -> Text {
   corners.map(place).map(corner => "{corner.x.to_fixed(1)},{corner.y.to_fixed(1)}").join(" ")
 }
+
+pub fn millimetres_per_pixel(pixels_wide: F64) -> F64 {
+  width * millimetres_per_unit / max(pixels_wide, 1.0)
+}
+
+// The point that's under a pixel of the drawing. It's kept on the sheet, so that nothing can be
+// dragged out of sight.
+pub fn point_at(x: F64, y: F64, pixels_wide: F64) -> Vec {
+  units = Vec(x, y) * (millimetres_per_pixel(pixels_wide) / millimetres_per_unit)
+  Vec(left + units.x.clamp(0.0, width), -top - units.y.clamp(0.0, height)) * millimetres_per_unit
+}

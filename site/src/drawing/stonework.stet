@@ -19,8 +19,8 @@ pub view Backdrop() {
   <rect x={sheet.left} y={sheet.top} width={sheet.width} height={sheet.height} fill="url(#grid)"/>
   <rect class="ground" x={sheet.left} y={ground} width={sheet.width} height="60"/>
   <g class="scale-bar">
-    <path d="M -50 {ground + 17.0} v 6 h 100 v -6"/>
-    <text x="60" y={ground + 25.0}>"1 m"</text>
+    <path d="M 300 {ground + 20.0} v 6 h 100 v -6"/>
+    <text x="408" y={ground + 27.0}>"1 m"</text>
   </g>
 }
 

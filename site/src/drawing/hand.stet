@@ -1,0 +1,73 @@
+// What the pointer and the arrow keys do in the drawing.
+import ../bench
+import ../geometry/vec { Vec }
+import ../statics/arch { Point }
+import ../study/analysis { Analysis }
+import ./grips { Grip }
+import ./sheet
+
+const mouse_reach_pixels = 18.0
+const finger_reach_pixels = 28.0
+const least_reach_millimetres = 260.0
+
+// Each move is worked out from where the drag began, so that rounding doesn't build up.
+data Drag { pointer: Int, grip: Grip, from: Vec, start: Analysis }
+
+var drag: Drag? = none
+pub var mirrors = true
+
+// Anything else that ends the edit, such as Undo or Escape, ends the drag too.
+live ongoing = if bench.is_editing { @drag } else { none }
+pub live held = @ongoing?.grip
+
+pub fn set_mirrors(is_on: Bool) { @mirrors = is_on }
+
+pub fn press(event: PointerEvent) {
+  is_second_finger = @ongoing is some(other) and other.pointer != event.id
+  if event.button != 0 or is_second_finger { return }
+
+  @drag = none
+  bench.commit()
+  from = sheet.point_at(event.x, event.y, event.width)
+  pixels = if event.touch { finger_reach_pixels } else { mouse_reach_pixels }
+  reach = max(pixels * sheet.millimetres_per_pixel(event.width), least_reach_millimetres)
+  grip = grips.grip_at(bench.current, from, reach) else return
+  @drag = Drag { pointer: event.id, grip, from, start: bench.current }
+  bench.preview(bench.current.study)
+}
+
+pub fn move(event: PointerEvent) {
+  now = @ongoing else return
+  if now.pointer != event.id { return }
+
+  by = sheet.point_at(event.x, event.y, event.width) - now.from
+  bench.preview(grips.dragged(now.start, now.grip, by, @mirrors))
+}
+
+pub fn release(event: PointerEvent) {
+  if @drag?.pointer != event.id { return }
+  @drag = none
+  bench.commit()
+}
+
+pub fn abandon(event: PointerEvent) {
+  if @drag?.pointer != event.id { return }
+  @drag = none
+  bench.cancel()
+}
+
+pub fn nudge(grip: Grip, event: KeyEvent) {
+  if event.ctrl or event.meta or event.alt { return }
+
+  size = if event.shift { 2 } else { 20 }
+  steps = match event.key {
+    "ArrowLeft" => Point { x: -size, y: 0 }
+    "ArrowRight" => Point { x: size, y: 0 }
+    "ArrowUp" => Point { x: 0, y: size }
+    "ArrowDown" => Point { x: 0, y: -size }
+    else => return
+  }
+
+  event.prevent_default()
+  bench.change(grips.nudged(bench.current, grip, steps, @mirrors))
+}

@@ -1,0 +1,84 @@
+import test_tabs { BrowserTab, css, open_blank_tab, open_tab }
+import ../steps { drag, drawing, figure, findings, headline, is_about, point, pull }
+
+with test_tabs
+
+fn place_of(tab: BrowserTab, label: Str) -> Text? { tab.attribute(label, "transform") }
+
+test "dragging the three points solves the opening puzzle, and each drag is one step to undo" {
+  tab = open_tab("/")
+  drag(tab, (-3.3, 0.0), (-3.4, 0.0))
+  drag(tab, (3.3, 0.0), (3.6, 0.0))
+  drag(tab, (0.345, 3.282), (0.35, 3.35))
+  expect place_of(tab, "Point C") == "translate(360 0)"
+  expect headline(tab) == "This line fits" and tab.count(css(".escape")) == 0
+
+  for _ in 0..3 { tab.click("Undo") }
+  expect tab.is_disabled("Undo") and figure(tab, "Thrust") == 30.4
+  for _ in 0..3 { tab.click("Redo") }
+  expect headline(tab) == "This line fits"
+}
+
+test "a press that moves nothing leaves nothing to undo" {
+  tab = open_tab("/")
+  tab.click("Point B")
+  expect tab.is_disabled("Undo")
+}
+
+test "Escape or Undo in the middle of a drag puts it back, and lets go" {
+  tab = open_tab("/")
+  pull(tab, (3.3, 0.0), (3.6, 0.0))
+  expect place_of(tab, "Point C") == "translate(360 0)"
+  tab.press(each("escape", "ctrl+z"))
+  point(tab, 3.8, 0.0)
+  tab.pointer_up()
+  expect place_of(tab, "Point C") == "translate(330 0)" and tab.is_disabled("Undo")
+}
+
+test "a second finger is ignored, and a touch that's canceled is put back" {
+  tab = open_blank_tab()
+  tab.add_touch_screen()
+  tab.visit("/")
+  tab.finger_down(drawing(), 330.0, 0.0)
+  tab.finger_move(drawing(), 360.0, 0.0)
+  tab.finger_down(drawing(), -330.0, 0.0, finger: 2)
+  tab.finger_move(drawing(), -290.0, 0.0, finger: 2)
+  tab.finger_up(finger: 2)
+  expect place_of(tab, "Point A") == "translate(-330 0)"
+  expect place_of(tab, "Point C") == "translate(360 0)"
+  tab.cancel_touch()
+  expect place_of(tab, "Point C") == "translate(330 0)"
+}
+
+test "dragging the outer curve out adds weight, and it can't be dragged through the inner" {
+  tab = open_tab("/")
+  pull(tab, (0.0, 3.87), (0.0, 4.3))
+  heavier = figure(tab, "Total weight")
+  expect heavier > 165.0
+
+  point(tab, 0.0, 2.0)
+  expect tab.is_visible("The curves can’t touch, fold or leave the sheet.")
+  tab.pointer_up()
+  expect figure(tab, "Total weight") == heavier and tab.count(css(".blocked")) == 0
+}
+
+test "a load that's dragged to the other side takes its weight there" {
+  tab = open_tab("/")
+  drag(tab, (-1.191, 1.8), (1.191, 1.8))
+  expect is_about(figure(tab, "Left support"), 74.8)
+    and is_about(figure(tab, "Right support"), 82.0)
+}
+
+test "the arrow keys move points, loads and handles" {
+  tab = open_tab("/")
+  tab.press_in("Point A", "up")
+  expect place_of(tab, "Point A") == "translate(-331.2 0)"
+  tab.press_in("Point A", "shift+down")
+  expect place_of(tab, "Point A") == "translate(-331.1 0)"
+  tab.press_in("Point B", "left")
+  expect place_of(tab, "Point B") == "translate(-34.5 -328.2)"
+  tab.press_in("Hanging load 1", "up")
+  expect is_about(figure(tab, "Total weight"), 157.85)
+  tab.press_in("Handle 1 of the outer curve", "left")
+  expect place_of(tab, "Handle 7 of the outer curve") == "translate(389 0)"
+}

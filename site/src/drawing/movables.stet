@@ -1,0 +1,70 @@
+// Draws the things that can be moved: the curves' handles, the loads and the pins.
+import ../geometry/curve { handle_count }
+import ../geometry/ring { Face }
+import ../geometry/vec { Vec }
+import ../study/analysis { Analysis }
+import ./grips { Grip }
+import ./hand
+import ./sheet
+
+const pin_letters: List<Text> = ["A", "B", "C"]
+
+pub view Handles(shown: Analysis) {
+  for face in Face.all {
+    for index in 0..handle_count {
+      grip = Grip.handle(face, index)
+      root = Vec.at(shown.study.shape.handle(face, index))
+      <polyline class="stalk" points={sheet.points([root, grips.position(shown, grip)])}/>
+      <Movable
+        grip={grip}
+        at={grips.position(shown, grip)}
+        label="Handle {index + 1} of the {face.name} curve"
+      >
+        <rect class="knob handle" x="-5" y="-5" width="10" height="10" rx="2"/>
+      </Movable>
+    }
+  }
+}
+
+pub view HungLoads(shown: Analysis) {
+  for index, load in shown.study.loads key index {
+    (hook, at) = (grips.hook(shown, index), grips.position(shown, :load(index)))
+    <polyline class="chain" points={sheet.points([hook, at])}/>
+    <circle class="hung" cx={sheet.place(hook).x} cy={sheet.place(hook).y} r="3.5"/>
+    <Movable grip={:load(index)} at={at} label="Hanging load {index + 1}">
+      <g class="weight">
+        <path
+          class="knob hung"
+          d="M -15 -17 H 15 L 21 17 H -21 Z"
+          transform="scale({0.85 + F64(load.kilonewtons).sqrt() / 20.0})"
+        />
+        <text y="0">"{load.kilonewtons}"</text>
+        <text class="unit" y="11">"kN"</text>
+      </g>
+    </Movable>
+  }
+}
+
+pub view Pins(shown: Analysis) {
+  for index, letter in pin_letters key index {
+    <Movable grip={:pin(index)} at={grips.position(shown, :pin(index))} label="Point {letter}">
+      <g class="pin"><circle class="knob" r="12"/><text y="4.5">{letter}</text></g>
+    </Movable>
+  }
+}
+
+// The drawing as a whole hears the pointer, so that a near miss still takes hold of something.
+view Movable(grip: Grip, at: Vec, label: Str, children: view()) {
+  <g
+    class="movable"
+    class.held={hand.held == grip}
+    transform="translate({sheet.place(at).x} {sheet.place(at).y})"
+    tabindex="0"
+    role="button"
+    aria-label={label}
+    aria-description="Drag it, or use the arrow keys."
+    on.keydown={hand.nudge(grip, event)}
+  >
+    children()
+  </g>
+}
