@@ -2,6 +2,7 @@ import widgets/shortcuts
 import ./bench
 import ./drawing/elevation { Elevation }
 import ./drawing/forces { ForcePolygon }
+import ./panels/controls { LoadControls, ShapeControls, StoneControls }
 import ./panels/results { Banner, Figures }
 import ./panels/toolbar { Toolbar }
 
@@ -36,6 +37,11 @@ view Page() {
             "The weights are stacked to scale. Each ray from O is the force across one joint."
           </p>
         </section>
+      </div>
+      <div class="side choices">
+        <ShapeControls/>
+        <StoneControls/>
+        <LoadControls/>
       </div>
     </main>
   </div>

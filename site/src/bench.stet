@@ -15,6 +15,7 @@ var before_edit: Study? = none
 var history = History<Study>.new()
 
 pub live is_editing = @before_edit is not none
+pub live committed = @before_edit else @current.study
 pub live can_undo = @history.can_undo()
 pub live can_redo = @history.can_redo()
 

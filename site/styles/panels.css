@@ -10,3 +10,15 @@
 .figures dt { font-size: 0.78rem; font-weight: 400; color: var(--pencil) }
 .figures dd { margin: 0; font-size: 1.1rem; font-weight: 600; font-variant-numeric: tabular-nums; white-space: nowrap }
 .over { color: var(--escapes) }
+
+.presets { display: grid; grid-template-columns: repeat(4, minmax(0, 1fr)); gap: 2px; margin: 0 -8px }
+.presets button { display: grid; justify-items: center; gap: 2px; height: auto; padding: 5px 0; border-radius: 6px; font-size: 0.69rem; color: var(--pencil) }
+.presets button:hover { background: var(--desk) }
+.presets button[aria-pressed="true"] { background: var(--desk); color: var(--ink) }
+.presets svg { width: 50px; height: 29px; fill: currentColor }
+
+.slider { display: grid; grid-template-columns: 1fr auto; gap: 2px 8px; font-weight: 400 }
+.slider b { grid-area: 1 / 2; font-weight: 600; font-variant-numeric: tabular-nums }
+.slider span { grid-area: 1 / 1 }
+.slider input { grid-column: 1 / -1; width: 100% }
+.load { display: grid; grid-template-columns: 1fr auto; gap: 8px; align-items: center }

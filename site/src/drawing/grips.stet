@@ -1,6 +1,6 @@
 // The things in the drawing that can be moved: where each is, and what moving it does.
 import ../geometry/curve { handle_count }
-import ../geometry/ring { Face, Rung, Shape }
+import ../geometry/ring { Face }
 import ../geometry/vec { Vec, nearest_int }
 import ../statics/arch { Point }
 import ../study/analysis { Analysis }
@@ -22,9 +22,9 @@ pub fn position(shown: Analysis, grip: Grip) -> Vec {
   match grip {
     :pin(index) => Vec.at(shown.trial.waypoints[index].point)
     :load(index) => hook(shown, index) - Vec(0.0, chain_length)
-    :pair(index) => handles_at(shown.study.shape, index).middle()
+    :pair(index) => shown.study.shape.pair(index).middle()
     :handle(face, index) => {
-      rung = handles_at(shown.study.shape, index)
+      rung = shown.study.shape.pair(index)
       stalk = (rung.outer - rung.inner).with_length(stalk_length)
       if face == :inner { rung.inner - stalk } else { rung.outer + stalk }
     }
@@ -33,10 +33,6 @@ pub fn position(shown: Analysis, grip: Grip) -> Vec {
 
 pub fn hook(shown: Analysis, load: Int) -> Vec {
   hook_at(shown.masonry.ring, shown.study.loads[load].place)
-}
-
-fn handles_at(shape: Shape, index: Int) -> Rung {
-  Rung { inner: Vec.at(shape.inner[index]), outer: Vec.at(shape.outer[index]) }
 }
 
 // What a press at `point` takes hold of: the nearest grip in reach, or else the stones.

@@ -1,6 +1,6 @@
 // The band of masonry between the inner and the outer curve.
 import ../statics/arch { Point }
-import ./curve { Curve, follow }
+import ./curve { Curve, follow, handle_count }
 import ./vec { Vec }
 
 // An arch has to fit on the drawing sheet, and be thick enough to see. These are in millimetres.
@@ -14,6 +14,27 @@ pub data Shape { inner: Curve, outer: Curve }
 
 pub fn Shape.handle(self, face: Face, index: Int) -> Point {
   if face == :inner { @inner[index] } else { @outer[index] }
+}
+
+pub fn Shape.pair(self, index: Int) -> Rung {
+  Rung { inner: Vec.at(@inner[index]), outer: Vec.at(@outer[index]) }
+}
+
+// The mean distance between the two curves' handles.
+pub fn Shape.thickness(self) -> F64 {
+  var total = 0.0
+  for index in 0..handle_count { total += (@pair(index).outer - @pair(index).inner).length() }
+  total / F64(handle_count)
+}
+
+// The same centre line, with more or less stone round it.
+pub fn Shape.with_thickness(self, thickness: F64) -> Shape {
+  factor = thickness / @thickness()
+  pairs = List.filled_by(handle_count, index => @pair(index))
+  Shape {
+    inner: pairs.map(pair => pair.middle().toward(pair.inner, factor).rounded()),
+    outer: pairs.map(pair => pair.middle().toward(pair.outer, factor).rounded()),
+  }
 }
 
 // A straight cut across the ring.
@@ -39,7 +60,7 @@ pub type Ring { pub readonly rungs: List<Rung>, places: List<F64> }
 // This is none if nothing could be built to the shape.
 pub fn Ring.from_shape(shape: Shape) -> Ring? {
   if not (shape.inner + shape.outer).all(point => is_on_sheet(Vec.at(point))) { return none }
-  if shape.inner[0].x >= shape.inner[curve.handle_count - 1].x { return none }
+  if shape.inner[0].x >= shape.inner[handle_count - 1].x { return none }
 
   (inner, outer) = (follow(shape.inner), follow(shape.outer))
   rungs = List.filled_by(inner.size, at => Rung { inner: inner[at], outer: outer[at] })

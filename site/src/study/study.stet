@@ -32,6 +32,19 @@ pub data Study {
   pins: Pins = pins.centred,
 }
 
+// Hangs another load, as far from the others as a few good places allow.
+pub fn Study.with_new_load(self) -> Study {
+  if @loads.size == max_loads { return self }
+
+  places: List<Place> = [500, 630, 370, 720, 280, 565, 435]
+  roomiest = places.min_by(place => -(@loads.map(load => (load.place - place).abs()).min() else 0))
+  Study { ..self, loads: @loads + [Load { place: roomiest else 500, kilonewtons: 10 }] }
+}
+
+pub fn Study.without_load(self, index: Int) -> Study {
+  Study { ..self, loads: @loads[..index] + @loads[index + 1..] }
+}
+
 // The first and the last joint that a pin may go to, which keeps the three in order.
 pub fn Study.pin_range(self, index: Int) -> (Int, Int) {
   joints = joints_of(@pins, @stone_count)

@@ -1,0 +1,153 @@
+// The controls for the shape, the stones and the loads.
+import icons { Icon }
+import ../bench
+import ../drawing/hand
+import ../drawing/sheet
+import ../geometry/curve { follow }
+import ../geometry/vec { nearest_int }
+import ../study/pins
+import ../study/presets { Preset }
+import ../study/study { Material, Study, max_load_kilonewtons, max_loads, max_stones, min_stones }
+
+live plan = bench.current.study
+
+pub view ShapeControls() {
+  centimetres = nearest_int(@plan.shape.thickness() / 10.0)
+
+  <section>
+    <h2>"Shape"</h2>
+    <div class="presets">
+      for preset in Preset.all { <PresetButton preset={preset}/> }
+    </div>
+    <Slider
+      label="Thickness"
+      shown="{centimetres} cm"
+      amount={centimetres}
+      low={10}
+      high={120}
+      on.slide={set_thickness(value)}
+    />
+    <label>
+      <input
+        type="checkbox"
+        role="switch"
+        checked={hand.mirrors}
+        on.change={hand.set_mirrors(checked)}
+      />
+      "Drag both sides at once"
+    </label>
+  </section>
+}
+
+view PresetButton(preset: Preset) {
+  live shape = preset.shape()
+  live outline = sheet.points(follow(@shape.inner) + follow(@shape.outer).reversed())
+
+  <button
+    class="plain"
+    aria-pressed={@plan.shape == @shape}
+    on.click={bench.change(Study { ..@plan, shape: @shape, pins: pins.centred })}
+  >
+    <svg viewBox="-420 -460 840 480" aria-hidden="true"><polygon points={@outline}/></svg>
+    {preset.label}
+  </button>
+}
+
+// This scales the shape as it was when the slide began, so that rounding doesn't build up.
+fn set_thickness(centimetres: Int) {
+  shape = bench.committed.shape.with_thickness(F64(centimetres * 10))
+  bench.preview(Study { ..@plan, shape })
+}
+
+pub view StoneControls() {
+  <section>
+    <h2>"Stones"</h2>
+    <Slider
+      label="Number of stones"
+      shown="{@plan.stone_count}"
+      amount={@plan.stone_count}
+      low={min_stones}
+      high={max_stones}
+      on.slide={bench.preview(Study { ..@plan, stone_count: value })}
+    />
+    <Slider
+      label="Friction coefficient"
+      shown={(F64(@plan.friction) / 100.0).to_fixed(2)}
+      amount={@plan.friction}
+      low={5}
+      high={100}
+      on.slide={bench.preview(Study { ..@plan, friction: value })}
+    />
+    <select
+      aria-label="Material"
+      value={@plan.material}
+      on.change={bench.change(Study { ..@plan, material: value })}
+    >
+      for material in Material.all {
+        <option value={material.name}>
+          "{material.label}, {material.kilonewtons_per_cubic_metre} kN/m³"
+        </option>
+      }
+    </select>
+  </section>
+}
+
+pub view LoadControls() {
+  <section tabindex="-1">
+    <header>
+      <h2>"Loads"</h2>
+      <button
+        class="small"
+        disabled={@plan.loads.size == max_loads}
+        on.click={bench.change(@plan.with_new_load())}
+      >
+        <Icon name={icons.plus}/>"Hang a load"
+      </button>
+    </header>
+    if @plan.loads.is_empty() { <p class="hint">"The arch carries only its own weight."</p> }
+    for index, load in @plan.loads key index {
+      <div class="load">
+        <Slider
+          label="Load {index + 1}"
+          shown="{load.kilonewtons} kN"
+          amount={load.kilonewtons}
+          low={1}
+          high={max_load_kilonewtons}
+          on.slide={set_load(index, value)}
+        />
+        <button
+          class="ghost icon small"
+          aria-label="Remove load {index + 1}"
+          on.click={bench.change(@plan.without_load(index))}
+        >
+          <Icon name={icons.x}/>
+        </button>
+      </div>
+    }
+  </section>
+}
+
+fn set_load(index: Int, kilonewtons: Int) {
+  var changed = copy @plan
+  changed.loads[index].kilonewtons = kilonewtons
+  bench.preview(changed)
+}
+
+// The drawing follows the thumb, and the whole slide is one step to undo.
+view Slider(label: Str, shown: Str, amount: Int, low: Int, high: Int, on.slide: Int) {
+  <label class="slider">
+    <span>{label}</span>
+    <b>{shown}</b>
+    <input
+      type="range"
+      aria-label={label}
+      aria-valuetext={shown}
+      min={low}
+      max={high}
+      value={amount}
+      on.input={on.slide(value)}
+      on.change={bench.commit()}
+      on.pointerup={bench.commit()}
+    />
+  </label>
+}
