@@ -3,6 +3,7 @@ import ./bench
 import ./drawing/elevation { Elevation }
 import ./drawing/forces { ForcePolygon }
 import ./panels/controls { LoadControls, ShapeControls, StoneControls }
+import ./panels/finder { Finder }
 import ./panels/results { Banner, Figures }
 import ./panels/toolbar { Toolbar }
 
@@ -30,6 +31,7 @@ view Page() {
         <Figures/>
       </section>
       <div class="side answers">
+        <Finder/>
         <section>
           <h2>"Force polygon"</h2>
           <ForcePolygon/>

@@ -2,6 +2,7 @@
 //
 // A drag or a slide is one edit: it's previewed many times, and then committed or canceled.
 import extra/undo { History }
+import ./search/search { Goal, Outcome }
 import ./study/analysis { Analysis, analyse }
 import ./study/presets
 import ./study/study { Study }
@@ -11,6 +12,11 @@ pub var current: Analysis = analyse(presets.opening) else panic("the opening arc
 // Whether the latest preview was turned down, because nothing could be built to its shape.
 pub var is_blocked = false
 
+// What came of the latest search. It's forgotten as soon as the study changes.
+pub var report: Outcome? = none
+pub var goal = Goal.safest
+pub var keeps_searching = false
+
 var before_edit: Study? = none
 var history = History<Study>.new()
 
@@ -19,9 +25,14 @@ pub live committed = @before_edit else @current.study
 pub live can_undo = @history.can_undo()
 pub live can_redo = @history.can_redo()
 
-pub fn preview(plan: Study) {
+pub fn begin() {
   if @before_edit is none { @before_edit = @current.study }
+}
+
+pub fn preview(plan: Study) {
+  begin()
   @is_blocked = not show(plan)
+  if @keeps_searching and not @is_blocked { show_best_line() }
 }
 
 pub fn commit() {
@@ -55,9 +66,29 @@ pub fn step_forward() {
   if @history.redo(edit plan) { show(plan) }
 }
 
+pub fn search_for(wanted: Goal) {
+  @goal = wanted
+  commit()
+  begin()
+  show_best_line()
+  commit()
+}
+
+pub fn set_keeps_searching(is_on: Bool) {
+  @keeps_searching = is_on
+  if is_on { search_for(@goal) }
+}
+
+fn show_best_line() {
+  outcome = search.search(@current.masonry.arch, @current.study.pins, @goal)
+  show(Study { ..@current.study, pins: outcome.trial().pins })
+  @report = outcome
+}
+
 // Returns false, and changes nothing, if the study can't be built.
 fn show(plan: Study) -> ignorable Bool {
   if plan == @current.study { return true }
   @current = analyse(plan) else return false
+  @report = none
   true
 }

@@ -22,3 +22,6 @@
 .slider span { grid-area: 1 / 1 }
 .slider input { grid-column: 1 / -1; width: 100% }
 .load { display: grid; grid-template-columns: 1fr auto; gap: 8px; align-items: center }
+
+.goals { display: grid; grid-template-columns: 1fr 1fr; gap: 6px }
+.goals .primary { grid-column: 1 / -1 }

@@ -33,7 +33,7 @@ pub fn press(event: PointerEvent) {
   reach = max(pixels * sheet.millimetres_per_pixel(event.width), least_reach_millimetres)
   grip = grips.grip_at(bench.current, from, reach) else return
   @drag = Drag { pointer: event.id, grip, from, start: bench.current }
-  bench.preview(bench.current.study)
+  bench.begin()
 }
 
 pub fn move(event: PointerEvent) {
@@ -41,6 +41,7 @@ pub fn move(event: PointerEvent) {
   if now.pointer != event.id { return }
 
   by = sheet.point_at(event.x, event.y, event.width) - now.from
+  take_over(now.grip)
   bench.preview(grips.dragged(now.start, now.grip, by, @mirrors))
 }
 
@@ -69,5 +70,11 @@ pub fn nudge(grip: Grip, event: KeyEvent) {
   }
 
   event.prevent_default()
+  take_over(grip)
   bench.change(grips.nudged(bench.current, grip, steps, @mirrors))
+}
+
+// Someone who moves a pin wants their own line, so the search has to let go of it.
+fn take_over(grip: Grip) {
+  if grip is :pin(_) { bench.set_keeps_searching(false) }
 }

@@ -5,7 +5,6 @@ import ../drawing/hand
 import ../drawing/sheet
 import ../geometry/curve { follow }
 import ../geometry/vec { nearest_int }
-import ../study/pins
 import ../study/presets { Preset }
 import ../study/study { Material, Study, max_load_kilonewtons, max_loads, max_stones, min_stones }
 
@@ -46,7 +45,7 @@ view PresetButton(preset: Preset) {
   <button
     class="plain"
     aria-pressed={@plan.shape == @shape}
-    on.click={bench.change(Study { ..@plan, shape: @shape, pins: pins.centred })}
+    on.click={bench.change(Study { ..@plan, shape: @shape, pins: preset.pins() })}
   >
     <svg viewBox="-420 -460 840 480" aria-hidden="true"><polygon points={@outline}/></svg>
     {preset.label}

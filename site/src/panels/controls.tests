@@ -1,5 +1,5 @@
 import test_tabs { css, open_tab }
-import ../steps { drag, figure, findings, headline, is_about }
+import ../steps { figure, findings, headline, is_about }
 
 with test_tabs
 
@@ -45,6 +45,8 @@ test "loads are hung up to the limit, weighed and removed one at a time" {
 test "a flat arch's centred points are in a row, which gives no line until one is moved" {
   tab = open_tab("/")
   tab.click("Flat")
+  expect headline(tab) == "This line fits"
+  tab.click("Centre the points")
   expect headline(tab) == "These points give no line" and tab.is_visible("No line, so no polygon")
   for _ in 0..20 { tab.press_in("Point B", "up") }
   expect headline(tab) == "This line fits"

@@ -10,9 +10,14 @@ pub view Banner() {
   <div class="banner" role="status">
     <Icon name={if shown.trial.is_accepted() { icons.circle_check } else { icons.circle_alert }}/>
     <div>
-      <h2>{words.headline(shown)}</h2>
-      <p class="findings">{words.findings(shown)}</p>
-      <p class="meaning">{words.meaning(shown)}</p>
+      <h2>{words.headline(shown, bench.report)}</h2>
+      <p>
+        if bench.report is some(report) {
+          <span class="origin">"{words.origin(report, bench.goal)} "</span>
+        }
+        <span class="findings">{words.findings(shown)}</span>
+      </p>
+      <p class="meaning">{words.meaning(shown, bench.report)}</p>
     </div>
   </div>
 }

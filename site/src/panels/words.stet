@@ -1,4 +1,5 @@
 // How results are put into words.
+import ../search/search { Goal, Outcome, is_at_ceiling }
 import ../study/analysis { Analysis }
 import ../study/reading { Reading }
 
@@ -29,9 +30,24 @@ pub fn joint_names(joints: [Int]) -> Text {
   if parts.is_empty() { "{noun} {last}" } else { "{noun} {parts.join(", ")} and {last}" }
 }
 
-pub fn headline(shown: Analysis) -> Text {
+pub fn headline(shown: Analysis, report: Outcome?) -> Text {
+  if report is some(:no_line(_)) { return "No line found" }
   if shown.trial.verdict is none { return "These points give no line" }
   if shown.trial.is_accepted() { "This line fits" } else { "This line doesn’t fit" }
+}
+
+// Where the line came from, if it was a search.
+pub fn origin(report: Outcome, goal: Goal) -> Text {
+  :found(trial) = report else return "This is the search’s nearest miss."
+  if goal == :most_thrust and is_at_ceiling(trial) {
+    return "The search stops at a thrust of ten times the weight, and more may fit."
+  }
+
+  match goal {
+    :safest => "This is the safest line found."
+    :least_thrust => "This line has the least thrust found."
+    :most_thrust => "This line has the most thrust found."
+  }
 }
 
 // What the line does at the joints.
@@ -58,7 +74,11 @@ fn sentence(opening: Str, readings: [Reading], applies: fn(Reading) -> Bool) -> 
 }
 
 // What that does and doesn't say about the arch.
-pub fn meaning(shown: Analysis) -> Text {
+pub fn meaning(shown: Analysis, report: Outcome?) -> Text {
+  if report is some(:no_line(_)) {
+    return "A failed search doesn’t show that the arch must fall. Try another shape, thickness or load."
+  }
+
   if shown.trial.verdict is none { return "Move one of them out of the row." }
   if shown.trial.is_accepted() {
     return "So the arch can stand, as long as its abutments hold."

@@ -5,13 +5,19 @@ import ../study/reading { Reading, most_used, read_joints }
 import ./propose { Aim, max_thrust, propose }
 
 pub table Goal | label: Str {
-  safest       | "Safest line"
+  safest       | "Find the safest line"
   least_thrust | "Least thrust"
   most_thrust  | "Most thrust"
 }
 
 // There's no case for "the arch falls", since a search that fails hasn't shown that.
 pub type Outcome = found(Trial) | no_line(nearest: Trial)
+
+pub fn Outcome.trial(self) -> Trial {
+  match self {
+    :found(trial) | :no_line(trial) => trial
+  }
+}
 
 // An extreme line grazes its limits, so rounding can put it outside. These leave more and more
 // room.

@@ -1,6 +1,7 @@
 // Arches to start from.
 import ../geometry/compass
 import ../geometry/ring { Shape }
+import ./pins { Pin, Pins, centred }
 import ./study { Load, Study }
 
 pub table Preset | label: Str {
@@ -25,6 +26,16 @@ pub fn Preset.shape(self) -> Shape {
     :flat => compass.flat(2400.0, 750.0, 2000.0)
     :rampant => compass.ramped(compass.circular(3600.0, 520.0, 60.0, -1500.0), 28)
   }
+}
+
+// The middles of a flat arch's joints are in a row, so its pins have to start elsewhere.
+pub fn Preset.pins(self) -> Pins {
+  if self != :flat { return centred }
+  [
+    Pin { ..centred[0], across: 200 },
+    Pin { ..centred[1], across: 700 },
+    Pin { ..centred[2], across: 200 },
+  ]
 }
 
 // The page opens on a puzzle: this line escapes, though there's another that fits.

@@ -1,0 +1,58 @@
+import test_tabs { css, open_tab }
+import ../steps { drag, figure, findings, headline, is_about }
+
+with test_tabs
+
+test "the search solves the opening puzzle, as one step however often it's asked" {
+  tab = open_tab("/")
+  tab.click("Find the safest line")
+  tab.click("Find the safest line")
+  expect headline(tab) == "This line fits" and tab.is_visible("This is the safest line found.")
+  expect findings(tab) == "It stays inside all 16 joints and within the friction limit."
+
+  tab.click("Undo")
+  expect headline(tab) == "This line doesn’t fit" and tab.is_disabled("Undo")
+  expect tab.count(css(".origin")) == 0
+}
+
+test "the least and the most thrust are those of a separate linear program, and open hinges" {
+  tab = open_tab("/")
+  tab.click("Least thrust")
+  expect is_about(figure(tab, "Thrust"), 30.18) and tab.count(css(".elevation .crack")) == 3
+  tab.click("Most thrust")
+  expect is_about(figure(tab, "Thrust"), 38.47) and tab.count(css(".elevation .crack")) == 3
+  expect headline(tab) == "This line fits"
+    and tab.is_visible("This line has the most thrust found.")
+}
+
+test "a flat arch has no greatest thrust, and the page says where the search stopped" {
+  tab = open_tab("/")
+  tab.click("Flat")
+  tab.click("Most thrust")
+  expect tab.is_visible("The search stops at a thrust of ten times the weight, and more may fit.")
+}
+
+test "a failed search finds no line, doesn't condemn the arch, and is forgotten at a change" {
+  tab = open_tab("/")
+  tab.type(each("Thickness", "Friction coefficient"), "20")
+  tab.click(each("Find the safest line", "Least thrust", "Most thrust"))
+  expect headline(tab) == "No line found"
+  expect tab.has_text(css(".meaning"), "doesn’t show that the arch must fall")
+
+  tab.click("Hang a load")
+  expect headline(tab) == "This line doesn’t fit"
+}
+
+test "the search can follow each change, until a point is moved by hand" {
+  tab = open_tab("/")
+  tab.click("Search again at every change")
+  expect headline(tab) == "This line fits"
+  drag(tab, (-1.191, 1.8), (1.191, 1.8))
+  expect tab.is_visible("This is the safest line found.")
+  tab.type("Load 1", "150")
+  expect headline(tab) == "No line found"
+
+  tab.press_in("Point B", "up")
+  expect not tab.is_checked("Search again at every change")
+  expect headline(tab) == "This line doesn’t fit"
+}
