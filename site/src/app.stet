@@ -4,6 +4,7 @@ import ./drawing/elevation { Elevation }
 import ./drawing/forces { ForcePolygon }
 import ./panels/controls { LoadControls, ShapeControls, StoneControls }
 import ./panels/finder { Finder }
+import ./panels/joints { JointTable }
 import ./panels/results { Banner, Figures }
 import ./panels/toolbar { Toolbar }
 
@@ -45,6 +46,7 @@ view Page() {
         <StoneControls/>
         <LoadControls/>
       </div>
+      <JointTable/>
     </main>
   </div>
 }

@@ -8,8 +8,11 @@ pub fn findings(tab: BrowserTab) -> Text { tab.texts(css(".findings")).join("") 
 // The number under a label, without its unit.
 pub fn figure(tab: BrowserTab, label: Str) -> F64 {
   at = tab.texts(css(".figures dt")).find(label) else panic("there's no such figure")
-  text = tab.texts(css(".figures dd"))[at]
-  text.replace(" kN", "").replace("%", "").to_float() else panic("the figure isn't a number")
+  amount(tab.texts(css(".figures dd"))[at])
+}
+
+pub fn amount(text: Str) -> F64 {
+  text.cut(' ').0.replace("%", "").to_float() else panic("the figure isn't a number")
 }
 
 pub fn number(tab: BrowserTab, selector: Str, attribute: Str) -> F64 {

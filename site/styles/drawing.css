@@ -56,3 +56,12 @@ svg polyline { fill: none; stroke-linecap: round; stroke-linejoin: round }
 .movable .unit { font-size: 9px; font-weight: 400 }
 svg .prompt { fill: var(--ink); font-size: 15px }
 svg .prompt.blocked { fill: var(--escapes); font-weight: 600 }
+
+/* The joint that's being looked at */
+.joint-numbers text { font-size: 11px; text-anchor: middle; dominant-baseline: central }
+.joint-numbers text, .readout { stroke: var(--paper); stroke-width: 4; stroke-linejoin: round; paint-order: stroke }
+svg .readout { fill: var(--ink); font-size: 16px }
+.inspected-bed { stroke: var(--ink); stroke-width: 3 }
+.force-arrow { stroke: var(--ink); stroke-width: 2 }
+.inspected-bed, .force-arrow { pointer-events: none }
+.ray.inspected { stroke: var(--ink); stroke-width: 3 }

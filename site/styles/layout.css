@@ -13,10 +13,11 @@ h1, h2, h3 { font-family: var(--font-heading) }
 
 .bench { display: grid; grid-template: "choices board answers" auto "choices joints answers" 1fr / clamp(262px, 19vw, 310px) minmax(0, 1fr) clamp(260px, 21vw, 360px); gap: 14px; align-items: start }
 .side { display: grid; gap: 14px; align-items: start }
-.side > section { display: grid; grid-template-columns: minmax(0, 1fr); gap: 10px; padding: 12px 14px 14px; background: var(--paper); border: 1px solid var(--rule); border-radius: 10px }
-.side h2 { margin: 0; font-size: 1.15rem }
+.side > section, .joints { display: grid; grid-template-columns: minmax(0, 1fr); gap: 10px; padding: 12px 14px 14px; background: var(--paper); border: 1px solid var(--rule); border-radius: 10px }
+.side h2, .joints h2 { margin: 0; font-size: 1.15rem }
 .hint { margin: 0; font-size: 0.86rem; color: var(--pencil) }
 .side header { display: flex; align-items: center; justify-content: space-between }
 .board { grid-area: board }
 .choices { grid-area: choices }
 .answers { grid-area: answers }
+.joints { grid-area: joints }

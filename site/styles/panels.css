@@ -25,3 +25,6 @@
 
 .goals { display: grid; grid-template-columns: 1fr 1fr; gap: 6px }
 .goals .primary { grid-column: 1 / -1 }
+
+.joints td { height: 2.1rem; padding-block: 0; white-space: nowrap }
+.joints tr.inspected { --row-background: var(--desk) }

@@ -1,10 +1,11 @@
 // The main drawing.
 import ../bench
 import ./hand
+import ./inspector { InspectedJoint }
 import ./marks { ThrustLine }
 import ./movables { Handles, HungLoads, Pins }
 import ./sheet
-import ./stonework { Backdrop, Stonework }
+import ./stonework { Backdrop, JointNumbers, Stonework }
 
 pub view Elevation() {
   <svg
@@ -16,13 +17,16 @@ pub view Elevation() {
     on.pointerdown={hand.press(event)}
     on.pointermove={hand.move(event)}
     on.pointerup={hand.release(event)}
+    on.pointerleave={if not event.touch { inspector.look_at(none) }}
     on.pointercancel={hand.abandon(event)}
   >
     <Backdrop/>
     <Stonework built={bench.current.masonry}/>
     <HungLoads shown={bench.current}/>
     <Handles shown={bench.current}/>
+    <JointNumbers built={bench.current.masonry}/>
     <ThrustLine shown={bench.current}/>
+    <InspectedJoint/>
     <Pins shown={bench.current}/>
     <text
       class="prompt"

@@ -1,6 +1,7 @@
 // The drawing of the force polygon.
 import ../bench
 import ../panels/words
+import ./inspector
 import ./polygon { Polygon }
 
 pub view ForcePolygon() {
@@ -36,6 +37,7 @@ view Rays(drawn: Polygon) {
       class="ray"
       class.escaping={state.escapes}
       class.sliding={state.slides}
+      class.inspected={inspector.reading?.joint == joint}
       data-joint={joint}
       x1={pole.x}
       y1={pole.y}

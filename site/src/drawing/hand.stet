@@ -4,16 +4,19 @@ import ../geometry/vec { Vec }
 import ../statics/arch { Point }
 import ../study/analysis { Analysis }
 import ./grips { Grip }
+import ./inspector
 import ./sheet
 
 const mouse_reach_pixels = 18.0
 const finger_reach_pixels = 28.0
+const wobble_pixels = 3.0
 const least_reach_millimetres = 260.0
 
 // Each move is worked out from where the drag began, so that rounding doesn't build up.
 data Drag { pointer: Int, grip: Grip, from: Vec, start: Analysis }
 
 var drag: Drag? = none
+var has_moved = false
 pub var mirrors = true
 
 // Anything else that ends the edit, such as Undo or Escape, ends the drag too.
@@ -29,18 +32,27 @@ pub fn press(event: PointerEvent) {
   @drag = none
   bench.commit()
   from = sheet.point_at(event.x, event.y, event.width)
+  inspector.look_near(from)
   pixels = if event.touch { finger_reach_pixels } else { mouse_reach_pixels }
   reach = max(pixels * sheet.millimetres_per_pixel(event.width), least_reach_millimetres)
   grip = grips.grip_at(bench.current, from, reach) else return
   @drag = Drag { pointer: event.id, grip, from, start: bench.current }
+  @has_moved = false
   bench.begin()
 }
 
 pub fn move(event: PointerEvent) {
-  now = @ongoing else return
+  point = sheet.point_at(event.x, event.y, event.width)
+  now = @ongoing else return inspector.look_near(point)
   if now.pointer != event.id { return }
 
-  by = sheet.point_at(event.x, event.y, event.width) - now.from
+  // A click or a tap often wobbles, and shouldn't change the arch.
+  by = point - now.from
+  slack = wobble_pixels * sheet.millimetres_per_pixel(event.width)
+  if not @has_moved and by.length() < slack { return }
+
+  @has_moved = true
+  inspector.look_at(none)
   take_over(now.grip)
   bench.preview(grips.dragged(now.start, now.grip, by, @mirrors))
 }

@@ -19,9 +19,10 @@ test "dragging the three points solves the opening puzzle, and each drag is one 
   expect headline(tab) == "This line fits"
 }
 
-test "a press that moves nothing leaves nothing to undo" {
+test "a click, even one that wobbles, leaves nothing to undo" {
   tab = open_tab("/")
   tab.click("Point B")
+  drag(tab, (2.86, 1.65), (2.87, 1.66))
   expect tab.is_disabled("Undo")
 }
 

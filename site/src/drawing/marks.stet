@@ -57,6 +57,13 @@ view Crossing(bed: Rung, joint: Reading) {
   />
   if joint.hinge is some(face) {
     pivot = sheet.place(outlines.crack(bed, face)[1])
-    <circle class="hinge" data-joint={joint.joint} cx={pivot.x} cy={pivot.y} r="6"/>
+    <circle
+      class="hinge"
+      class.overrun={joint.escapes}
+      data-joint={joint.joint}
+      cx={pivot.x}
+      cy={pivot.y}
+      r="6"
+    />
   }
 }

@@ -35,3 +35,10 @@ pub fn slip_arrow(joint: Rung, force: Vec, side: F64) -> List<Vec> {
   middle = joint.middle() + away * 75.0
   [middle - along * 170.0, middle + along * 170.0, middle + along * 60.0 + away * 75.0]
 }
+
+// An arrow through a point, which shows a direction and not a size.
+pub fn arrow(through: Vec, direction: Vec) -> List<Vec> {
+  half = direction.with_length(650.0)
+  (tip, barb) = (through + half, half.with_length(140.0))
+  [through - half, tip, tip - barb.turned(0.4), tip, tip - barb.turned(-0.4)]
+}

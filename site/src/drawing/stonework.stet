@@ -35,3 +35,13 @@ pub view Stonework(built: Masonry) {
     <polygon class="stone tint-{index * 7 % 11 % 3}" points={sheet.points(stone.outline)}/>
   }
 }
+
+pub view JointNumbers(built: Masonry) {
+  <g class="joint-numbers" aria-hidden="true">
+    for joint in 0..=built.stones.size {
+      bed = built.bed(joint)
+      at = sheet.place(bed.outer + (bed.outer - bed.inner).with_length(115.0))
+      <text x={at.x} y={at.y}>"{joint}"</text>
+    }
+  </g>
+}

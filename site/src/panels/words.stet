@@ -86,3 +86,22 @@ pub fn meaning(shown: Analysis, report: Outcome?) -> Text {
 
   "Another line may still fit. Drag A, B and C, or search for one."
 }
+
+pub fn joint_state(joint: Reading) -> Text {
+  if joint.bearing is none { return "pulled apart" }
+
+  var parts: List<Text> = [if joint.escapes { "escapes" } else { "inside" }]
+  if joint.slides { parts.push("slides") }
+  if joint.hinge is some(face) { parts.push("{face.name} hinge") }
+  parts.join(", ")
+}
+
+pub fn joint_summary(joint: Reading) -> Text {
+  "Joint {joint.joint}: {kilonewtons(joint.force.length())}, {joint_state(joint)}"
+}
+
+// An escape is rounded up, so that it never reads as nothing.
+pub fn clearance(millimetres: F64) -> Text {
+  if millimetres < 0.0 { return "{(-millimetres).ceil().to_fixed(0)} mm outside" }
+  "{millimetres.to_fixed(0)} mm"
+}

@@ -1,0 +1,38 @@
+// The joint that's being looked at, which stands out in the arch, the polygon and the table.
+import ../bench
+import ../geometry/vec { Vec }
+import ../panels/words
+import ./grips { nearest_of }
+import ./outlines
+import ./sheet
+
+const reach_millimetres = 500.0
+
+var chosen: Int? = none
+
+pub live reading = bench.current.readings.first_where(it => it.joint == @chosen)
+
+pub fn look_at(joint: Int?) { @chosen = joint }
+
+pub fn look_near(point: Vec) {
+  built = bench.current.masonry
+  joint = nearest_of(0, built.stones.size, at => built.bed(at).distance_to(point, 0.0, 1.0))
+  is_near = built.bed(joint).distance_to(point, 0.0, 1.0) <= reach_millimetres
+  @chosen = if is_near { joint } else { none }
+}
+
+pub view InspectedJoint() {
+  shown = @reading else return
+  bed = bench.current.masonry.bed(shown.joint)
+
+  <polyline class="inspected-bed" points={sheet.points([bed.inner, bed.outer])}/>
+  if shown.bearing is some(bearing) {
+    <polyline
+      class="force-arrow"
+      points={sheet.points(outlines.arrow(bearing.point, shown.force))}
+    />
+  }
+  <text class="readout" x={sheet.left + 18.0} y={sheet.top + 30.0}>
+    {words.joint_summary(shown)}
+  </text>
+}

@@ -1,0 +1,38 @@
+import test_tabs { css, open_tab }
+import ../steps { amount, is_about, point }
+
+with test_tabs
+
+test "the table has the working for each joint" {
+  tab = open_tab("/")
+  expect tab.texts(css("tr[data-joint='0'] td"))
+    == ["0", "0.0 kN", "87.5 kN", "300 mm", "62%", "inside"]
+
+  // Six stones of 9.12 kN and the 20 kN load lie to the left of joint 6.
+  // The true circle gives 74.74 kN and 76.6 mm, and the page's is set out to whole millimetres.
+  cells = tab.texts(css("tr[data-joint='6'] td"))
+  expect is_about(amount(cells[1]), 74.74, within: 0.1)
+    and is_about(amount(cells[3]), 76.6, within: 1.0)
+  expect [cells[2], cells[4], cells[5]] == ["31.3 kN", "14%", "inside"]
+
+  expect tab.texts(css("tr[data-joint='3'] td"))[3..]
+    == ["5 mm outside", "21%", "escapes, inner hinge"]
+}
+
+test "pointing at a joint picks out its ray and its row" {
+  tab = open_tab("/")
+  point(tab, -1.05, 3.2)
+  expect tab.is_visible("Joint 6: 31.3 kN, inside")
+  expect tab.attribute(css(".ray.inspected"), "data-joint") == "6"
+  expect tab.attribute(css("tr.inspected"), "data-joint") == "6"
+  point(tab, 0.0, 0.5)
+  expect tab.count(css(".inspected")) == 0
+}
+
+test "a joint that's cut away while it's being looked at is let go" {
+  tab = open_tab("/")
+  point(tab, 3.4, 0.7)
+  expect tab.count(css(".readout")) == 1
+  tab.press_in("Number of stones", "home")
+  expect tab.count(css(".readout")) == 0 and tab.count(css(".elevation .stone")) == 3
+}
