@@ -1,4 +1,6 @@
 import widgets/shortcuts
+import widgets/toasts
+import ./sharing
 import ./bench
 import ./drawing/elevation { Elevation }
 import ./drawing/forces { ForcePolygon }
@@ -10,6 +12,8 @@ import ./panels/toolbar { Toolbar }
 
 view Page() {
   var listener = shortcuts.Listener()
+
+  task open_link { sharing.open_link() }
 
   <div
     class="page"
@@ -48,5 +52,6 @@ view Page() {
       </div>
       <JointTable/>
     </main>
+    <toasts.ToastList/>
   </div>
 }

@@ -1,13 +1,18 @@
 // The study that's on the bench, and its history.
 //
 // A drag or a slide is one edit: it's previewed many times, and then committed or canceled.
+import storage
 import extra/undo { History }
 import ./search/search { Goal, Outcome }
 import ./study/analysis { Analysis, analyse }
 import ./study/presets
 import ./study/study { Study }
 
-pub var current: Analysis = analyse(presets.opening) else panic("the opening arch can't be built")
+// Each tab has a bench of its own, and the latest edit in any of them is the one that's kept.
+live saved = storage.slot("study", presets.opening)
+
+pub var current: Analysis =
+  analyse(@saved.value) else analyse(presets.opening) else panic("the opening arch can't be built")
 
 // Whether the latest preview was turned down, because nothing could be built to its shape.
 pub var is_blocked = false
@@ -38,7 +43,10 @@ pub fn preview(plan: Study) {
 pub fn commit() {
   before = @before_edit.take() else return
   @is_blocked = false
-  if before != @current.study { @history.record(before) }
+  if before != @current.study {
+    @history.record(before)
+    save()
+  }
 }
 
 pub fn cancel() {
@@ -57,13 +65,19 @@ pub fn change(plan: Study) {
 pub fn step_back() {
   commit()
   var plan = copy @current.study
-  if @history.undo(edit plan) { show(plan) }
+  if @history.undo(edit plan) {
+    show(plan)
+    save()
+  }
 }
 
 pub fn step_forward() {
   commit()
   var plan = copy @current.study
-  if @history.redo(edit plan) { show(plan) }
+  if @history.redo(edit plan) {
+    show(plan)
+    save()
+  }
 }
 
 pub fn search_for(wanted: Goal) {
@@ -84,6 +98,8 @@ fn show_best_line() {
   show(Study { ..@current.study, pins: outcome.trial().pins })
   @report = outcome
 }
+
+fn save() { @saved.set(@current.study) }
 
 // Returns false, and changes nothing, if the study can't be built.
 fn show(plan: Study) -> ignorable Bool {

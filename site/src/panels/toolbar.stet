@@ -2,6 +2,8 @@
 import icons { Icon }
 import widgets/shortcuts { Command }
 import ../bench
+import ../sharing
+import ../study/presets
 
 pub type Order = undo | redo | cancel
 
@@ -19,6 +21,11 @@ pub fn carry_out(order: Order) {
   }
 }
 
+fn start_over() {
+  bench.set_keeps_searching(false)
+  bench.change(presets.opening)
+}
+
 pub view Toolbar() {
   <div class="toolbar">
     <button class="ghost" disabled={not bench.can_undo} on.click={carry_out(:undo)}>
@@ -26,6 +33,12 @@ pub view Toolbar() {
     </button>
     <button class="ghost" disabled={not bench.can_redo} on.click={carry_out(:redo)}>
       <Icon name={icons.redo_2}/>"Redo"
+    </button>
+    <button class="ghost" on.click={start_over()}>
+      <Icon name={icons.rotate_ccw}/>"Start over"
+    </button>
+    <button class="ghost" on.click={sharing.copy_link()}>
+      <Icon name={icons.link}/>"Copy link"
     </button>
   </div>
 }

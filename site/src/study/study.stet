@@ -1,4 +1,5 @@
 // All that a person chooses. Everything else on the page is worked out from a Study.
+import json { Json }
 import ../geometry/curve { Curve, crown, handle_count }
 import ../geometry/ring { Face, Shape, max_height, max_reach }
 import ../statics/arch { Friction, Point }
@@ -31,6 +32,8 @@ pub data Study {
   loads: Loads = [],
   pins: Pins = pins.centred,
 }
+
+pub Study is Json
 
 // Hangs another load, as far from the others as a few good places allow.
 pub fn Study.with_new_load(self) -> Study {
