@@ -6,6 +6,7 @@ import ./drawing/elevation { Elevation }
 import ./drawing/forces { ForcePolygon }
 import ./panels/controls { LoadControls, ShapeControls, StoneControls }
 import ./panels/finder { Finder }
+import ./panels/help { Legend }
 import ./panels/joints { JointTable }
 import ./panels/results { Banner, Figures }
 import ./panels/toolbar { Toolbar }
@@ -31,6 +32,7 @@ view Page() {
     </header>
     <main class="bench">
       <section class="board" aria-label="Drawing">
+        <Legend/>
         <Elevation/>
         <Banner/>
         <Figures/>

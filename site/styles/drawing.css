@@ -29,6 +29,7 @@ svg polyline { fill: none; stroke-linecap: round; stroke-linejoin: round }
 .slip polyline { stroke: var(--slides); stroke-width: 2.4 }
 .crack { fill: var(--paper); stroke: var(--ink); stroke-width: 1.2; stroke-linejoin: round }
 .hinge { fill: var(--paper); stroke: var(--ink); stroke-width: 2.4 }
+.hinge.overrun { stroke: var(--escapes) }
 
 /* The force polygon */
 .forces { display: block; width: 100%; max-width: 360px; margin: 0 auto }

@@ -9,7 +9,7 @@ h1, h2, h3 { font-family: var(--font-heading) }
 .masthead h1 { margin: 0; font-size: 1.55rem; font-weight: 600; color: var(--ink) }
 .masthead p { margin: 0; color: var(--pencil) }
 
-.board { overflow: hidden; background: var(--paper); border: 1px solid var(--rule); border-radius: 10px }
+.board { position: relative; overflow: hidden; background: var(--paper); border: 1px solid var(--rule); border-radius: 10px }
 
 .bench { display: grid; grid-template: "choices board answers" auto "choices joints answers" 1fr / clamp(262px, 19vw, 310px) minmax(0, 1fr) clamp(260px, 21vw, 360px); gap: 14px; align-items: start }
 .side { display: grid; gap: 14px; align-items: start }

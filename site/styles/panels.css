@@ -28,3 +28,10 @@
 
 .joints td { height: 2.1rem; padding-block: 0; white-space: nowrap }
 .joints tr.inspected { --row-background: var(--desk) }
+
+.legend { position: absolute; top: 10px; right: 14px; display: grid; gap: 1px 10px; margin: 0; padding: 0; list-style: none; font-size: 0.8rem; color: var(--pencil); pointer-events: none }
+.legend li { display: flex; align-items: center; gap: 4px; margin: 0 }
+.legend svg { width: 17px; height: 17px }
+
+dialog.help { width: min(44rem, 100vw - 24px); max-width: none }
+.help header { display: flex; align-items: center; justify-content: space-between }

@@ -11,7 +11,7 @@ test "dragging the three points solves the opening puzzle, and each drag is one 
   drag(tab, (3.3, 0.0), (3.6, 0.0))
   drag(tab, (0.345, 3.282), (0.35, 3.35))
   expect place_of(tab, "Point C") == "translate(360 0)"
-  expect headline(tab) == "This line fits" and tab.count(css(".escape")) == 0
+  expect headline(tab) == "This line fits" and tab.count(css(".elevation .escape")) == 0
 
   for _ in 0..3 { tab.click("Undo") }
   expect tab.is_disabled("Undo") and figure(tab, "Thrust") == 30.4

@@ -31,9 +31,15 @@ pub fn Shape.thickness(self) -> F64 {
 pub fn Shape.with_thickness(self, thickness: F64) -> Shape {
   factor = thickness / @thickness()
   pairs = List.filled_by(handle_count, index => @pair(index))
+  inner = pairs.map(pair => pair.middle().toward(pair.inner, factor))
+  outer = pairs.map(pair => pair.middle().toward(pair.outer, factor))
+
+  // A sloping springing grows downward, so the arch is lifted to keep that on the sheet.
+  var lift = Vec(0.0, 0.0)
+  for handle in inner + outer { lift.y = max(lift.y, -handle.y) }
   Shape {
-    inner: pairs.map(pair => pair.middle().toward(pair.inner, factor).rounded()),
-    outer: pairs.map(pair => pair.middle().toward(pair.outer, factor).rounded()),
+    inner: inner.map(handle => (handle + lift).rounded()),
+    outer: outer.map(handle => (handle + lift).rounded()),
   }
 }
 

@@ -21,8 +21,8 @@ pub fn Preset.shape(self) -> Shape {
     :segmental => compass.circular(4200.0, 500.0, 50.0, -1600.0)
     :pointed => compass.pointed(4000.0, 550.0, 1500.0)
     :basket => compass.elliptical(3200.0, 2000.0, 650.0, 700.0)
-    :catenary => compass.catenary(3000.0, 1500.0, 280.0)
-    :horseshoe => compass.circular(2500.0, 550.0, 112.0, 1200.0)
+    :catenary => compass.catenary(2850.0, 1550.0, 280.0)
+    :horseshoe => compass.circular(2600.0, 480.0, 106.0, 900.0)
     :flat => compass.flat(2400.0, 750.0, 2000.0)
     :rampant => compass.ramped(compass.circular(3600.0, 520.0, 60.0, -1500.0), 28)
   }

@@ -13,3 +13,8 @@ test "the opening puzzle isn't solved, and can be" {
   expect not try_pins(built.arch, opening.pins).is_accepted()
   expect search(built.arch, opening.pins, :safest) is :found(_)
 }
+
+test "every preset can be made as thin and as thick as the slider goes" {
+  shape = each(Preset.all).shape().with_thickness(each(100.0, 1200.0))
+  expect build(Study { shape }) is not none
+}

@@ -1,0 +1,66 @@
+// What the marks mean, and how the method works.
+import widgets/dialog
+import widgets/shortcuts
+import ./toolbar
+
+pub view Legend() {
+  <ul class="legend" aria-label="Key to the marks">
+    <Key label="inside"><circle class="crossing" r="3.5"/></Key>
+    <Key label="escapes"><circle class="crossing escape" r="4.6"/></Key>
+    <Key label="hinge"><circle class="hinge" r="5.5"/></Key>
+    <Key label="slides">
+      <g class="slip"><polyline points="-8,-2 8,-2 3,-6"/><polyline points="8,3 -8,3 -3,7"/></g>
+    </Key>
+    <Key label="pulled apart"><polyline class="pulled" points="0,-7 0,7"/></Key>
+  </ul>
+}
+
+view Key(label: Str, children: view()) {
+  <li><svg viewBox="-10 -10 20 20" aria-hidden="true">children()</svg>{label}</li>
+}
+
+pub view Help(on.close) {
+  <dialog.Dialog class="help" aria-label="How it works" on.close={on.close()}>
+    <header><h2>"How it works"</h2><button on.click={on.close()}>"Close"</button></header>
+    <p>
+      "Loose stones can push on each other, but can’t pull. The line of thrust joins the points "
+      "where that push crosses each joint. An arch has many possible lines, and the three points "
+      "A, B and C pick out one. It fits if it stays inside every joint, and never meets one so "
+      "obliquely that the stones would slide."
+    </p>
+    <p>
+      "Where the line reaches a face, the joint can turn there like a hinge, and a crack opens on "
+      "the other face. Many old arches have stood on three hinges for centuries."
+    </p>
+    <h3>"Things to try"</h3>
+    <ul>
+      <li>
+        "Least thrust shows how the arch cracks if its abutments spread, and Most thrust if they close in."
+      </li>
+      <li>
+        "Turn on “Search again at every change”, remove the load and thin the semicircle. How far can you go? Then try the catenary."
+      </li>
+      <li>"Drag a weight along the arch, and find where it does the most harm."</li>
+      <li>"No line is found for the horseshoe. What’s the smallest change that gives it one?"</li>
+    </ul>
+    <h3>"The figures"</h3>
+    <p>
+      "Thrust is the sideways push on each abutment. Thickness used is 0% for a line in the middle "
+      "of every joint, and 100% for one that touches a face. The safest line keeps the larger of "
+      "that and the friction used as low as it can."
+    </p>
+    <h3>"What’s assumed"</h3>
+    <p>
+      "The arch is one metre deep, its stones never crush and its abutments never move. Only the "
+      "joints are checked, so a line may leave the stone between two of them. Near the friction "
+      "limit, a line shows that a balance is possible, and not that the stones will settle into "
+      "it. This is for learning, and isn’t an assessment of a building."
+    </p>
+    <h3>"Keys"</h3>
+    <p>
+      "Tab to a point, a handle or a weight, and move it with the arrows. Shift makes finer steps. "
+      "Up and Down move a point across its joint, and make a weight heavier or lighter."
+    </p>
+    <shortcuts.Sheet commands={toolbar.commands}/>
+  </dialog.Dialog>
+}

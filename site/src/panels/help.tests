@@ -1,0 +1,28 @@
+import test_tabs { open_tab }
+import ../steps { headline }
+
+with test_tabs
+
+test "the help opens by its button or its key, and closes" {
+  tab = open_tab("/")
+  if each(true, false) { tab.click("How it works") } else { tab.press("?") }
+  expect tab.is_visible("Things to try")
+  tab.click("Close")
+  expect not tab.is_visible("Things to try")
+}
+
+test "the experiments that the help suggests come out as it implies" {
+  (shape, centimetres, expected) = each(
+    ("Semicircle", "36", "This line fits"),
+    ("Semicircle", "34", "No line found"),
+    ("Catenary", "10", "This line fits"),
+    ("Horseshoe", "55", "No line found"),
+    ("Horseshoe", "85", "This line fits"),
+  )
+  tab = open_tab("/")
+  tab.click("Search again at every change")
+  tab.click("Remove load 1")
+  tab.click(shape)
+  tab.type("Thickness", centimetres)
+  expect tab.is_visible("{centimetres} cm") and headline(tab) == expected
+}
