@@ -131,8 +131,10 @@ fn is_open_strip(left: Rung, right: Rung) -> Bool {
 fn crosses_itself(outline: [Vec]) -> Bool {
   for later in 2..outline.size {
     (c, d) = (outline[later], outline[(later + 1) % outline.size])
+    (left, right) = (min(c.x, d.x), max(c.x, d.x))
     for earlier in 0..later - 1 {
       (a, b) = (outline[earlier], outline[earlier + 1])
+      if (a.x < left and b.x < left) or (a.x > right and b.x > right) { continue }
       if side(a, b, c) * side(a, b, d) < 0.0 and side(c, d, a) * side(c, d, b) < 0.0 { return true }
     }
   }
