@@ -2,6 +2,7 @@
 @import "./styles/layout.css";
 @import "./styles/drawing.css";
 @import "./styles/panels.css";
+@import "./styles/narrow.css";
 
 @palette { color: #1f56a8; gray: warm }
 

@@ -32,8 +32,8 @@ view Page() {
     </header>
     <main class="bench">
       <section class="board" aria-label="Drawing">
-        <Legend/>
         <Elevation/>
+        <Legend/>
         <Banner/>
         <Figures/>
       </section>

@@ -8,3 +8,15 @@ test "the page opens on an arch whose line escapes" {
   expect tab.count(css(".elevation .crossing")) == 16
   expect tab.count(css(".elevation .escape")) > 0
 }
+
+test "the page fits a phone, a tablet and a laptop" {
+  tab = open_tab("/")
+  tab.resize(each(340, 800, 1150), 800)
+  expect not tab.overflows_horizontally(css("html"))
+  expect not tab.overflows_horizontally(css(".figures"))
+}
+
+test "random use never breaks the page" {
+  set_time_limit(120s)
+  open_tab("/").run_random_steps(80)
+}

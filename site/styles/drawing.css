@@ -13,7 +13,7 @@ svg polyline { fill: none; stroke-linecap: round; stroke-linejoin: round }
 .sandstone { --stone: light-dark(#e8d0a2, #6f5e3f) }
 .granite { --stone: light-dark(#cfced0, #58585d) }
 .stone { fill: var(--stone); stroke: light-dark(#75634a, #171614); stroke-width: 1.2; stroke-linejoin: round }
-.stone.tint-1 { fill: color-mix(in oklab, var(--stone), white 14%) }
+.stone.tint-1 { fill: color-mix(in oklab, var(--stone), light-dark(white, #a89a80) 16%) }
 .stone.tint-2 { fill: color-mix(in oklab, var(--stone), #4b3517 8%) }
 .abutment { fill: url(#courses); stroke: light-dark(#a89c85, #57524a); stroke-linejoin: round }
 .course { fill: light-dark(#e3dccd, #3b3832) }

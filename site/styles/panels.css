@@ -29,9 +29,12 @@
 .joints td { height: 2.1rem; padding-block: 0; white-space: nowrap }
 .joints tr.inspected { --row-background: var(--desk) }
 
-.legend { position: absolute; top: 10px; right: 14px; display: grid; gap: 1px 10px; margin: 0; padding: 0; list-style: none; font-size: 0.8rem; color: var(--pencil); pointer-events: none }
+.legend { display: flex; flex-wrap: wrap; gap: 0 12px; margin: 0; padding: 5px 12px; list-style: none; font-size: 0.8rem; color: var(--pencil) }
 .legend li { display: flex; align-items: center; gap: 4px; margin: 0 }
 .legend svg { width: 17px; height: 17px }
 
 dialog.help { width: min(44rem, 100vw - 24px); max-width: none }
+.help p { margin: 0 0 8px; color: inherit }
+.help h2 { font-size: 1.4rem }
+.help h3 { margin: 14px 0 4px; font-size: 1.1rem }
 .help header { display: flex; align-items: center; justify-content: space-between }

@@ -1,0 +1,35 @@
+@media (max-width: 1240px) {
+  .figures { grid-template-columns: repeat(3, 1fr) }
+}
+
+/* On a tablet, the choices go in a row under the drawing. */
+@media (max-width: 1120px) {
+  .bench { grid-template: "board answers" "choices choices" "joints joints" / minmax(0, 1fr) 264px }
+  .choices { grid-template-columns: repeat(auto-fit, minmax(230px, 1fr)) }
+  .masthead .wide-only { display: none }
+}
+
+/* On a phone, everything is in one column, and the marks are drawn larger. */
+@media (max-width: 760px) {
+  .page { padding: 0 0 24px }
+  .masthead { flex-wrap: wrap; padding: 10px 14px 4px }
+  .bench { display: flex; flex-direction: column; align-items: stretch; gap: 0 }
+  .side, .joints { margin: 12px 12px 0 }
+  .board { display: contents }
+  .elevation, .legend, .figures { background: var(--paper) }
+  .elevation { --knob-size: 1.7 }
+  .legend { gap: 0 8px }
+  .banner { min-height: 10rem }
+  .thrust { stroke-width: 5 }
+  .elevation .crossing.escape { r: 8px }
+  .elevation .hinge { r: 10px; stroke-width: 4 }
+  .elevation .slip polyline { stroke-width: 4 }
+  .joint-numbers text { font-size: 18px }
+  svg .prompt, svg .readout, .elevation .scale-bar text { font-size: 25px }
+}
+
+/* If there's room, the drawing stays in sight while the controls scroll under it. */
+@media (max-width: 760px) and (max-aspect-ratio: 3 / 4) {
+  html { scroll-padding-top: 70vw }
+  .elevation { position: sticky; top: 0; z-index: 5 }
+}
