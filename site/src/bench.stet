@@ -41,8 +41,8 @@ pub fn preview(plan: Study) {
 }
 
 pub fn commit() {
-  before = @before_edit.take() else return
   @is_blocked = false
+  before = @before_edit.take() else return
   if before != @current.study {
     @history.record(before)
     save()
@@ -55,11 +55,13 @@ pub fn cancel() {
   show(before)
 }
 
-// Makes a whole edit at once.
+// Makes a whole edit at once. If it's turned down, that's shown until the next one.
 pub fn change(plan: Study) {
   commit()
   preview(plan)
+  was_blocked = @is_blocked
   commit()
+  @is_blocked = was_blocked
 }
 
 pub fn step_back() {

@@ -53,6 +53,7 @@ svg polyline { fill: none; stroke-linecap: round; stroke-linejoin: round }
 .movable:is(:hover, .held) .handle { fill: var(--pencil) }
 .chain { stroke: var(--iron); stroke-width: 2.2; stroke-dasharray: 4 4 }
 .pin circle { fill: var(--line); stroke: var(--paper); stroke-width: 2 }
+.pin.outside circle { fill: var(--escapes) }
 .movable text { fill: var(--paper); font-weight: 700; text-anchor: middle }
 .movable .unit { font-size: 9px; font-weight: 400 }
 svg .prompt { fill: var(--ink); font-size: 15px }

@@ -83,3 +83,24 @@ test "the arrow keys move points, loads and handles" {
   tab.press_in("Handle 1 of the outer curve", "left")
   expect place_of(tab, "Handle 7 of the outer curve") == "translate(389 0)"
 }
+
+test "a point that's moved outside turns red, and the line still goes through it" {
+  tab = open_tab("/")
+  expect tab.count(css(".pin.outside")) == 0
+  drag(tab, (3.3, 0.0), (3.9, 0.0))
+  expect tab.texts(css(".pin.outside")) == ["C"]
+
+  line = tab.attribute(css(".thrust"), "points") else ""
+  expect line.starts_with("-330.0,0.0 ")
+    and line.contains(" 34.5,-328.2 ")
+    and line.ends_with(" 390.0,0.0")
+}
+
+test "an arrow key that would close the ring up says why it did nothing" {
+  tab = open_tab("/")
+  tab.type("Thickness", "10")
+  for _ in 0..3 { tab.press_in("Handle 4 of the outer curve", "down") }
+  expect tab.is_visible("The curves can’t touch, fold or leave the sheet.")
+  tab.click("Undo")
+  expect tab.count(css(".blocked")) == 0
+}

@@ -47,8 +47,12 @@ pub view HungLoads(shown: Analysis) {
 
 pub view Pins(shown: Analysis) {
   for index, letter in pin_letters key index {
+    // A pin hides its joint's dot, so it takes on the dot's colour.
+    escapes = shown.readings.get(shown.trial.waypoints[index].joint)?.escapes else false
     <Movable grip={:pin(index)} at={grips.position(shown, :pin(index))} label="Point {letter}">
-      <g class="pin"><circle class="knob" r="12"/><text y="4.5">{letter}</text></g>
+      <g class="pin" class.outside={escapes}>
+        <circle class="knob" r="12"/><text y="4.5">{letter}</text>
+      </g>
     </Movable>
   }
 }

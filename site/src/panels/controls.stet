@@ -147,6 +147,7 @@ view Slider(label: Str, shown: Str, amount: Int, low: Int, high: Int, on.slide: 
       on.input={on.slide(value)}
       on.change={bench.commit()}
       on.pointerup={bench.commit()}
+      on.pointercancel={bench.commit()}
     />
   </label>
 }

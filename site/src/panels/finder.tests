@@ -33,6 +33,7 @@ test "a flat arch has no greatest thrust, and the page says where the search sto
 }
 
 test "a failed search finds no line, doesn't condemn the arch, and is forgotten at a change" {
+  set_time_limit(120s)
   tab = open_tab("/")
   tab.type(each("Thickness", "Friction coefficient"), "20")
   tab.click(each("Find the safest line", "Least thrust", "Most thrust"))

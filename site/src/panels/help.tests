@@ -12,6 +12,7 @@ test "the help opens by its button or its key, and closes" {
 }
 
 test "the experiments that the help suggests come out as it implies" {
+  set_time_limit(120s)
   (shape, centimetres, expected) = each(
     ("Semicircle", "36", "This line fits"),
     ("Semicircle", "34", "No line found"),

@@ -3,7 +3,10 @@ import ../search/search { Goal, Outcome, is_at_ceiling }
 import ../study/analysis { Analysis }
 import ../study/reading { Reading }
 
-pub fn kilonewtons(newtons: F64) -> Text { "{(newtons / 1000.0).to_fixed(1)} kN" }
+pub fn kilonewtons(newtons: F64) -> Text {
+  if newtons.abs() < 50.0 { return "0.0 kN" }  // Otherwise a tiny pull would read as "-0.0".
+  "{(newtons / 1000.0).to_fixed(1)} kN"
+}
 
 // This rounds up, so that a line that's just over a limit never reads as 100%.
 pub fn percent_used(fraction: F64) -> Text {

@@ -1,3 +1,4 @@
+expect kilonewtons(-20.0) == "0.0 kN"
 expect joint_names([4]) == "joint 4"
 expect joint_names([4, 5]) == "joints 4 and 5"
 expect joint_names([4, 5, 6]) == "joints 4–6"
