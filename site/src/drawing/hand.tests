@@ -89,6 +89,7 @@ test "a point that's moved outside turns red, and the line still goes through it
   expect tab.count(css(".pin.outside")) == 0
   drag(tab, (3.3, 0.0), (3.9, 0.0))
   expect tab.texts(css(".pin.outside")) == ["C"]
+  expect tab.count(css(".overshoot[points='360.0,0.0 390.0,0.0']")) == 1
 
   line = tab.attribute(css(".thrust"), "points") else ""
   expect line.starts_with("-330.0,0.0 ")

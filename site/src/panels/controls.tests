@@ -25,6 +25,7 @@ test "with less friction, the joints that need more are marked as sliding" {
   // Joints 0, 5 and 15 need 0.37, 0.37 and 0.41, and no other needs more than 0.28.
   tab.type("Friction coefficient", "30")
   expect findings(tab).contains("It slides at joints 0, 5 and 15.")
+  expect tab.texts(css("tr[data-joint='5'] .over")) == ["inside, slides"]
   expect tab.count(css(".elevation .slip")) == 3 and tab.count(css(".slip[data-joint='5']")) == 1
 }
 
@@ -35,6 +36,7 @@ test "loads are hung up to the limit, weighed and removed one at a time" {
 
   tab.type("Load 2", "55")
   tab.click("Remove load 1")
+  expect tab.texts(css(".weight text:not(.unit)")) == ["55", "10", "10", "10", "10"]
   expect tab.value("Load 1") == "55" and is_about(figure(tab, "Total weight"), 231.85)
 
   for _ in 0..5 { tab.click("Remove load 1") }
@@ -69,4 +71,16 @@ test "a whole slide is one step to undo" {
   expect tab.count(css(".elevation .stone")) > 30
   tab.click("Undo")
   expect tab.value("Number of stones") == "15" and tab.is_disabled("Undo")
+}
+
+test "sliding the thickness down and back again leaves the shape as it was" {
+  tab = open_tab("/")
+  thumb = tab.bounding_box("Thickness").width * 0.458
+  tab.point_at("Thickness", thumb, 8.0)
+  tab.pointer_down()
+  tab.point_at("Thickness", 1.0, 8.0)
+  expect tab.is_visible("10 cm")
+  tab.point_at("Thickness", thumb, 8.0)
+  tab.pointer_up()
+  expect tab.attribute("Semicircle", "aria-pressed") == "true"
 }

@@ -57,3 +57,11 @@ test "the search can follow each change, until a point is moved by hand" {
   expect not tab.is_checked("Search again at every change")
   expect headline(tab) == "This line doesn’t fit"
 }
+
+test "a search that follows each change lets go of a point that's dragged" {
+  tab = open_tab("/")
+  tab.click("Search again at every change")
+  drag(tab, (3.5, 0.0), (3.1, 0.0))
+  expect not tab.is_checked("Search again at every change")
+  expect headline(tab) == "This line doesn’t fit"
+}

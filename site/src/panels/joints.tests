@@ -36,3 +36,12 @@ test "a joint that's cut away while it's being looked at is let go" {
   tab.press_in("Number of stones", "home")
   expect tab.count(css(".readout")) == 0 and tab.count(css(".elevation .stone")) == 3
 }
+
+test "pointing at a row draws its force on the arch" {
+  tab = open_tab("/")
+  tab.hover(css("tr[data-joint='0']"))
+
+  // The arrow is 130 units long, and points along (30.4, 82.0) through A.
+  arrow = tab.attribute(css(".force-arrow"), "points") else ""
+  expect arrow.starts_with("-352.6,61.0 -307.4,-61.0 ")
+}
