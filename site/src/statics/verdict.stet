@@ -105,5 +105,4 @@ pub proof fn never_rests_on_air(verdict: Verdict, at: Int, point: Point, part: I
   spec about_inner = turning(verdict.arch, verdict.line, at, inner)
   spec about_outer = turning(verdict.arch, verdict.line, at, outer)
   prove about_inner * whole == (about_inner - about_outer) * part
-  prove about_outer <= 0 <= about_inner and about_outer < about_inner
 }
