@@ -36,7 +36,7 @@ those numbers, and about calls that return. That nothing overflows or panics is 
 **A line is accepted only if it stays inside every joint and within the friction limit.**
 - Proved: a line is accepted exactly when, at every joint, it presses, passes between the corners
   or through one, and needs no more friction than there is. An accepted line never crosses a joint's
-  bed beyond the stone. The verdict is about the same stones and loads that it's kept with.
+  bed beyond the stone. The verdict is always about the stones and loads that the page holds now.
 - Proved: the line passes exactly through its three points, and there's no line just when they're
   in a straight row.
 - Only tested: placing those points from A, B and C, finding the hinges, and everything that's drawn

@@ -25,11 +25,13 @@ pub data Polygon {
 pub fn lay_out(loaded: Arch, reaction: Vec) -> Polygon {
   total = F64(loaded.total_weight())
   above = max(-reaction.y, 0.0)
-  scale = min(box_height / (above + max(total, reaction.y)), box_width / max(reaction.x.abs(), 1.0))
+  depth = above + max(total, reaction.y)
+  scale = min(box_height / depth, box_width / max(reaction.x.abs(), 1.0))
 
   // The load line holds still while the pole moves, until the pole needs more than half the box.
   spare = box_width - max(reaction.x.abs() * scale, box_width / 2.0)
-  start = Vec(box_right - spare / 2.0 + min(reaction.x, 0.0) * scale, box_top + above * scale)
+  top = box_top + (box_height - depth * scale) / 2.0
+  start = Vec(box_right - spare / 2.0 + min(reaction.x, 0.0) * scale, top + above * scale)
   divisions = List.filled_by(loaded.joints.size, joint => {
     start + Vec(0.0, F64(loaded.burden_before(joint).newtons) * scale)
   })

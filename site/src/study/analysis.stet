@@ -23,4 +23,4 @@ pub fn analyse(plan: Study) -> Analysis? {
   Analysis { study: plan, masonry: built, trial, readings }
 }
 
-pub fn Analysis.path(self) -> List<Vec> { reading.path(@trial.verdict else return [], @readings) }
+pub fn Analysis.path(self) -> List<Vec> { reading.path(@trial.verdict else return []) }

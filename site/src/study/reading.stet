@@ -95,17 +95,24 @@ fn point_on(force: Force, x: F64) -> Vec {
   Vec(x, x * ratio(force.upward, force.rightward) - ratio(force.moment, force.rightward))
 }
 
-// The line as it's drawn, through the point where it bears on each joint. In a steep stone the
+// Where a force meets its joint's bed, whether it presses or pulls. It's none if they're parallel.
+fn crossing(judged: Verdict, joint: Int) -> Vec? {
+  (contact, bed) = (judged.contacts[joint], judged.arch.joints[joint])
+  if contact.pressure() == 0 { return none }
+  Vec.at(bed.inner).toward(Vec.at(bed.outer), ratio(contact.on_outer, contact.pressure()))
+}
+
+// The line as it's drawn, through the point where it crosses each joint. In a steep stone the
 // corner can lie beyond a joint, and then it's cut so that the line doesn't double back.
-pub fn path(judged: Verdict, readings: [Reading]) -> List<Vec> {
+pub fn path(judged: Verdict) -> List<Vec> {
   turns = corners(judged)
   var points = List<Vec>()
-  for joint, reading in readings {
-    from = reading.bearing?.point
+  for joint in 0..judged.contacts.size {
+    from = crossing(judged, joint)
     if from is some(point) { points.push(point) }
 
     corner = turns.get(joint) else continue
-    if from is some(a) and readings[joint + 1].bearing?.point is some(b) {
+    if from is some(a) and crossing(judged, joint + 1) is some(b) {
       if (corner.x - a.x) * (b.x - corner.x) < 0.0 { continue }
     }
 
