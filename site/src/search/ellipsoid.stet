@@ -8,6 +8,10 @@ pub fn Triple.new(a: F64, b: F64, c: F64) -> Triple { Triple { a, b, c } }
 
 pub fn Triple.dot(self, other: Triple) -> F64 { @a * other.a + @b * other.b + @c * other.c }
 
+pub fn Triple.cross(self, other: Triple) -> Triple {
+  Triple(@b * other.c - @c * other.b, @c * other.a - @a * other.c, @a * other.b - @b * other.a)
+}
+
 // It's kept as three radii and not as a matrix, so that rounding can't turn it inside out.
 pub type Ellipsoid { pub readonly centre: Triple, radii: List<Triple> }
 

@@ -1,9 +1,12 @@
+import json
 import ../geometry/compass { circular }
 import ../statics/samples { gable }
 import ../study/masonry { build }
 import ../study/pins { Pin, centred }
 import ../study/study { Loads, Study }
 import ../statics/arch { Friction }
+import ../study/assorted { random_study }
+import ./model { least_used, thrust_range }
 
 fn arch_of(plan: Study) -> Arch { build(plan)?.arch else panic("the shape is sound") }
 
@@ -84,5 +87,90 @@ test "no line on a grid of pins beats the search" (
         expect cost(best, goal) <= cost(trial, goal) + max(0.02 * cost(trial, goal).abs(), 0.01)
       }
     }
+  }
+}
+
+// A small brick arch with 150 kN on its left springing. With a pin on that springing, rounding once
+// threw the safest line out of the ring.
+const heavy_footed = `{"shape":{"inner":[{"x":-614,"y":269},{"x":-556,"y":510},{"x":-328,"y":692},{"x":0,"y":759},{"x":328,"y":692},{"x":556,"y":510},{"x":614,"y":269}],"outer":[{"x":-765,"y":253},{"x":-692,"y":576},{"x":-409,"y":821},{"x":0,"y":911},{"x":409,"y":821},{"x":692,"y":576},{"x":765,"y":253}]},"stone_count":25,"material":"brick","friction":60,"loads":[{"place":0,"kilonewtons":150}],"pins":[{"place":0,"across":681},{"place":500,"across":326},{"place":1000,"across":362}]}`
+
+test "a heavy load on a springing doesn't hide a line from any goal" {
+  plan = json.decode<Study>(heavy_footed)
+  loaded = arch_of(plan)
+  expect not try_pins(loaded, plan.pins).is_accepted()
+  expect Goal.all.all(goal => search(loaded, plan.pins, goal) is :found(_))
+
+  // A separate linear program gave 96.4%.
+  expect (least_used(loaded) else 0.0).is_near(0.964, 0.001)
+  expect cost(search(loaded, plan.pins, :safest).trial(), :safest) < 0.97
+}
+
+// The lines for which the model leaves this much of every limit don't "only just fit".
+const comfortable = 0.98
+
+fn is_comfortable(plan: Study) -> Bool {
+  thrust_range(build(plan)?.arch else return false, comfortable) is not none
+}
+
+// The same ring, as thin as it can be while a line still fits comfortably.
+fn thinnest(plan: Study) -> Study {
+  var best = plan, low = 0.0, high = plan.shape.thickness()
+  for _ in 0..9 {
+    middle = (low + high) / 2.0
+    thinner = Study { ..plan, shape: plan.shape.with_thickness(middle) }
+    if is_comfortable(thinner) { (best, high) = (thinner, middle) } else { low = middle }
+  }
+
+  best
+}
+
+fn most_slippery(plan: Study) -> Study {
+  loaded = arch_of(plan)
+  frictions: List<Friction> = List.filled_by(96, at => 5 + at)
+  at = frictions.partition_point(
+    it => thrust_range(Arch { ..loaded, friction: it }, comfortable) is none
+  )
+  Study { ..plan, friction: frictions[at] }
+}
+
+test "every goal finds a line if one uses 98% of its limits, however the ring is bent" (seed: u32) {
+  plan = random_study(seed)
+  if not is_comfortable(plan) { return }
+
+  for tight in [plan, thinnest(plan), most_slippery(plan)] {
+    loaded = arch_of(tight)
+    expect Goal.all.all(goal => search(loaded, centred, goal) is :found(_))
+  }
+}
+
+// Each of these was missed when the pins stayed at the springings, or were moved from just there.
+const hard_seeds: List<Int> = [957, 2619, 3385, 7925, 8391, 92903, 135565]
+
+fn seeds() -> List<Int> { List.filled_by(200, seed => seed) + hard_seeds }
+
+test "the safest line is within a point of the model's, and none is found where it has none" {
+  set_time_limit(120s)
+  for seed in seeds() {
+    loaded = arch_of(random_study(seed))
+    outcome = search(loaded, centred, :safest)
+    if least_used(loaded) is some(best) {
+      expect outcome is :found(_)
+      expect cost(outcome.trial(), :safest).is_near(best, 0.01)
+    } else {
+      expect outcome is :no_line(_)
+    }
+  }
+}
+
+test "the extreme thrusts are as far out as the model's at 97% of the limits, and not past 100%" {
+  set_time_limit(120s)
+  for seed in 0..200 {
+    loaded = arch_of(random_study(seed))
+    inner = thrust_range(loaded, 0.97) else continue
+    outer = thrust_range(loaded, 1.0) else panic("more room holds more lines")
+    least = search(loaded, centred, :least_thrust).trial()
+    most = search(loaded, centred, :most_thrust).trial()
+    expect outer.0 - 0.01 <= cost(least, :least_thrust) <= inner.0
+    expect is_at_ceiling(most) or inner.1 <= -cost(most, :most_thrust) <= outer.1 + 0.01
   }
 }

@@ -41,7 +41,7 @@ pub fn joints_of(pins: Pins, stone_count: Int) -> List<Int> {
   [nearest[0].clamp(0, middle - 1), middle, nearest[2].clamp(middle + 1, stone_count)]
 }
 
-fn waypoint_at(arch: Arch, joint: Int, across: Across) -> Waypoint {
+pub fn waypoint_at(arch: Arch, joint: Int, across: Across) -> Waypoint {
   (inner, outer) = (arch.joints[joint].inner, arch.joints[joint].outer)
   point = Point { x: between(inner.x, outer.x, across), y: between(inner.y, outer.y, across) }
   Waypoint { joint, point }

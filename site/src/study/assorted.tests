@@ -1,0 +1,51 @@
+// Studies for the tests to try.
+import random { Rng }
+import ../geometry/curve { handle_count }
+import ../geometry/ring { Face, Ring, Shape }
+import ../geometry/vec { Vec }
+import ./pins { whole }
+import ./presets { Preset }
+import ./study { Load, Material, Study, max_load_kilonewtons, max_loads, max_stones, min_stones }
+
+// Any preset, from a sixth of its size up, at any thickness and with some handles dragged. Small
+// rings and loads on a springing come often, since they're the hardest to search.
+pub fn random_study(seed: Int) -> Study {
+  var rng = random.new(seed)
+  Study {
+    shape: random_shape(edit rng),
+    stone_count: min_stones + rng.below(max_stones - min_stones + 1),
+    material: Material.all[rng.below(Material.all.size)],
+    friction: 5 + max(rng.below(96), rng.below(96)),
+    loads: List.filled_by(rng.below(1 + rng.below(max_loads + 1)), _ => random_load(edit rng)),
+  }
+}
+
+fn random_shape(edit rng: Rng) -> Shape {
+  loop {
+    preset = Preset.all[rng.below(Preset.all.size)]
+    thick = preset.shape().with_thickness(F64(100 + rng.below(1101)))
+    size = min(1.0, 1.0 / 6.0 + 1.2 * rng.float())
+    var plan = Study { shape: scaled(thick, size) }
+    for _ in 0..rng.below(6) {
+      by = Vec(rng.float() - 0.5, rng.float() - 0.5) * (900.0 * size)
+      faces: List<Face> = if rng.below(2) == 0 { Face.all } else { [Face.all[rng.below(2)]] }
+      plan = plan.reshaped(faces, rng.below(handle_count), by.rounded(), rng.below(2) == 0)
+    }
+
+    if Ring.from_shape(plan.shape) is not none { return plan.shape }
+  }
+}
+
+fn scaled(shape: Shape, size: F64) -> Shape {
+  Shape {
+    inner: shape.inner.map(point => (Vec.at(point) * size).rounded()),
+    outer: shape.outer.map(point => (Vec.at(point) * size).rounded()),
+  }
+}
+
+fn random_load(edit rng: Rng) -> Load {
+  Load {
+    place: if rng.below(3) == 0 { rng.below(2) * whole } else { rng.below(whole + 1) },
+    kilonewtons: 1 + rng.below(max_load_kilonewtons),
+  }
+}
