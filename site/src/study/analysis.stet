@@ -12,11 +12,22 @@ pub type Analysis {
   pub readonly trial: Trial,
   pub readonly readings: List<Reading>,
 }
+  // Each part is what the one before it gives, so none can be left over from an earlier study.
+  claim identical(build(@study), some(@masonry))
+  claim @trial == try_pins(@masonry.arch, @study.pins) and @trial.pins == @study.pins
+  claim if @trial.verdict is some(judged) {
+    identical(@readings, read_joints(judged))
+  } else {
+    @readings.is_empty()
+  }
   // The verdict is always about the arch as it is now.
   claim if @trial.verdict is some(judged) { judged.arch == @masonry.arch }
 
 // This is none if nothing could be built to the study's shape.
 pub fn analyse(plan: Study) -> Analysis? {
+  claim (result is none) == (build(plan) is none)
+  claim if result is some(made) { made.study == plan }
+
   built = try build(plan)
   trial = try_pins(built.arch, plan.pins)
   readings = trial.verdict.map(read_joints) else []

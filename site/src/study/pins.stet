@@ -27,21 +27,47 @@ pub const centred: Pins = [
 
 pub fn Pin.on_joint(joint: Int, stone_count: Int, across: Int) -> Pin {
   require 0 <= joint <= stone_count and stone_count > 0
+  claim if stone_count <= whole / 2 { is_nearest(joint, result, stone_count) }
+  claim if min_across <= across <= max_across { result.across == across }
 
   Pin { place: joint * whole / stone_count, across: across.clamp(min_across, max_across) }
+}
+
+// No other joint is nearer to the pin's place.
+pub spec fn is_nearest(joint: Int, pin: Pin, stone_count: Int) -> Bool {
+  -whole < 2 * (joint * whole - pin.place * stone_count) <= whole
 }
 
 // The pins' joints. Where two would share one, they're moved apart.
 pub fn joints_of(pins: Pins, stone_count: Int) -> List<Int> {
   require stone_count >= 2
   claim result.size == 3 and 0 <= result[0] < result[1] < result[2] <= stone_count
+  claim every wanted: List<Int> {
+    if wanted.size == 3
+        and wanted[0] < wanted[1] < wanted[2]
+        and every at, pin in pins { is_nearest(wanted[at], pin, stone_count) } {
+      result == wanted
+    }
+  }
 
   nearest = pins.map(pin => (pin.place * stone_count + whole / 2) / whole)
   middle = nearest[1].clamp(1, stone_count - 1)
   [nearest[0].clamp(0, middle - 1), middle, nearest[2].clamp(middle + 1, stone_count)]
 }
 
+// The waypoint is `across` thousandths of the way over its joint, to the nearest millimetre.
+pub spec fn lies_across(arch: Arch, waypoint: Waypoint, across: Int) -> Bool {
+  if not (0 <= waypoint.joint < arch.joints.size) { return false }
+
+  (inner, outer) = (arch.joints[waypoint.joint].inner, arch.joints[waypoint.joint].outer)
+  x_error = (waypoint.point.x - inner.x) * whole - (outer.x - inner.x) * across
+  y_error = (waypoint.point.y - inner.y) * whole - (outer.y - inner.y) * across
+  2 * x_error.abs() <= whole and 2 * y_error.abs() <= whole
+}
+
 pub fn waypoint_at(arch: Arch, joint: Int, across: Across) -> Waypoint {
+  claim result.joint == joint and lies_across(arch, result, across)
+
   (inner, outer) = (arch.joints[joint].inner, arch.joints[joint].outer)
   point = Point { x: between(inner.x, outer.x, across), y: between(inner.y, outer.y, across) }
   Waypoint { joint, point }
@@ -66,6 +92,9 @@ pub type Trial {
 
 pub fn try_pins(arch: Arch, pins: Pins) -> Trial {
   require arch.stones.size >= 2
+  claim result.pins == pins
+  claim result.waypoints.map(waypoint => waypoint.joint) == joints_of(pins, arch.stones.size)
+  claim every at, pin in pins { lies_across(arch, result.waypoints[at], pin.across) }
   claim if result.verdict is some(judged) { judged.arch == arch }
 
   joints = joints_of(pins, arch.stones.size)
@@ -79,4 +108,8 @@ pub fn try_pins(arch: Arch, pins: Pins) -> Trial {
   }
 }
 
-pub fn Trial.is_accepted(self) -> Bool { @verdict?.is_accepted else false }
+pub fn Trial.is_accepted(self) -> Bool {
+  claim result == (@verdict is some(judged) and judged.is_accepted)
+
+  @verdict?.is_accepted else false
+}
