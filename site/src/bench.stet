@@ -3,22 +3,26 @@
 // A drag or a slide is one edit: it's previewed many times, and then committed or canceled.
 import storage
 import extra/undo { History }
-import ./search/search { Goal, Outcome }
-import ./study/analysis { Analysis, analyse }
+import ./search/search { Goal }
+import ./search/showing { Showing }
+import ./study/analysis { analyse }
 import ./study/presets
 import ./study/study { Study }
 
 // Each tab has a bench of its own, and the latest edit in any of them is the one that's kept.
 live saved = storage.slot("study", presets.opening)
 
-pub var current: Analysis =
+var shown = Showing(
   analyse(@saved.value) else analyse(presets.opening) else panic("the opening arch can't be built")
+)
+
+pub live current = @shown.analysis
 
 // Whether the latest preview was turned down, because nothing could be built to its shape.
 pub var is_blocked = false
 
 // What came of the latest search. It's forgotten as soon as the study changes.
-pub var report: Outcome? = none
+pub live report = @shown.report
 pub var goal = Goal.safest
 pub var keeps_searching = false
 
@@ -95,18 +99,13 @@ pub fn set_keeps_searching(is_on: Bool) {
   if is_on { search_for(@goal) }
 }
 
-fn show_best_line() {
-  outcome = search.search(@current.masonry.arch, @current.study.pins, @goal)
-  show(Study { ..@current.study, pins: outcome.trial().pins })
-  @report = outcome
-}
+fn show_best_line() { @shown = @shown.searched(@goal) }
 
 fn save() { @saved.set(@current.study) }
 
 // Returns false, and changes nothing, if the study can't be built.
 fn show(plan: Study) -> ignorable Bool {
   if plan == @current.study { return true }
-  @current = analyse(plan) else return false
-  @report = none
+  @shown = Showing(analyse(plan) else return false)
   true
 }

@@ -65,3 +65,12 @@ test "a search that follows each change lets go of a point that's dragged" {
   expect not tab.is_checked("Search again at every change")
   expect headline(tab) == "This line doesn’t fit"
 }
+
+test "a search's report goes when its line is undone, and doesn't come back with it" {
+  tab = open_tab("/")
+  tab.click("Most thrust")
+  tab.click("Undo")
+  tab.click("Redo")
+  expect headline(tab) == "This line fits" and tab.count(css(".origin")) == 0
+  expect is_about(figure(tab, "Thrust"), 38.47)
+}

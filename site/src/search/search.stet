@@ -31,6 +31,9 @@ pub fn search(loaded: Arch, current: Pins, goal: Goal) -> Outcome {
 
   claim if result is :no_line(nearest) { not nearest.is_accepted() }
 
+  // The line can be worked out again from its pins, which are all that a study keeps.
+  claim result.trial() == try_pins(loaded, result.trial().pins)
+
   // Someone who already has a line that fits is never told that none was found.
   claim if try_pins(loaded, current).is_accepted() { result is :found(_) }
 

@@ -1,7 +1,7 @@
 // A study with all that follows from it, so that no two parts of the page can disagree.
 import ../geometry/vec { Vec }
 import ./masonry { Masonry, build }
-import ./pins { Trial, try_pins }
+import ./pins { Pins, Trial, try_pins }
 import ./reading { Reading, read_joints }
 import ./study { Study }
 
@@ -28,7 +28,19 @@ pub fn analyse(plan: Study) -> Analysis? {
   claim (result is none) == (build(plan) is none)
   claim if result is some(made) { made.study == plan }
 
-  built = try build(plan)
+  analysis_of(plan, try build(plan))
+}
+
+// The same stones and loads, with the line through other pins.
+pub fn Analysis.with_pins(self, moved: Pins) -> Analysis {
+  claim result.study == Study { ..@study, pins: moved } and identical(result.masonry, @masonry)
+
+  analysis_of(Study { ..@study, pins: moved }, @masonry)
+}
+
+fn analysis_of(plan: Study, built: Masonry) -> Analysis {
+  proved require identical(build(plan), some(built))
+
   trial = try_pins(built.arch, plan.pins)
   readings = trial.verdict.map(read_joints) else []
   Analysis { study: plan, masonry: built, trial, readings }
