@@ -1,5 +1,7 @@
+import json
 import test_tabs { css, open_tab }
 import ../steps { drag, figure, findings, headline, is_about }
+import ../study/assorted { heavy_footed }
 
 with test_tabs
 
@@ -73,4 +75,18 @@ test "a search's report goes when its line is undone, and doesn't come back with
   tab.click("Redo")
   expect headline(tab) == "This line fits" and tab.count(css(".origin")) == 0
   expect is_about(figure(tab, "Thrust"), 38.47)
+}
+
+test "each goal finds a line beside a heavy load, and a reload shows that same line" {
+  set_time_limit(120s)
+  tab = open_tab("/")
+  tab.store(:local, "study", json.encode(heavy_footed))
+  tab.reload()
+  expect headline(tab) == "This line doesn’t fit" and tab.count(css(".elevation .stone")) == 25
+
+  tab.click(each("Find the safest line", "Least thrust", "Most thrust"))
+  expect headline(tab) == "This line fits" and tab.has_text(css(".origin"), "found.")
+  line = tab.attribute(css(".thrust"), "points")
+  tab.reload()
+  expect headline(tab) == "This line fits" and tab.attribute(css(".thrust"), "points") == line
 }

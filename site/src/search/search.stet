@@ -37,15 +37,36 @@ pub fn search(loaded: Arch, current: Pins, goal: Goal) -> Outcome {
   // Someone who already has a line that fits is never told that none was found.
   claim if try_pins(loaded, current).is_accepted() { result is :found(_) }
 
+  // The goal decides which line is found, and never whether one is.
+  claim (result is :found(_)) == (try_pins(loaded, current).is_accepted() or finds_safest(loaded))
+
   var best = try_pins(loaded, current)
-  for aim in aims(goal) {
-    trial = try_pins(loaded, propose(loaded, aim) else continue)
+  if try_aim(loaded, :least_used) is some(safest) and is_better(safest, best, goal) {
+    best = safest
+  }
+
+  if not best.is_accepted() { return :no_line(best) }
+
+  for aim in bolder_aims(goal) {
+    trial = try_aim(loaded, aim) else continue
     is_done = trial.is_accepted()
     if is_better(trial, best, goal) { best = trial }
     if is_done { break }
   }
 
-  if best.is_accepted() { :found(best) } else { :no_line(best) }
+  :found(best)
+}
+
+spec fn finds_safest(loaded: Arch) -> Bool {
+  require loaded.stones.size >= 2
+
+  try_aim(loaded, :least_used) is some(trial) and trial.is_accepted()
+}
+
+fn try_aim(loaded: Arch, aim: Aim) -> Trial? {
+  require loaded.stones.size >= 2
+
+  try_pins(loaded, try propose(loaded, aim))
 }
 
 // Whether a line pushes about as hard as the search will look, so that harder ones may fit too.
@@ -54,15 +75,13 @@ pub fn is_at_ceiling(trial: Trial) -> Bool {
   read_joints(judged)[0].force.x >= 0.95 * max_thrust * F64(judged.arch.total_weight())
 }
 
-// What to try for a goal, from the boldest to the most careful.
-fn aims(goal: Goal) -> List<Aim> {
-  bold: List<Aim> = match goal {
+// What to try for a goal once a line is known to fit, from the boldest to the most careful.
+fn bolder_aims(goal: Goal) -> List<Aim> {
+  match goal {
     :safest => []
     :least_thrust => allowances.map(allowance => Aim.least_thrust(allowance))
     :most_thrust => allowances.map(allowance => Aim.most_thrust(allowance))
   }
-
-  bold + [Aim.least_used]
 }
 
 fn is_better(trial: Trial, other: Trial, goal: Goal) -> Bool {

@@ -1,11 +1,10 @@
-import json
 import ../geometry/compass { circular }
 import ../statics/samples { gable }
 import ../study/masonry { build }
 import ../study/pins { Pin, centred }
 import ../study/study { Loads, Study }
 import ../statics/arch { Friction }
-import ../study/assorted { random_study }
+import ../study/assorted { heavy_footed, random_study }
 import ./model { least_used, thrust_range }
 
 fn arch_of(plan: Study) -> Arch { build(plan)?.arch else panic("the shape is sound") }
@@ -90,19 +89,14 @@ test "no line on a grid of pins beats the search" (
   }
 }
 
-// A small brick arch with 150 kN on its left springing. With a pin on that springing, rounding once
-// threw the safest line out of the ring.
-const heavy_footed = `{"shape":{"inner":[{"x":-614,"y":269},{"x":-556,"y":510},{"x":-328,"y":692},{"x":0,"y":759},{"x":328,"y":692},{"x":556,"y":510},{"x":614,"y":269}],"outer":[{"x":-765,"y":253},{"x":-692,"y":576},{"x":-409,"y":821},{"x":0,"y":911},{"x":409,"y":821},{"x":692,"y":576},{"x":765,"y":253}]},"stone_count":25,"material":"brick","friction":60,"loads":[{"place":0,"kilonewtons":150}],"pins":[{"place":0,"across":681},{"place":500,"across":326},{"place":1000,"across":362}]}`
-
 test "a heavy load on a springing doesn't hide a line from any goal" {
-  plan = json.decode<Study>(heavy_footed)
-  loaded = arch_of(plan)
-  expect not try_pins(loaded, plan.pins).is_accepted()
-  expect Goal.all.all(goal => search(loaded, plan.pins, goal) is :found(_))
+  loaded = arch_of(heavy_footed)
+  expect not try_pins(loaded, heavy_footed.pins).is_accepted()
+  expect Goal.all.all(goal => search(loaded, heavy_footed.pins, goal) is :found(_))
 
   // A separate linear program gave 96.4%.
   expect (least_used(loaded) else 0.0).is_near(0.964, 0.001)
-  expect cost(search(loaded, plan.pins, :safest).trial(), :safest) < 0.97
+  expect cost(search(loaded, heavy_footed.pins, :safest).trial(), :safest) < 0.97
 }
 
 // The lines for which the model leaves this much of every limit don't "only just fit".

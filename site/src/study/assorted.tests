@@ -1,11 +1,36 @@
 // Studies for the tests to try.
 import random { Rng }
-import ../geometry/curve { handle_count }
+import ../geometry/curve { Curve, handle_count }
 import ../geometry/ring { Face, Ring, Shape }
 import ../geometry/vec { Vec }
-import ./pins { whole }
+import ./pins { Pin, whole }
 import ./presets { Preset }
 import ./study { Load, Material, Study, max_load_kilonewtons, max_loads, max_stones, min_stones }
+import ../statics/arch
+
+// A small brick arch with 150 kN on its left springing. With a pin on that springing, rounding once
+// threw the safest line out of the ring.
+pub const heavy_footed = Study {
+  shape: Shape {
+    inner: curve([
+      (-614, 269), (-556, 510), (-328, 692), (0, 759), (328, 692), (556, 510), (614, 269),
+    ]),
+    outer: curve([
+      (-765, 253), (-692, 576), (-409, 821), (0, 911), (409, 821), (692, 576), (765, 253),
+    ]),
+  },
+  stone_count: 25,
+  material: :brick,
+  friction: 60,
+  loads: [Load { place: 0, kilonewtons: 150 }],
+  pins: [
+    Pin { place: 0, across: 681 },
+    Pin { place: 500, across: 326 },
+    Pin { place: 1000, across: 362 },
+  ],
+}
+
+pub fn curve(handles: [(Int, Int)]) -> Curve { handles.map(((x, y)) => arch.Point { x, y }) }
 
 // Any preset, from a sixth of its size up, at any thickness and with some handles dragged. Small
 // rings and loads on a springing come often, since they're the hardest to search.
