@@ -91,8 +91,20 @@ pub fn Ring.rung_at(self, place: F64) -> Rung {
   }
 }
 
+// An outline has a rung at each end. The first closes it, and the other is half way round.
+pub spec fn runs_between(outline: [Vec], first: Rung, last: Rung) -> Bool {
+  half = outline.size / 2
+  half >= 2
+    and identical(outline[0], first.inner)
+    and identical(outline[half - 1], last.inner)
+    and identical(outline[half], last.outer)
+    and identical(outline[outline.size - 1], first.outer)
+}
+
 // The outline of the part between two places.
 pub fn Ring.outline_between(self, from: F64, to: F64) -> List<Vec> {
+  claim runs_between(result, @rung_at(from), @rung_at(to))
+
   var part: List<Rung> = [@rung_at(from)]
   for at, place in @places {
     if from < place < to { part.push(@rungs[at]) }

@@ -11,6 +11,8 @@ pub fn Vec.new(x: F64, y: F64) -> Vec { Vec { x, y } }
 pub fn Vec.at(point: Point) -> Vec { Vec(F64(point.x), F64(point.y)) }
 
 pub fn nearest_int(number: F64) -> Int {
+  claim if number.abs() <= 1e9 { (F64(result) - number).abs() <= 0.500001 }
+
   number.round().to_int() else panic("a measurement isn't finite")
 }
 

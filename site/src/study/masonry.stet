@@ -1,5 +1,5 @@
 // Cuts a ring into stones, weighs them and hangs the loads. The arch is taken to be one metre deep.
-import ../geometry/ring { Ring, Rung }
+import ../geometry/ring { Ring, Rung, runs_between }
 import ../geometry/vec { Vec, nearest_int }
 import ../statics/arch { Arch, HungWeight, Joint, Weight }
 import ./pins { Place, whole }
@@ -20,6 +20,35 @@ pub fn build(study: Study) -> Masonry? {
       and built.arch.friction == study.friction
   }
 
+  // The ring is the study's, and each stone is the part between two cuts, weighed as it's drawn.
+  claim identical(result?.ring, Ring.from_shape(study.shape))
+  claim if result is some(built) {
+    every at, stone in built.stones {
+      runs_between(stone.outline, cut_at(built, at), cut_at(built, at + 1))
+        and identical(stone, weigh(stone.outline, study.material))
+    }
+  }
+
+  // The joints that are judged are those same cuts, and each weight acts at its stone's centre.
+  claim if result is some(built) {
+    every at, joint in built.arch.joints {
+      joint.inner == cut_at(built, at).inner.rounded()
+        and joint.outer == cut_at(built, at).outer.rounded()
+    }
+  }
+
+  claim if result is some(built) {
+    every at, weight in built.arch.stones { weight.x == nearest_int(built.stones[at].centre.x) }
+  }
+
+  // Each load acts under its hook, and hangs from the stone that the hook is in.
+  claim if result is some(built) {
+    every at, load in study.loads {
+      built.arch.loads[at].x == nearest_int(hook_at(built.ring, load.place).x)
+        and is_in_stone(load.place, built.arch.loads[at].stone, study.stone_count)
+    }
+  }
+
   band = try Ring.from_shape(study.shape)
   count = study.stone_count
   cuts = List.filled_by(count + 1, at => F64(at) / F64(count))
@@ -33,6 +62,17 @@ pub fn build(study: Study) -> Masonry? {
   }
 
   Masonry { ring: band, stones, arch: loaded }
+}
+
+// The cuts are evenly spaced, from one springing to the other.
+spec fn cut_at(built: Masonry, joint: Int) -> Rung {
+  built.ring.rung_at(F64(joint) / F64(built.stones.size))
+}
+
+// A place that's exactly at a joint is in the stone on its right, if there is one.
+spec fn is_in_stone(place: Place, stone: Int, stone_count: Int) -> Bool {
+  if place == whole { return stone == stone_count - 1 }
+  stone * whole <= place * stone_count < (stone + 1) * whole
 }
 
 pub fn Masonry.bed(self, joint: Int) -> Rung {
