@@ -12,10 +12,10 @@ import ../statics/arch
 // threw the safest line out of the ring.
 pub const heavy_footed = Study {
   shape: Shape {
-    inner: curve([
+    inner: curve_through([
       (-614, 269), (-556, 510), (-328, 692), (0, 759), (328, 692), (556, 510), (614, 269),
     ]),
-    outer: curve([
+    outer: curve_through([
       (-765, 253), (-692, 576), (-409, 821), (0, 911), (409, 821), (692, 576), (765, 253),
     ]),
   },
@@ -30,7 +30,7 @@ pub const heavy_footed = Study {
   ],
 }
 
-pub fn curve(handles: [(Int, Int)]) -> Curve { handles.map(((x, y)) => arch.Point { x, y }) }
+pub fn curve_through(handles: [(Int, Int)]) -> Curve { handles.map(((x, y)) => arch.Point { x, y }) }
 
 // Any preset, from a sixth of its size up, at any thickness and with some handles dragged. Small
 // rings and loads on a springing come often, since they're the hardest to search.

@@ -1,0 +1,50 @@
+// Measures outlines in upright slices, which shares nothing with how the page weighs a stone.
+import ../geometry/vec { Vec }
+
+// The stretches of the vertical at x that are inside an outline, from the lowest up.
+pub fn spans(outline: [Vec], x: F64) -> List<(F64, F64)> {
+  var heights = List<F64>()
+  for at, from in outline {
+    to = outline[(at + 1) % outline.size]
+    if (from.x <= x) != (to.x <= x) {
+      heights.push(from.y + (to.y - from.y) * (x - from.x) / (to.x - from.x))
+    }
+  }
+
+  heights.sort_with((a, b) => a < b)
+  List.filled_by(heights.size / 2, at => (heights[2 * at], heights[2 * at + 1]))
+}
+
+pub fn is_within(outline: [Vec], point: Vec) -> Bool {
+  spans(outline, point.x).any(((low, high)) => low <= point.y <= high)
+}
+
+// An outline's area in square metres, and the x of its centre in millimetres. From one corner to
+// the next its depth changes steadily, so two slices at Gauss's points give both exactly.
+pub fn measure(outline: [Vec]) -> (F64, F64) {
+  var xs = outline.map(corner => corner.x)
+  xs.sort_with((a, b) => a < b)
+
+  var area = 0.0, moment = 0.0
+  for at in 1..xs.size {
+    half = (xs[at] - xs[at - 1]) / 2.0
+    for side in [-1.0, 1.0] {
+      x = xs[at - 1] + half + side * half / 3.0.sqrt()
+      for (low, high) in spans(outline, x) {
+        area += (high - low) * half
+        moment += (high - low) * half * x
+      }
+    }
+  }
+
+  (area / 1e6, moment / area)
+}
+
+test "a notched square has the area and the centre that are worked out by hand" {
+  // A 3 m square, less a 2 m by 1 m notch in its right side.
+  outline = [(0, 0), (3, 0), (3, 1), (1, 1), (1, 2), (3, 2), (3, 3), (0, 3)].map(
+    ((x, y)) => Vec(F64(x), F64(y)) * 1000.0
+  )
+  expect measure(outline).0.is_near(7.0, 1e-9) and measure(outline).1.is_near(9500.0 / 7.0, 1e-6)
+  expect spans(outline, 2000.0) == [(0.0, 1000.0), (2000.0, 3000.0)]
+}
