@@ -12,7 +12,7 @@ import ./study/study { Study }
 // Each tab has a bench of its own, and the latest edit in any of them is the one that's kept.
 live saved = storage.slot("study", presets.opening)
 
-var shown = Showing(
+pub var shown = Showing(
   analyse(@saved.value) else analyse(presets.opening) else panic("the opening arch can't be built")
 )
 

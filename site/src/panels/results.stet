@@ -5,19 +5,19 @@ import ../study/reading { most_used }
 import ./words
 
 pub view Banner() {
-  shown = bench.current
-
   <div class="banner" role="status">
-    <Icon name={if shown.trial.is_accepted() { icons.circle_check } else { icons.circle_alert }}/>
+    <Icon
+      name={if bench.current.trial.is_accepted() { icons.circle_check } else { icons.circle_alert }}
+    />
     <div>
-      <h2>{words.headline(shown, bench.report)}</h2>
+      <h2>{words.headline(bench.shown)}</h2>
       <p>
         if bench.report is some(report) {
           <span class="origin">"{words.origin(report, bench.goal)} "</span>
         }
-        <span class="findings">{words.findings(shown)}</span>
+        <span class="findings">{words.findings(bench.current)}</span>
       </p>
-      <p class="meaning">{words.meaning(shown, bench.report)}</p>
+      <p class="meaning">{words.meaning(bench.shown)}</p>
     </div>
   </div>
 }

@@ -1,5 +1,6 @@
 // How results are put into words.
 import ../search/search { Goal, Outcome, is_at_ceiling }
+import ../search/showing { Showing }
 import ../study/analysis { Analysis }
 import ../study/reading { Reading }
 
@@ -33,10 +34,14 @@ pub fn joint_names(joints: [Int]) -> Text {
   if parts.is_empty() { "{noun} {last}" } else { "{noun} {parts.join(", ")} and {last}" }
 }
 
-pub fn headline(shown: Analysis, report: Outcome?) -> Text {
-  if report is some(:no_line(_)) { return "No line found" }
-  if shown.trial.verdict is none { return "These points give no line" }
-  if shown.trial.is_accepted() { "This line fits" } else { "This line doesn’t fit" }
+pub fn headline(shown: Showing) -> Text {
+  claim (result == "This line fits") == shown.analysis.trial.is_accepted()
+  claim (result == "No line found") == (shown.report is some(:no_line(_)))
+
+  trial = shown.analysis.trial
+  if shown.report is some(:no_line(_)) { return "No line found" }
+  if trial.verdict is none { return "These points give no line" }
+  if trial.is_accepted() { "This line fits" } else { "This line doesn’t fit" }
 }
 
 // Where the line came from, if it was a search.
@@ -76,16 +81,20 @@ fn sentence(opening: Str, readings: [Reading], applies: fn(Reading) -> Bool) -> 
   if joints.is_empty() { "" } else { "{opening} {joint_names(joints)}." }
 }
 
-// What that does and doesn't say about the arch.
-pub fn meaning(shown: Analysis, report: Outcome?) -> Text {
-  if report is some(:no_line(_)) {
-    return "A failed search doesn’t show that the arch must fall. Try another shape, thickness or load."
-  }
+const can_stand = "So the arch can stand, as long as its abutments hold."
 
-  if shown.trial.verdict is none { return "Move one of them out of the row." }
-  if shown.trial.is_accepted() {
-    return "So the arch can stand, as long as its abutments hold."
-  }
+const may_yet_stand =
+  "A failed search doesn’t show that the arch must fall. Try another shape, thickness or load."
+
+// What that does and doesn't say about the arch.
+pub fn meaning(shown: Showing) -> Text {
+  claim (result == can_stand) == shown.analysis.trial.is_accepted()
+  claim if shown.report is some(:no_line(_)) { result == may_yet_stand }
+
+  trial = shown.analysis.trial
+  if shown.report is some(:no_line(_)) { return may_yet_stand }
+  if trial.verdict is none { return "Move one of them out of the row." }
+  if trial.is_accepted() { return can_stand }
 
   "Another line may still fit. Drag A, B and C, or search for one."
 }

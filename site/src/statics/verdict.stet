@@ -1,9 +1,9 @@
 // The judge. Only this file can make a Verdict, so nothing else can accept a line.
-import ./arch { Arch, Point, weight_before }
+import ./arch { Arch, Point, moment_before, weight_before }
 import ./thrust { Force, Line, turning }
 
 // The part of a joint's force that presses it shut, times the joint's length and the line's scale.
-spec fn pressing(arch: Arch, line: Line, at: Int) -> Int {
+pub spec fn pressing(arch: Arch, line: Line, at: Int) -> Int {
   require 0 <= at < arch.joints.size
 
   (inner, outer) = (arch.joints[at].inner, arch.joints[at].outer)
@@ -47,8 +47,23 @@ pub fn Contact.is_inside(self) -> Bool {
   @on_inner >= 0 and @on_outer >= 0 and (@on_inner > 0 or @on_outer > 0)
 }
 
+// The contact has the line's force across this joint, and shares it out correctly.
+spec fn describes(contact: Contact, arch: Arch, line: Line, at: Int) -> Bool {
+  require 0 <= at < arch.joints.size
+
+  (force, push) = (contact.force, line.reaction)
+  force.scale == push.scale
+    and force.rightward == push.rightward
+    and force.upward == push.upward - weight_before(arch, at) * push.scale
+    and force.moment == push.moment - moment_before(arch, at) * push.scale
+    and contact.on_outer == turning(arch, line, at, arch.joints[at].inner)
+    and contact.on_inner + contact.on_outer == pressing(arch, line, at)
+    and contact.shear == shearing(arch, line, at)
+}
+
 fn contact_at(arch: Arch, line: Line, at: Int) -> Contact {
   require 0 <= at < arch.joints.size
+  claim describes(result, arch, line, at)
   claim result.is_inside() == stays_inside(arch, line, at)
   claim result.grips == stays_within_friction(arch, line, at)
 
@@ -77,6 +92,8 @@ pub type Verdict {
     contact.is_inside() == stays_inside(@arch, @line, at)
       and contact.grips == stays_within_friction(@arch, @line, at)
   }
+  // The forces that the page reads off are those that were judged.
+  claim every at, contact in @contacts { describes(contact, @arch, @line, at) }
 
 pub fn judge(arch: Arch, line: Line) -> Verdict {
   claim result.arch == arch and result.line == line

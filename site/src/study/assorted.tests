@@ -30,7 +30,9 @@ pub const heavy_footed = Study {
   ],
 }
 
-pub fn curve_through(handles: [(Int, Int)]) -> Curve { handles.map(((x, y)) => arch.Point { x, y }) }
+pub fn curve_through(handles: [(Int, Int)]) -> Curve {
+  handles.map(((x, y)) => arch.Point { x, y })
+}
 
 // Any preset, from a sixth of its size up, at any thickness and with some handles dragged. Small
 // rings and loads on a springing come often, since they're the hardest to search.

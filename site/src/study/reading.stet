@@ -4,7 +4,7 @@ import ../geometry/ring { Face }
 import ../geometry/vec { Vec }
 import ../statics/arch { Arch }
 import ../statics/thrust { Force }
-import ../statics/verdict { Contact, Verdict }
+import ../statics/verdict { Contact, Verdict, pressing, stays_inside, stays_within_friction }
 
 // A line this near a face, as a fraction of the joint's length, counts as touching it.
 const hinge_zone = 0.02
@@ -26,7 +26,24 @@ pub data Reading {
 // This is 0 in the middle of the joint, and 1 at either face.
 pub fn Bearing.thickness_used(self) -> F64 { (2.0 * @across - 1.0).abs() }
 
+// A joint that isn't pressed shut is marked as escaping, and not as sliding too.
+spec fn marks_faults(marked: Reading, judged: Verdict, at: Int) -> Bool {
+  require 0 <= at < judged.arch.joints.size
+
+  is_pressed = pressing(judged.arch, judged.line, at) > 0
+  marked.joint == at
+    and (marked.bearing is not none) == is_pressed
+    and marked.escapes == not stays_inside(judged.arch, judged.line, at)
+    and marked.slides == (is_pressed and not stays_within_friction(judged.arch, judged.line, at))
+}
+
 pub fn read_joints(judged: Verdict) -> List<Reading> {
+  claim result.size == judged.arch.joints.size
+  claim every at, marked in result { marks_faults(marked, judged, at) }
+
+  // A line that's turned down always has a joint marked to say why, and one that fits never does.
+  claim judged.is_accepted == result.all(marked => not marked.escapes and not marked.slides)
+
   var readings = List<Reading>()
   for joint, contact in judged.contacts { readings.push(read_joint(judged.arch, joint, contact)) }
   mark_hinges(edit readings)
@@ -56,6 +73,11 @@ fn ratio(top: i128, bottom: i128) -> F64 { F64(top) / F64(bottom) }
 
 // A run of joints that touch or pass the same face has one hinge, where the line is furthest out.
 fn mark_hinges(edit readings: List<Reading>) {
+  claim readings.size == (old readings).size
+  claim every at, before in old readings {
+    identical(readings[at], Reading { ..before, hinge: readings[at].hinge })
+  }
+
   var start = 0
   while start < readings.size {
     face = face_reached(readings[start])
