@@ -41,6 +41,7 @@ test "a failed search finds no line, doesn't condemn the arch, and is forgotten 
   tab.click(each("Find the safest line", "Least thrust", "Most thrust"))
   expect headline(tab) == "No line found"
   expect tab.has_text(css(".meaning"), "doesn’t show that the arch must fall")
+  expect tab.has_text(css(".origin"), "This is the search’s nearest miss.")
 
   tab.click("Hang a load")
   expect headline(tab) == "This line doesn’t fit"

@@ -30,6 +30,12 @@ pub const heavy_footed = Study {
   ],
 }
 
+// A level beam, 6 m long, that deepens steadily from 300 mm on the left to 900 mm on the right.
+pub const wedge = Shape {
+  inner: curve_through(List.filled_by(7, at => (1000 * at - 3000, 1000))),
+  outer: curve_through(List.filled_by(7, at => (1000 * at - 3000, 1300 + 100 * at))),
+}
+
 pub fn curve_through(handles: [(Int, Int)]) -> Curve {
   handles.map(((x, y)) => arch.Point { x, y })
 }

@@ -1,8 +1,7 @@
 import ../geometry/compass { circular, pointed }
 import ../geometry/curve { follow }
-import ../geometry/ring { Shape }
 import ../geometry/vec { pi }
-import ./assorted { curve_through, random_study }
+import ./assorted { random_study, wedge }
 import ./slices { is_within, measure, spans }
 
 fn semicircle() -> Study { Study { shape: circular(3000.0, 500.0, 90.0, 0.0) } }
@@ -30,12 +29,6 @@ test "a load hangs from one stone, even at a joint or a springing" {
   hung = arch_of(Study { ..semicircle(), stone_count: 4, loads }).loads
   expect hung.map(load => (load.stone, load.x))
     == [(0, -3000), (0, -2128), (1, -2121), (2, 0), (3, 3000)]
-}
-
-// A level beam, 6 m long, that deepens steadily from 300 mm on the left to 900 mm on the right.
-const wedge = Shape {
-  inner: curve_through(List.filled_by(7, at => (1000 * at - 3000, 1000))),
-  outer: curve_through(List.filled_by(7, at => (1000 * at - 3000, 1300 + 100 * at))),
 }
 
 test "a lopsided ring's stones have the weights and centres of their trapezia, in each material" {
