@@ -47,6 +47,13 @@ test "the extreme thrusts of the gable are those worked out by hand" {
   expect (readings[0].force.x / expected - 1.0).abs() < 0.005
 }
 
+test "a search leaves a line alone if it's already better than the optimiser's" {
+  // These pins are on the faces, which the optimiser keeps a little clear of.
+  (goal, feet, crown) = each((Goal.least_thrust, 0, 1000), (Goal.most_thrust, 1000, 0))
+  grazing: Pins = [Pin.on_joint(0, 2, feet), Pin.on_joint(1, 2, crown), Pin.on_joint(2, 2, feet)]
+  expect search(gable(), grazing, goal) == :found(try_pins(gable(), grazing))
+}
+
 test "the search for the most thrust stops at ten times the weight, and knows that it has" {
   shallow = arch_of(Study { shape: circular(2500.0, 398.0, 30.0, 0.0), stone_count: 4 })
   :found(trial) = search(shallow, centred, :most_thrust) else panic("it stands")
@@ -137,8 +144,9 @@ test "every goal finds a line if one uses 98% of its limits, however the ring is
   }
 }
 
-// Each of these was missed when the pins stayed at the springings, or were moved from just there.
-const hard_seeds: List<Int> = [957, 2619, 3385, 7925, 8391, 92903, 135565]
+// Each of these needs some part of pinning.stet: moving off the springings, a second start, a pin
+// beside the nearest one, or care for a line that uses over 99.5% of its limits.
+const hard_seeds: List<Int> = [957, 2619, 3385, 7925, 8391, 92903, 135565, 119162, 37227, 67237]
 
 fn seeds() -> List<Int> { List.filled_by(200, seed => seed) + hard_seeds }
 
