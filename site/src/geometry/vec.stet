@@ -16,7 +16,11 @@ pub fn nearest_int(number: F64) -> Int {
   number.round().to_int() else panic("a measurement isn't finite")
 }
 
-pub fn Vec.rounded(self) -> Point { Point { x: nearest_int(@x), y: nearest_int(@y) } }
+pub fn Vec.rounded(self) -> Point {
+  claim result.x == nearest_int(@x) and result.y == nearest_int(@y)
+
+  Point { x: nearest_int(@x), y: nearest_int(@y) }
+}
 
 pub fn Vec.length(self) -> F64 { (@x * @x + @y * @y).sqrt() }
 
