@@ -23,31 +23,67 @@ study is kept in the browser, and "Copy link" shares it.
 
 ## The rules
 
-The statics is done in whole millimetres and newtons, with exact fractions. The proofs are about
-those numbers, and about calls that return. That nothing overflows or panics is only tested.
+The statics is done in whole millimetres and newtons, with exact fractions. The curves and the
+stones are worked out in floating point, and then rounded. The proofs are about calls that return.
+That nothing overflows or panics is only tested, up to an arch that nearly fills the sheet. No
+proof covers what a view draws, so tests read the page back.
+
+Below, an *assorted ring* is any of the eight shapes, from a sixth of its size up, at any thickness
+and with some handles dragged. It has 3 to 41 stones, and any material, friction and loads.
 
 **Every stone's weight is counted exactly once.**
 - Proved: the statics is given each stone and each load once. From one joint to the next, the force
   changes by that stone's weight and the loads that hang from it, and by nothing else. The total is
   the sum of them all.
-- Only tested: that the stones fill the ring with no gap or overlap, each stone's weight and centre,
-  and which stone a load hangs from.
+- Proved: each stone's outline starts at the cut where the one before it ends, and its weight acts
+  at the centre that was found for that outline. Each load acts at its hook, and hangs from the
+  stone whose share of the arch has the load's place.
+- Only tested: finding an outline's weight and centre, that the stones fill the ring with no gap or
+  overlap, and that a hook is on the underside of its stone. Those are checked on assorted rings,
+  by measuring in slices, and against formulas for round, pointed and lopsided ones.
 
 **A line is accepted only if it stays inside every joint and within the friction limit.**
 - Proved: a line is accepted exactly when, at every joint, it presses, passes between the corners
   or through one, and needs no more friction than there is. An accepted line never crosses a joint's
-  bed beyond the stone. The verdict is always about the stones and loads that the page holds now.
+  bed beyond the stone. The joints that are judged are the ends of the stones' outlines, rounded to
+  a millimetre.
+- Proved: the stones, the line and the verdict are always those that the page's present study gives,
+  with its shape, stones, material, friction, loads and points.
 - Proved: the line passes exactly through its three points, and there's no line just when they're
-  in a straight row.
-- Only tested: placing those points from A, B and C, finding the hinges, and everything that's drawn
-  or put into words, including the force polygon.
+  in a straight row. Each point is as far across its joint as the study says, to a millimetre. That
+  joint is the nearest to the point's place, unless the three would be crowded or out of order.
+- Proved: the headline is "This line fits" exactly when the line is accepted. A joint is listed as
+  escaping exactly when the line doesn't press inside it, and as sliding exactly when it's pressed
+  and needs more friction than there is.
+- Only tested: turning a drag or a key into a new study, finding the hinges, the figures, the other
+  wording, and all that's drawn, including the force polygon. On assorted rings, a line that's found
+  is checked to hold each stone still, going by the outlines and not by the judge.
 
 **A failed search is reported as finding no line, without claiming that the arch must fall.**
 - Proved: a line that's reported as found is accepted. That holds because the search checks its
-  answer on every call. If the line on the page already fits, the search doesn't fail.
-- Only tested: the wording, and that the search finds good lines. It's compared with a grid of
-  lines, with a separate linear program's answers for the opening arch, and with the known least
-  thickness of a semicircle, which is 10.75% of its radius.
+  answer on every call. The line on the page is the one that the report is about, and working it out
+  again from the study gives that same line. A search changes nothing but the three points.
+- Proved: if the line on the page already fits, the search doesn't fail. If one of the three goals
+  finds a line, they all do.
+- Proved: the headline is "No line found" exactly when the report is of a failed search, and the
+  page's advice is then that this doesn't show that the arch must fall.
+- Only tested: that the search finds good lines, or any at all. It's compared with a separate linear
+  program on assorted rings, with a grid of lines, and with the known least thickness of a
+  semicircle, which is 10.75% of its radius.
+
+### How near the search comes
+
+A line's points are rounded to a millimetre, so the search can miss one that only just fits. These
+figures are measured, and none is proved.
+
+- **It's tested to find a line whenever one uses at most 98% of the thickness and of the friction,**
+  on assorted rings, including those made as thin or as slippery as that allows. A longer run of
+  163,000 such studies had no miss.
+- A millimetre matters more in a smaller arch. Of 149,000 studies that were smaller still, it missed
+  six. All had a span under 0.8 m and a friction of 0.05, and the roomiest line used 94%.
+- On 200 fixed rings, the safest line is within one percentage point of the best, and the least and
+  the most thrust are at least as extreme as any line that uses 97%. Over 160,000 rings, the safest
+  was at worst two points out, and a few extremes fell further short.
 
 ## Decisions where the brief is silent
 
@@ -61,15 +97,17 @@ those numbers, and about calls that return. That nothing overflows or panics is 
   each stone's weight. Where that corner lies beyond a joint, as it can in a steep stone, it's cut.
   That piece of the line then isn't quite parallel to its rays.
 - The safest line is the one that uses least of whichever limit it's nearest to. The search doesn't
-  look past a thrust of ten times the weight, and may miss a line that only just fits. If it fails,
-  it shows its nearest miss.
+  look past a thrust of ten times the weight. If it fails, it shows its nearest miss.
+- The search puts A, B and C on the springings and the crown, unless rounding them there would spoil
+  the line. It then moves them to other joints.
 - A load that's exactly at a joint hangs from the stone on its right, if there is one.
 - With several tabs open, each has its own study, and the latest edit is the one that's kept.
 
 ## The code
 
 In site/src, `statics/` has the exact rules, `geometry/` the curves, `study/` what a person chooses
-and what follows from it, and `search/` the optimiser. None of those has vars or views.
+and what follows from it, and `search/` the optimiser, with the value that keeps its report beside
+its line. None of those has vars or views.
 `bench.stet` has the page's state, and `drawing/` and `panels/` show it.
 
 The page uses Stet's look, icons, data table, undo, dialog, toasts and shortcuts. It leaves out
