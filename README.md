@@ -52,9 +52,9 @@ and with some handles dragged. It has 3 to 41 stones, and any material, friction
 - Proved: the line passes exactly through its three points, and there's no line just when they're
   in a straight row. Each point is as far across its joint as the study says, to a millimetre. That
   joint is the nearest to the point's place, unless the three would be crowded or out of order.
-- Proved: the headline is "This line fits" exactly when the line is accepted. A joint is listed as
-  escaping exactly when the line doesn't press inside it, and as sliding exactly when it's pressed
-  and needs more friction than there is.
+- Proved: the headline is "This line fits" exactly when the line is accepted. In the readings that
+  the marks are drawn from, a joint escapes exactly when the line doesn't press inside it, and
+  slides exactly when it's pressed and needs more friction than there is.
 - Only tested: turning a drag or a key into a new study, finding the hinges, the figures, the other
   wording, and all that's drawn, including the force polygon. On assorted rings, a line that's found
   is checked to hold each stone still, going by the outlines and not by the judge.
