@@ -91,3 +91,19 @@ test "each goal finds a line beside a heavy load, and a reload shows that same l
   tab.reload()
   expect headline(tab) == "This line fits" and tab.attribute(css(".thrust"), "points") == line
 }
+
+// It spans 5.2 m and is 94 mm deep, so by hand it needs about 150 × 1.9 × 3.3 / 5.2 / 0.094 kN.
+test "a line is found for a thin lintel, though it has to push with over ten times its weight" {
+  set_time_limit(120s)
+  tab = open_tab("/")
+  tab.click("Flat")
+  tab.type("Thickness", "10")
+  tab.type("Load 1", "150")
+  expect headline(tab) == "This line fits" and figure(tab, "Thrust") > 3000.0
+  tab.click("Least thrust")
+  expect is_about(figure(tab, "Thrust"), 1924.0, within: 20.0)
+
+  tab.click("Centre the points")
+  tab.click(each("Find the safest line", "Least thrust", "Most thrust"))
+  expect headline(tab) == "This line fits"
+}
