@@ -4,7 +4,7 @@ import ../study/masonry { build }
 import ../study/pins { Pin, centred }
 import ../study/study { Loads, Study }
 import ../statics/arch { Friction }
-import ../study/assorted { heavy_footed, random_study }
+import ../study/assorted { heavy_footed, random_lintel, random_study }
 import ./model { least_used, thrust_range }
 
 fn arch_of(plan: Study) -> Arch { build(plan)?.arch else panic("the shape is sound") }
@@ -144,6 +144,16 @@ test "every goal finds a line if one uses 98% of its limits, however the ring is
   }
 }
 
+test "every goal finds a line if one uses 98% of its limits, however hard it pushes" (seed: u32) {
+  plan = random_lintel(seed)
+  if not is_comfortable(plan) { return }
+
+  for tight in [plan, most_slippery(plan)] {
+    loaded = arch_of(tight)
+    expect Goal.all.all(goal => search(loaded, centred, goal) is :found(_))
+  }
+}
+
 // Each of these needs some part of pinning.stet: moving off the springings, a second start, a pin
 // beside the nearest one, or care for a line that uses over 99.5% of its limits.
 const hard_seeds: List<Int> = [957, 2619, 3385, 7925, 8391, 92903, 135565, 119162, 37227, 67237]
@@ -155,12 +165,11 @@ test "the safest line is within a point of the model's, and none is found where 
   for seed in seeds() {
     loaded = arch_of(random_study(seed))
     outcome = search(loaded, centred, :safest)
-    if least_used(loaded) is some(best) {
-      expect outcome is :found(_)
-      expect cost(outcome.trial(), :safest).is_near(best, 0.01)
-    } else {
-      expect outcome is :no_line(_)
-    }
+    expect (outcome is :found(_)) == (thrust_range(loaded, 1.0) is not none)
+
+    // A lintel gets safer the harder it's pushed, so the safest is taken from a bounded range.
+    best = least_used(loaded, max_thrust: 10.0) else continue
+    expect cost(outcome.trial(), :safest).is_near(best, 0.01)
   }
 }
 

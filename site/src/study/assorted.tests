@@ -53,6 +53,21 @@ pub fn random_study(seed: Int) -> Study {
   }
 }
 
+// A thin beam that's straight or nearly so. These need by far the most thrust for their weight.
+pub fn random_lintel(seed: Int) -> Study {
+  var rng = random.new(seed)
+  (step, depth) = (300 + rng.below(1001), 60 + rng.below(200))
+  (camber, slope, lean) = (rng.below(12), rng.below(2) * rng.below(300), rng.below(depth / 5))
+  level = List.filled_by(handle_count, at => 1000 + at * slope + at * (6 - at) * camber)
+  shape = Shape {
+    inner: curve_through(List.filled_by(handle_count, at => ((at - 3) * step, level[at]))),
+    outer: curve_through(
+      List.filled_by(handle_count, at => ((at - 3) * (step + lean), level[at] + depth))
+    ),
+  }
+  Study { ..random_study(seed), shape }
+}
+
 fn random_shape(edit rng: Rng) -> Shape {
   loop {
     preset = Preset.all[rng.below(Preset.all.size)]
