@@ -1,7 +1,9 @@
 import json
 import test_tabs { css, open_tab }
 import ../steps { drag, figure, findings, headline, is_about }
+import ../geometry/compass { flat }
 import ../study/assorted { heavy_footed }
+import ../study/study { Study }
 
 with test_tabs
 
@@ -31,7 +33,7 @@ test "a flat arch has no greatest thrust, and the page says where the search sto
   tab = open_tab("/")
   tab.click("Flat")
   tab.click("Most thrust")
-  expect tab.is_visible("The search stops at a thrust of ten times the weight, and more may fit.")
+  expect tab.is_visible("The search stops at a thrust of 10 times the weight, and more may fit.")
 }
 
 test "a failed search finds no line, doesn't condemn the arch, and is forgotten at a change" {
@@ -106,4 +108,22 @@ test "a line is found for a thin lintel, though it has to push with over ten tim
   tab.click("Centre the points")
   tab.click(each("Find the safest line", "Least thrust", "Most thrust"))
   expect headline(tab) == "This line fits"
+}
+
+test "the safest line says where the search stopped, if it's pushing that hard" {
+  tab = open_tab("/")
+  tab.store(:local, "study", json.encode(Study {
+    shape: flat(2400.0, 100.0, 2000.0),
+    friction: 100,
+  }))
+
+  tab.reload()
+  tab.click("Find the safest line")
+  expect tab.texts(css(".origin"))
+    == ["The search stops at a thrust of 10 times the weight, and a safer line may need more."]
+
+  tab.click("Hang a load")
+  tab.type("Load 1", "150")
+  tab.click("Most thrust")
+  expect tab.is_visible("The search stops at a thrust of 30 times the weight, and more may fit.")
 }

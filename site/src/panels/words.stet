@@ -1,5 +1,5 @@
 // How results are put into words.
-import ../search/search { Goal, Outcome, is_at_ceiling }
+import ../search/search { Goal, Outcome, ceiling_reached }
 import ../search/showing { Showing }
 import ../study/analysis { Analysis }
 import ../study/reading { Reading }
@@ -47,8 +47,9 @@ pub fn headline(shown: Showing) -> Text {
 // Where the line came from, if it was a search.
 pub fn origin(report: Outcome, goal: Goal) -> Text {
   :found(trial) = report else return "This is the search’s nearest miss."
-  if goal == :most_thrust and is_at_ceiling(trial) {
-    return "The search stops at a thrust of ten times the weight, and more may fit."
+  if goal != :least_thrust and ceiling_reached(trial) is some(ceiling) {
+    beyond = if goal == :safest { "a safer line may need more" } else { "more may fit" }
+    return "The search stops at a thrust of {ceiling} times the weight, and {beyond}."
   }
 
   match goal {

@@ -6,11 +6,15 @@ import ./ellipsoid { Ellipsoid, Triple }
 import ./limits { Demands, Tightest, demands_at, tightest }
 import ./pinning { pin_down }
 
-// If a straight line fits in an arch, it can take any thrust. So the search has to stop somewhere,
-// and stops at this many times the whole weight.
-pub const max_thrust = 10.0
+// If a straight line fits in an arch, it can take any thrust. So the search has to stop somewhere.
+// A ceiling is the most thrust that it tries, as a multiple of the whole weight.
+pub const usual_ceiling = 10
 
-const starting_radius = 500.0
+// A thin lintel can need more. Past the last of these, a line sags too little to be pinned down.
+const higher_ceilings: List<Int> = [30, 100, 300, 1000]
+
+// The search starts from a ball that's this many times as large as its ceiling.
+const starting_radius = 50.0
 
 // Each cut removes about a sixth of the volume, so these leave far less than a millimetre of doubt.
 const cuts = 450
@@ -19,8 +23,8 @@ const cuts = 450
 pub type Aim = least_used | least_thrust(allowance: F64) | most_thrust(allowance: F64)
 
 // A line's cost, which is infinite if it's out of bounds, and a direction in which that's no less.
-fn cost_of(joints: [Demands], line: Triple, aim: Aim) -> (F64, Triple) {
-  if line.a > max_thrust { return (F64.infinity(), Triple(1.0, 0.0, 0.0)) }
+fn cost_of(joints: [Demands], line: Triple, aim: Aim, ceiling: Int) -> (F64, Triple) {
+  if line.a > F64(ceiling) { return (F64.infinity(), Triple(1.0, 0.0, 0.0)) }
 
   Tightest { used, worse } = tightest(joints, line)
   match aim {
@@ -31,11 +35,11 @@ fn cost_of(joints: [Demands], line: Triple, aim: Aim) -> (F64, Triple) {
   }
 }
 
-fn best_line(joints: [Demands], aim: Aim) -> Triple? {
-  var region = Ellipsoid.ball(starting_radius)
+fn best_line(joints: [Demands], aim: Aim, ceiling: Int) -> Triple? {
+  var region = Ellipsoid.ball(starting_radius * F64(ceiling))
   var best: Triple? = none, least = F64.infinity()
   for _ in 0..cuts {
-    (cost, worse) = cost_of(joints, region.centre, aim)
+    (cost, worse) = cost_of(joints, region.centre, aim, ceiling)
     if cost < least { (best, least) = (region.centre, cost) }
     region.cut(worse)
   }
@@ -43,7 +47,18 @@ fn best_line(joints: [Demands], aim: Aim) -> Triple? {
   best
 }
 
-pub fn propose(loaded: Arch, aim: Aim) -> Pins? {
-  joints = List.filled_by(loaded.joints.size, joint => demands_at(loaded, joint))
-  pin_down(loaded, joints, try best_line(joints, aim), keeps_thrust: aim != :least_used)
+fn demands_of(loaded: Arch) -> List<Demands> {
+  List.filled_by(loaded.joints.size, joint => demands_at(loaded, joint))
+}
+
+pub fn propose(loaded: Arch, aim: Aim, ceiling: Int) -> Pins? {
+  joints = demands_of(loaded)
+  pin_down(loaded, joints, try best_line(joints, aim, ceiling), keeps_thrust: aim != :least_used)
+}
+
+// What to try if the usual ceiling gave no line. There's nothing if no line fits under the highest.
+pub fn further_ceilings(loaded: Arch) -> List<Int> {
+  joints = demands_of(loaded)
+  line = best_line(joints, :least_used, higher_ceilings[higher_ceilings.size - 1]) else return []
+  if tightest(joints, line).used <= 1.0 { higher_ceilings } else { [] }
 }

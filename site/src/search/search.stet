@@ -2,7 +2,7 @@
 import ../statics/arch { Arch }
 import ../study/pins { Pins, Trial, try_pins }
 import ../study/reading { Reading, most_used, read_joints }
-import ./propose { Aim, max_thrust, propose }
+import ./propose { Aim, further_ceilings, propose, usual_ceiling }
 
 pub table Goal | label: Str {
   safest       | "Find the safest line"
@@ -41,14 +41,12 @@ pub fn search(loaded: Arch, current: Pins, goal: Goal) -> Outcome {
   claim (result is :found(_)) == (try_pins(loaded, current).is_accepted() or finds_safest(loaded))
 
   var best = try_pins(loaded, current)
-  if try_aim(loaded, :least_used) is some(safest) and is_better(safest, best, goal) {
-    best = safest
-  }
-
+  safest = try_safest(loaded)
+  if safest.trial is some(trial) and is_better(trial, best, goal) { best = trial }
   if not best.is_accepted() { return :no_line(best) }
 
   for aim in bolder_aims(goal) {
-    trial = try_aim(loaded, aim) else continue
+    trial = try_aim(loaded, aim, safest.ceiling) else continue
     is_done = trial.is_accepted()
     if is_better(trial, best, goal) { best = trial }
     if is_done { break }
@@ -60,19 +58,39 @@ pub fn search(loaded: Arch, current: Pins, goal: Goal) -> Outcome {
 spec fn finds_safest(loaded: Arch) -> Bool {
   require loaded.stones.size >= 2
 
-  try_aim(loaded, :least_used) is some(trial) and trial.is_accepted()
+  try_safest(loaded).trial is some(trial) and trial.is_accepted()
 }
 
-fn try_aim(loaded: Arch, aim: Aim) -> Trial? {
+// The safest line under the lowest ceiling that has one, or else the nearest miss under the usual.
+data Safest { trial: Trial?, ceiling: Int }
+
+fn try_safest(loaded: Arch) -> Safest {
+  require loaded.stones.size >= 2
+  claim if result.trial is some(trial) { trial == try_pins(loaded, trial.pins) }
+
+  usual = Safest { trial: try_aim(loaded, :least_used, usual_ceiling), ceiling: usual_ceiling }
+  if usual.trial is some(trial) and trial.is_accepted() { return usual }
+
+  for ceiling in further_ceilings(loaded) {
+    trial = try_aim(loaded, :least_used, ceiling) else continue
+    if trial.is_accepted() { return Safest { trial, ceiling } }
+  }
+
+  usual
+}
+
+fn try_aim(loaded: Arch, aim: Aim, ceiling: Int) -> Trial? {
   require loaded.stones.size >= 2
 
-  try_pins(loaded, try propose(loaded, aim))
+  try_pins(loaded, try propose(loaded, aim, ceiling))
 }
 
-// Whether a line pushes about as hard as the search will look, so that harder ones may fit too.
-pub fn is_at_ceiling(trial: Trial) -> Bool {
-  judged = trial.verdict else return false
-  read_joints(judged)[0].force.x >= 0.95 * max_thrust * F64(judged.arch.total_weight())
+// The search's ceiling, if a line pushes about that hard, so that harder ones may fit too.
+pub fn ceiling_reached(trial: Trial) -> Int? {
+  judged = try trial.verdict
+  ceiling = try_safest(judged.arch).ceiling
+  thrust = read_joints(judged)[0].force.x / F64(judged.arch.total_weight())
+  if thrust >= 0.95 * F64(ceiling) { ceiling } else { none }
 }
 
 // What to try for a goal once a line is known to fit, from the boldest to the most careful.

@@ -57,7 +57,7 @@ test "a search leaves a line alone if it's already better than the optimiser's" 
 test "the search for the most thrust stops at ten times the weight, and knows that it has" {
   shallow = arch_of(Study { shape: circular(2500.0, 398.0, 30.0, 0.0), stone_count: 4 })
   :found(trial) = search(shallow, centred, :most_thrust) else panic("it stands")
-  expect is_at_ceiling(trial) and not is_at_ceiling(try_pins(shallow, centred))
+  expect ceiling_reached(trial) == 10 and ceiling_reached(try_pins(shallow, centred)) is none
   expect (-cost(trial, :most_thrust) / F64(shallow.total_weight())).is_near(10.0, 0.2)
 }
 
@@ -89,7 +89,7 @@ test "no line on a grid of pins beats the search" (
         // The search keeps a little clear of the limits, so it needn't match a line that doesn't.
         if cost(trial, :safest) > 0.98 { continue }
         :found(best) = outcome else panic("the search missed a line")
-        if goal == :most_thrust and is_at_ceiling(best) { continue }
+        if goal == :most_thrust and ceiling_reached(best) is not none { continue }
         expect cost(best, goal) <= cost(trial, goal) + max(0.02 * cost(trial, goal).abs(), 0.01)
       }
     }
@@ -182,6 +182,7 @@ test "the extreme thrusts are as far out as the model's at 97% of the limits, an
     least = search(loaded, centred, :least_thrust).trial()
     most = search(loaded, centred, :most_thrust).trial()
     expect outer.0 - 0.01 <= cost(least, :least_thrust) <= inner.0
-    expect is_at_ceiling(most) or inner.1 <= -cost(most, :most_thrust) <= outer.1 + 0.01
+    expect ceiling_reached(most) is not none
+      or inner.1 <= -cost(most, :most_thrust) <= outer.1 + 0.01
   }
 }
