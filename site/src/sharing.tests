@@ -1,6 +1,6 @@
-import test_tabs { css, open_tab }
+import test_tabs { BrowserTab, css, open_tab }
 import ./steps { figure, headline }
-import ./study/presets { opening }
+import ./study/presets { Preset, opening }
 
 with test_tabs
 
@@ -32,6 +32,36 @@ test "a link opens the same study for a friend, once, and Undo brings back their
   friend.click("Undo")
   friend.reload()
   expect friend.is_visible("The arch carries only its own weight.")
+}
+
+fn link_to(plan: Study) -> Text { "/?study={codec.base64_url(json.encode(plan))}" }
+
+fn shows(tab: BrowserTab, preset: Preset) -> Bool {
+  tab.attribute(preset.label, "aria-pressed") == "true"
+}
+
+test "someone who looks at a link can still get their own study back on the next visit" {
+  tab = open_tab("/")
+  tab.click("Pointed")
+  tab.visit(link_to(Study { shape: Preset.flat.shape() }))
+  tab.close()
+
+  later = open_tab("/")
+  expect shows(later, :flat)
+  later.click("Open study 1")
+  expect shows(later, :pointed)
+}
+
+test "an edit in a tab that was left open doesn't erase what was made in another" {
+  forgotten = open_tab("/")
+  tab = open_tab("/")
+  tab.click("Pointed")
+  tab.close()
+
+  forgotten.click("Hang a load")
+  forgotten.reload()
+  forgotten.click("Open study 1")
+  expect shows(forgotten, :pointed)
 }
 
 fn damaged_studies() -> List<Text> {
