@@ -7,6 +7,7 @@ import ./search/search { Goal }
 import ./search/showing { Showing }
 import ./study/analysis { analyse }
 import ./study/presets
+import ./study/shelf { after_saving }
 import ./study/study { Study }
 
 // Each tab has a bench of its own, and the latest edit in any of them is the one that's kept.
@@ -49,7 +50,7 @@ pub fn commit() {
   before = @before_edit.take() else return
   if before != @current.study {
     @history.record(before)
-    save()
+    save(before)
   }
 }
 
@@ -72,8 +73,9 @@ pub fn step_back() {
   commit()
   var plan = copy @current.study
   if @history.undo(edit plan) {
+    before = copy @current.study
     show(plan)
-    save()
+    save(before)
   }
 }
 
@@ -81,8 +83,9 @@ pub fn step_forward() {
   commit()
   var plan = copy @current.study
   if @history.redo(edit plan) {
+    before = copy @current.study
     show(plan)
-    save()
+    save(before)
   }
 }
 
@@ -101,7 +104,9 @@ pub fn set_keeps_searching(is_on: Bool) {
 
 fn show_best_line() { @shown = @shown.searched(@goal) }
 
-fn save() { @saved.set(@current.study) }
+fn save(made_from: Study?) {
+  for plan in after_saving([@saved.value], @current.study, made_from) { @saved.set(plan) }
+}
 
 // Returns false, and changes nothing, if the study can't be built.
 fn show(plan: Study) -> ignorable Bool {

@@ -65,6 +65,7 @@ pub fn random_lintel(seed: Int) -> Study {
       List.filled_by(handle_count, at => ((at - 3) * (step + lean), level[at] + depth))
     ),
   }
+
   Study { ..random_study(seed), shape }
 }
 
