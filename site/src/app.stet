@@ -8,6 +8,7 @@ import ./panels/controls { LoadControls, ShapeControls, StoneControls }
 import ./panels/finder { Finder }
 import ./panels/help { Legend }
 import ./panels/joints { JointTable }
+import ./panels/others { OtherStudies }
 import ./panels/results { Banner, Figures }
 import ./panels/toolbar { Toolbar }
 
@@ -51,6 +52,7 @@ view Page() {
         <ShapeControls/>
         <StoneControls/>
         <LoadControls/>
+        <OtherStudies/>
       </div>
       <JointTable/>
     </main>

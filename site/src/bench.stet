@@ -1,20 +1,19 @@
 // The study that's on the bench, and its history.
 //
 // A drag or a slide is one edit: it's previewed many times, and then committed or canceled.
-import storage
 import extra/undo { History }
+import ./kept
 import ./search/search { Goal }
 import ./search/showing { Showing }
 import ./study/analysis { analyse }
 import ./study/presets
-import ./study/shelf { after_saving }
 import ./study/study { Study }
 
-// Each tab has a bench of its own, and the latest edit in any of them is the one that's kept.
-live saved = storage.slot("study", presets.opening)
-
+// Each tab has a bench of its own, which starts from the latest study of any of them.
 pub var shown = Showing(
-  analyse(@saved.value) else analyse(presets.opening) else panic("the opening arch can't be built")
+  analyse(kept.studies.last() else presets.opening)
+    else analyse(presets.opening)
+    else panic("the opening arch can't be built")
 )
 
 pub live current = @shown.analysis
@@ -28,12 +27,24 @@ pub var goal = Goal.safest
 pub var keeps_searching = false
 
 var before_edit: Study? = none
-var history = History<Study>.new()
+
+// Opening a study begins a new series of edits, and a save never replaces one of another series.
+data Version { study: Study, series: Int }
+
+var series = 0
+var history = History<Version>.new()
 
 pub live is_editing = @before_edit is not none
 pub live committed = @before_edit else @current.study
 pub live can_undo = @history.can_undo()
 pub live can_redo = @history.can_redo()
+
+// Another tab may edit the study that's open here, and this one still has to be kept.
+task hold_on {
+  restart on kept.studies
+
+  if @committed != presets.opening { kept.keep_spare(@committed) }
+}
 
 pub fn begin() {
   if @before_edit is none { @before_edit = @current.study }
@@ -49,8 +60,8 @@ pub fn commit() {
   @is_blocked = false
   before = @before_edit.take() else return
   if before != @current.study {
-    @history.record(before)
-    save(before)
+    @history.record(Version { study: before, series: @series })
+    kept.save(@current.study, before)
   }
 }
 
@@ -69,24 +80,40 @@ pub fn change(plan: Study) {
   @is_blocked = was_blocked
 }
 
+// Puts a study from elsewhere on the bench, and keeps the one that was there. Returns false if it
+// can't be built.
+pub fn open(plan: Study) -> Bool {
+  commit()
+  before = present()
+  if not show(plan) { return false }
+  if plan != before.study {
+    @history.record(before)
+    @series += 1
+    kept.save(plan, none)
+  }
+
+  true
+}
+
 pub fn step_back() {
   commit()
-  var plan = copy @current.study
-  if @history.undo(edit plan) {
-    before = copy @current.study
-    show(plan)
-    save(before)
-  }
+  var version = present()
+  if @history.undo(edit version) { go_to(version) }
 }
 
 pub fn step_forward() {
   commit()
-  var plan = copy @current.study
-  if @history.redo(edit plan) {
-    before = copy @current.study
-    show(plan)
-    save(before)
-  }
+  var version = present()
+  if @history.redo(edit version) { go_to(version) }
+}
+
+fn present() -> Version { Version { study: @current.study, series: @series } }
+
+fn go_to(version: Version) {
+  before = present()
+  show(version.study)
+  @series = version.series
+  kept.save(version.study, if before.series == version.series { before.study } else { none })
 }
 
 pub fn search_for(wanted: Goal) {
@@ -103,10 +130,6 @@ pub fn set_keeps_searching(is_on: Bool) {
 }
 
 fn show_best_line() { @shown = @shown.searched(@goal) }
-
-fn save(made_from: Study?) {
-  for plan in after_saving([@saved.value], @current.study, made_from) { @saved.set(plan) }
-}
 
 // Returns false, and changes nothing, if the study can't be built.
 fn show(plan: Study) -> ignorable Bool {

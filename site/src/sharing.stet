@@ -5,7 +5,6 @@ import json
 import router
 import widgets/toasts
 import ./bench
-import ./study/analysis { analyse }
 import ./study/study { Study }
 
 pub action copy_link() {
@@ -20,12 +19,11 @@ pub action copy_link() {
   }
 }
 
-// A link opens as one more edit, so Undo brings back the arch that was there before.
+// The study that was there before is kept, and Undo brings it back.
 pub fn open_link() {
   code = router.query("study") else return
-  if read_study(code) is some(plan) {
-    bench.change(plan)
-  } else {
+  is_open = read_study(code) is some(plan) and bench.open(plan)
+  if not is_open {
     toasts.show("That link doesn’t hold an arch that can be built.", kind: :error)
   }
 
@@ -35,5 +33,5 @@ pub fn open_link() {
 
 fn read_study(code: Str) -> Study? {
   bytes = try codec.from_base64(code)
-  analyse(try json.try_decode<Study>(try bytes.utf8()))?.study
+  json.try_decode<Study>(try bytes.utf8())
 }

@@ -64,6 +64,67 @@ test "an edit in a tab that was left open doesn't erase what was made in another
   expect shows(forgotten, :pointed)
 }
 
+test "a link, and any undoing and redoing of it, leaves both studies kept" {
+  set_time_limit(120s)
+  tab = open_tab("/")
+  tab.click("Pointed")
+  tab.visit(link_to(Study { shape: Preset.flat.shape() }))
+  tab.click("Basket")
+  (steps, latest, other) = each(
+    ("Undo Undo", Preset.pointed, Preset.flat),
+    ("Undo Undo Redo", Preset.flat, Preset.pointed),
+    ("Undo Undo Redo Redo", Preset.basket, Preset.pointed),
+  )
+  for step in steps.split(' ') { tab.click(step) }
+  tab.reload()
+  expect shows(tab, latest) and tab.count(css(".other")) == 1
+  tab.click("Open study 1")
+  expect shows(tab, other)
+  tab.click("Open study 1")
+  expect shows(tab, latest)
+}
+
+test "two tabs that start from one study and take turns keep one study each" {
+  first = open_tab("/")
+  first.click("Pointed")
+  expect first.count(css(".other")) == 0
+
+  second = open_tab("/")
+  second.click("Flat")
+  expect second.texts(css(".other span")) == ["15 stones, 1 load"]
+  for _ in 0..2 {
+    first.click("Hang a load")
+    second.press_in("Number of stones", "right")
+  }
+
+  first.close()
+  second.reload()
+  expect shows(second, :flat) and second.value("Number of stones") == "17"
+  expect second.texts(css(".other span")) == ["15 stones, 3 loads"]
+}
+
+test "a study is only discarded when that's asked for, and can be brought back" {
+  tab = open_tab("/")
+  tab.click("Pointed")
+  tab.visit(link_to(Study { shape: Preset.flat.shape() }))
+  tab.click("Discard study 1")
+  expect tab.count(css(".other")) == 0
+
+  is_wanted = each(true, false)
+  if is_wanted { tab.click("Bring it back") }
+  tab.reload()
+  expect shows(tab, :flat) and tab.count(css(".other")) == if is_wanted { 1 } else { 0 }
+}
+
+test "the one study that an earlier version of the page kept isn't lost to a link" {
+  tab = open_tab("/")
+  tab.store(:local, "study", json.encode(Study { shape: Preset.pointed.shape() }))
+  tab.visit(link_to(Study { shape: Preset.flat.shape() }))
+  tab.reload()
+  tab.click("Open study 1")
+  expect shows(tab, :pointed)
+}
+
 fn damaged_studies() -> List<Text> {
   var crossed = copy opening
   crossed.shape.outer[3].y = 100
@@ -77,8 +138,23 @@ test "a damaged link is turned down" {
 }
 
 test "a damaged save gives way to the opening arch" {
+  set_time_limit(120s)
   tab = open_tab("/")
-  tab.store(:local, "study", damaged_studies()[each(0..3)])
+  damaged = damaged_studies()[each(0..3)]
+  if each(true, false) {
+    tab.store(:local, "study", damaged)
+  } else {
+    tab.store(:local, "studies", "[{damaged}]")
+  }
+
   tab.reload()
   expect figure(tab, "Thrust") == 30.4
+}
+
+test "if the browser's storage is full, the page says so and goes on" {
+  tab = open_tab("/")
+  tab.set_storage_full(true)
+  tab.click("Pointed")
+  tab.click("Flat")
+  expect shows(tab, :flat) and tab.screen().contains("save")
 }

@@ -15,13 +15,14 @@
 .presets button { display: grid; justify-items: center; gap: 2px; height: auto; padding: 5px 0; border-radius: 6px; font-size: 0.69rem; color: var(--pencil) }
 .presets button:hover { background: var(--desk) }
 .presets button[aria-pressed="true"] { background: var(--desk); color: var(--ink) }
-.presets svg { width: 50px; height: 29px; fill: currentColor }
+.thumbnail { width: 50px; height: 29px; fill: currentColor }
 
 .slider { display: grid; grid-template-columns: 1fr auto; gap: 2px 8px; font-weight: 400 }
 .slider b { grid-area: 1 / 2; font-weight: 600; font-variant-numeric: tabular-nums }
 .slider span { grid-area: 1 / 1 }
 .slider input { grid-column: 1 / -1; width: 100% }
 .load { display: grid; grid-template-columns: 1fr auto; gap: 8px; align-items: center }
+.other { display: grid; grid-template-columns: auto 1fr auto auto; gap: 6px; align-items: center; font-size: 0.86rem; color: var(--pencil) }
 
 .goals { display: grid; grid-template-columns: 1fr 1fr; gap: 6px }
 .goals .primary { grid-column: 1 / -1 }

@@ -4,6 +4,7 @@ import ../bench
 import ../drawing/hand
 import ../drawing/sheet
 import ../geometry/curve { follow }
+import ../geometry/ring { Shape }
 import ../geometry/vec { nearest_int }
 import ../study/presets { Preset }
 import ../study/study { Material, Study, max_load_kilonewtons, max_loads, max_stones, min_stones }
@@ -40,16 +41,23 @@ pub view ShapeControls() {
 
 view PresetButton(preset: Preset) {
   live shape = preset.shape()
-  live outline = sheet.points(follow(@shape.inner) + follow(@shape.outer).reversed())
 
   <button
     class="plain"
     aria-pressed={@plan.shape == @shape}
     on.click={bench.change(Study { ..@plan, shape: @shape, pins: preset.pins() })}
   >
-    <svg viewBox="-420 -460 840 480" aria-hidden="true"><polygon points={@outline}/></svg>
+    <Thumbnail shape={@shape}/>
     {preset.label}
   </button>
+}
+
+pub view Thumbnail(shape: Shape) {
+  live outline = sheet.points(follow(shape.inner) + follow(shape.outer).reversed())
+
+  <svg class="thumbnail" viewBox="-420 -460 840 480" aria-hidden="true">
+    <polygon points={@outline}/>
+  </svg>
 }
 
 // This scales the shape as it was when the slide began, so that rounding doesn't build up.

@@ -11,5 +11,13 @@ pub fn after_saving(kept: [Study], plan: Study, made_from: Study?) -> List<Study
   // Edits don't pile up.
   claim every other in result { other == plan or (kept.has(other) and made_from != other) }
 
-  [plan]
+  kept.filter(other => other != plan and made_from != other) + [plan]
+}
+
+// Keeps a study without making it the latest.
+pub fn with_spare(kept: [Study], plan: Study) -> List<Study> {
+  claim result.has(plan) and every other in kept { result.has(other) }
+  claim kept.is_empty() or result.last() == kept.last()
+
+  if kept.has(plan) { copy kept } else { [plan] + kept }
 }
