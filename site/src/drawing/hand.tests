@@ -36,10 +36,15 @@ test "Escape or Undo in the middle of a drag puts it back, and lets go" {
   expect place_of(tab, "Point C") == "translate(330 0)" and tab.is_disabled("Undo")
 }
 
-test "a second finger is ignored, and a touch that's canceled is put back" {
+fn open_tablet() -> BrowserTab {
   tab = open_blank_tab()
   tab.add_touch_screen()
   tab.visit("/")
+  tab
+}
+
+test "a second finger is ignored, and a touch that's canceled is put back" {
+  tab = open_tablet()
   tab.finger_down(drawing(), 330.0, 0.0)
   tab.finger_move(drawing(), 360.0, 0.0)
   tab.finger_down(drawing(), -330.0, 0.0, finger: 2)
@@ -104,4 +109,16 @@ test "an arrow key that would close the ring up says why it did nothing" {
   expect tab.is_visible("The curves can’t touch, fold or leave the sheet.")
   tab.click("Undo")
   expect tab.count(css(".blocked")) == 0
+}
+
+test "a finger that's resting on a point doesn't take back what another does on a slider" {
+  tab = open_tablet()
+  tab.finger_down(drawing(), 330.0, 0.0)
+  tab.finger_move(drawing(), 360.0, 0.0)
+  tab.finger_down("Number of stones", 80.0, 8.0, finger: 2)
+  tab.finger_move("Number of stones", 200.0, 8.0, finger: 2)
+  tab.finger_move(drawing(), 359.0, 0.0)
+  tab.finger_up(finger: 2)
+  tab.finger_up()
+  expect tab.count(css(".elevation .stone")) > 30
 }
