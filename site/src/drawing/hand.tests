@@ -1,5 +1,5 @@
 import test_tabs { BrowserTab, css, open_blank_tab, open_tab }
-import ../steps { drag, drawing, figure, findings, headline, is_about, point, pull }
+import ../steps { amount, drag, drawing, figure, findings, headline, is_about, point, pull }
 
 with test_tabs
 
@@ -121,4 +121,40 @@ test "a finger that's resting on a point doesn't take back what another does on 
   tab.finger_up(finger: 2)
   tab.finger_up()
   expect tab.count(css(".elevation .stone")) > 30
+}
+
+// Each slider's thumb starts this far along it.
+const thumbs: List<(Text, F64)> = [
+  ("Thickness", 0.458),
+  ("Number of stones", 0.33),
+  ("Friction coefficient", 0.57),
+  ("Load 1", 0.16),
+]
+
+// The first finger drags the outer curve's crown, and the second a slider. Either may start.
+test "when two fingers work at once, neither takes back what the other has done" {
+  set_time_limit(120s)
+  (slider, thumb) = thumbs[each(0..4)]
+  tab = open_tablet()
+  width = tab.bounding_box(slider).width
+  if each(true, false) {
+    tab.finger_down(drawing(), 0.0, -387.0)
+    tab.finger_move(drawing(), 0.0, -400.0)
+    tab.finger_down(slider, width * thumb, 8.0, finger: 2)
+    tab.finger_move(slider, width * 0.7, 8.0, finger: 2)
+    slid = tab.value(slider)
+    tab.finger_move(drawing(), 0.0, -401.0)
+    if each(true, false) { tab.finger_up() } else { tab.cancel_touch() }
+    expect tab.value(slider) == slid
+  } else {
+    tab.finger_down(slider, width * thumb, 8.0, finger: 2)
+    tab.finger_move(slider, width * (thumb + 0.03), 8.0, finger: 2)
+    tab.finger_down(drawing(), 0.0, -387.0)
+    tab.finger_move(drawing(), 0.0, -430.0)
+    tab.finger_move(slider, width * (thumb + 0.15), 8.0, finger: 2)
+
+    // The crown's handle was at -387, and no slide of that length raises it this far.
+    place = place_of(tab, "Handle 4 of the outer curve") else ""
+    expect amount(place.replace("translate(0 ", "").replace(")", "")) < -415.0
+  }
 }
