@@ -26,7 +26,11 @@ pub live report = @shown.report
 pub var goal = Goal.safest
 pub var keeps_searching = false
 
-var before_edit: Study? = none
+// An edit is worked out from the study that it began on, so it can only have one editor.
+pub type Editor = hand | slider(label: Text) | command
+data Edit { by: Editor, before: Study }
+
+var open_edit: Edit? = none
 
 // Opening a study begins a new series of edits, and a save never replaces one of another series.
 data Version { study: Study, series: Int }
@@ -34,8 +38,8 @@ data Version { study: Study, series: Int }
 var series = 0
 var history = History<Version>.new()
 
-pub live is_editing = @before_edit is not none
-pub live committed = @before_edit else @current.study
+pub live editor = @open_edit?.by
+pub live committed = @open_edit?.before else @current.study
 pub live can_undo = @history.can_undo()
 pub live can_redo = @history.can_redo()
 
@@ -46,19 +50,22 @@ task hold_on {
   if @committed != presets.opening { kept.keep_spare(@committed) }
 }
 
-pub fn begin() {
-  if @before_edit is none { @before_edit = @current.study }
+// If someone else is in the middle of an edit, that's committed as far as it has gone.
+pub fn begin(by: Editor) {
+  if @editor == by { return }
+  commit()
+  @open_edit = Edit { by, before: @current.study }
 }
 
 pub fn preview(plan: Study) {
-  begin()
+  if @open_edit is none { panic("a preview is part of an edit that has begun") }
   @is_blocked = not show(plan)
   if @keeps_searching and not @is_blocked { show_best_line() }
 }
 
 pub fn commit() {
   @is_blocked = false
-  before = @before_edit.take() else return
+  before = @open_edit.take()?.before else return
   if before != @current.study {
     @history.record(Version { study: before, series: @series })
     kept.save(@current.study, before)
@@ -66,14 +73,14 @@ pub fn commit() {
 }
 
 pub fn cancel() {
-  before = @before_edit.take() else return
+  before = @open_edit.take()?.before else return
   @is_blocked = false
   show(before)
 }
 
 // Makes a whole edit at once. If it's turned down, that's shown until the next one.
 pub fn change(plan: Study) {
-  commit()
+  begin(:command)
   preview(plan)
   was_blocked = @is_blocked
   commit()
@@ -118,8 +125,7 @@ fn go_to(version: Version) {
 
 pub fn search_for(wanted: Goal) {
   @goal = wanted
-  commit()
-  begin()
+  begin(:command)
   show_best_line()
   commit()
 }

@@ -19,8 +19,8 @@ var drag: Drag? = none
 var has_moved = false
 pub var mirrors = true
 
-// Anything else that ends the edit, such as Undo or Escape, ends the drag too.
-live ongoing = if bench.is_editing { @drag } else { none }
+// Anything else that ends the edit, such as Undo, Escape or a slider, ends the drag too.
+live ongoing = if bench.editor == :hand { @drag } else { none }
 pub live held = @ongoing?.grip
 
 pub fn set_mirrors(is_on: Bool) { @mirrors = is_on }
@@ -29,7 +29,6 @@ pub fn press(event: PointerEvent) {
   is_second_finger = @ongoing is some(other) and other.pointer != event.id
   if event.button != 0 or is_second_finger { return }
 
-  @drag = none
   bench.commit()
   from = sheet.point_at(event.x, event.y, event.width)
   inspector.look_near(from)
@@ -38,7 +37,7 @@ pub fn press(event: PointerEvent) {
   grip = grips.grip_at(bench.current, from, reach) else return
   @drag = Drag { pointer: event.id, grip, from, start: bench.current }
   @has_moved = false
-  bench.begin()
+  bench.begin(:hand)
 }
 
 pub fn move(event: PointerEvent) {
@@ -58,15 +57,11 @@ pub fn move(event: PointerEvent) {
 }
 
 pub fn release(event: PointerEvent) {
-  if @drag?.pointer != event.id { return }
-  @drag = none
-  bench.commit()
+  if @ongoing?.pointer == event.id { bench.commit() }
 }
 
 pub fn abandon(event: PointerEvent) {
-  if @drag?.pointer != event.id { return }
-  @drag = none
-  bench.cancel()
+  if @ongoing?.pointer == event.id { bench.cancel() }
 }
 
 pub fn nudge(grip: Grip, event: KeyEvent) {

@@ -152,7 +152,10 @@ view Slider(label: Str, shown: Str, amount: Int, low: Int, high: Int, on.slide: 
       min={low}
       max={high}
       value={amount}
-      on.input={on.slide(value)}
+      on.input={
+        bench.begin(:slider(label))
+        on.slide(value)
+      }
       on.change={bench.commit()}
       on.pointerup={bench.commit()}
       on.pointercancel={bench.commit()}
