@@ -1,5 +1,5 @@
-import test_tabs { css, open_tab }
-import ../steps { figure, findings, headline, is_about }
+import test_tabs { BrowserTab, css, open_tab }
+import ../steps { drag, figure, findings, headline, is_about }
 
 with test_tabs
 
@@ -83,4 +83,19 @@ test "sliding the thickness down and back again leaves the shape as it was" {
   tab.point_at("Thickness", thumb, 8.0)
   tab.pointer_up()
   expect tab.attribute("Semicircle", "aria-pressed") == "true"
+}
+
+// Its crown is much thinner than the rest, so the curves would meet there if it were thinned.
+fn open_pinched() -> BrowserTab {
+  tab = open_tab("/")
+  drag(tab, (0.0, 3.87), (0.0, 3.4))
+  tab
+}
+
+test "a key that the thickness slider can't obey says why" {
+  tab = open_pinched()
+  before = tab.value("Thickness")
+  tab.press_in("Thickness", "home")
+  expect tab.value("Thickness") == before
+  expect tab.is_visible("The curves can’t touch, fold or leave the sheet.")
 }
