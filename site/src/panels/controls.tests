@@ -99,3 +99,21 @@ test "a key that the thickness slider can't obey says why" {
   expect tab.value("Thickness") == before
   expect tab.is_visible("The curves can’t touch, fold or leave the sheet.")
 }
+
+test "however a change of shape is refused, the reason shows until the next edit" {
+  set_time_limit(120s)
+  tab = open_pinched()
+  match each("slider's key", "slider's track", "handle's key") {
+    "slider's key" => for _ in 0..4 { tab.press_in("Thickness", "pagedown") }
+    "slider's track" => {
+      tab.point_at("Thickness", 1.0, 8.0)
+      tab.pointer_down()
+      tab.pointer_up()
+    }
+    else => for _ in 0..5 { tab.press_in("Handle 4 of the outer curve", "down") }
+  }
+
+  expect tab.count(css(".blocked")) == 1
+  tab.press_in("Number of stones", "right")
+  expect tab.count(css(".blocked")) == 0
+}
