@@ -78,13 +78,19 @@ pub fn cancel() {
   show(before)
 }
 
-// Makes a whole edit at once. If it's turned down, that's shown until the next one.
-pub fn change(plan: Study) {
-  begin(:command)
-  preview(plan)
+// Commits an edit that may have been too brief to watch. If it was turned down, that's shown until
+// the next one.
+pub fn finish() {
   was_blocked = @is_blocked
   commit()
   @is_blocked = was_blocked
+}
+
+// Makes a whole edit at once.
+pub fn change(plan: Study) {
+  begin(:command)
+  preview(plan)
+  finish()
 }
 
 // Puts a study from elsewhere on the bench, and keeps the one that was there. Returns false if it

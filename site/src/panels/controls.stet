@@ -156,9 +156,9 @@ view Slider(label: Str, shown: Str, amount: Int, low: Int, high: Int, on.slide: 
         bench.begin(:slider(label))
         on.slide(value)
       }
-      on.change={bench.commit()}
-      on.pointerup={bench.commit()}
-      on.pointercancel={bench.commit()}
+      on.change={bench.finish()}
+      on.pointerup={bench.finish()}
+      on.pointercancel={bench.finish()}
     />
   </label>
 }
