@@ -45,3 +45,10 @@ test "pointing at a row draws its force on the arch" {
   arrow = tab.attribute(css(".force-arrow"), "points") else ""
   expect arrow.starts_with("-352.6,61.0 -307.4,-61.0 ")
 }
+
+test "a joint's force and its ray can be picked out with the keys alone" {
+  tab = open_tab("/")
+  for _ in 0..6 { tab.press_in("Pick out a joint", "right") }
+  expect tab.is_visible("Joint 6: 31.3 kN, inside")
+  expect tab.attribute(css(".ray.inspected"), "data-joint") == "6"
+}
