@@ -1,4 +1,4 @@
-import test_tabs { css, open_tab }
+import test_tabs { BrowserTab, css, open_tab }
 import ../steps { amount, is_about, point }
 
 with test_tabs
@@ -51,4 +51,27 @@ test "a joint's force and its ray can be picked out with the keys alone" {
   for _ in 0..6 { tab.press_in("Pick out a joint", "right") }
   expect tab.is_visible("Joint 6: 31.3 kN, inside")
   expect tab.attribute(css(".ray.inspected"), "data-joint") == "6"
+}
+
+fn picked_out(tab: BrowserTab) -> List<Text?> {
+  [
+    tab.texts(css(".readout")).first(),
+    tab.attribute(css(".force-arrow"), "points"),
+    tab.attribute(css(".ray.inspected"), "data-joint"),
+    tab.attribute(css("tr.inspected"), "data-joint"),
+  ]
+}
+
+test "at every joint, the keys show all that the pointer does, and change nothing" {
+  set_time_limit(120s)
+  (keys, pointer) = (open_tab("/"), open_tab("/", browser: "mouse"))
+  keys.focus("Pick out a joint")
+  for joint in 0..=15 {
+    pointer.hover(css("tr[data-joint='{joint}']"))
+    expect picked_out(keys) == picked_out(pointer)
+    keys.press("right")
+  }
+
+  keys.press("tab")
+  expect keys.count(css(".inspected")) == 0 and keys.is_disabled("Undo")
 }
