@@ -4,6 +4,7 @@ import ./sharing
 import ./bench
 import ./drawing/elevation { Elevation }
 import ./drawing/forces { ForcePolygon }
+import ./drawing/inspector { JointPicker }
 import ./panels/controls { LoadControls, ShapeControls, StoneControls }
 import ./panels/finder { Finder }
 import ./panels/help { Legend }
@@ -43,6 +44,7 @@ view Page() {
         <section>
           <h2>"Force polygon"</h2>
           <ForcePolygon/>
+          <JointPicker/>
           <p class="hint">
             "The weights are stacked to scale. Each ray from O is the force across one joint."
           </p>

@@ -8,9 +8,12 @@ import ./sheet
 
 const reach_millimetres = 500.0
 
+// The joint that's under the pointer, and the one that the slider is on while it has the focus.
 var chosen: Int? = none
+var picked: Int? = none
 
-pub live reading = bench.current.readings.first_where(it => it.joint == @chosen)
+live wanted = if @chosen is none { @picked } else { @chosen }
+pub live reading = bench.current.readings.first_where(it => it.joint == @wanted)
 
 pub fn look_at(joint: Int?) { @chosen = joint }
 
@@ -35,4 +38,26 @@ pub view InspectedJoint() {
   <text class="readout" x={sheet.left + 18.0} y={sheet.top + 30.0}>
     {words.joint_summary(shown)}
   </text>
+}
+
+// This does for the keys and for a finger what pointing at a joint does.
+pub view JointPicker() {
+  live joint = @reading?.joint else 0
+
+  <label class="slider">
+    <span>"Pick out a joint"</span>
+    <b>{@reading.map(it => "{it.joint}") else "–"}</b>
+    <input
+      type="range"
+      aria-label="Pick out a joint"
+      aria-valuetext={@reading.map(words.joint_summary)}
+      disabled={bench.current.readings.is_empty()}
+      min="0"
+      max={bench.current.study.stone_count}
+      value={@joint}
+      on.focus={@picked = @joint}
+      on.input={(@chosen, @picked) = (none, value)}
+      on.blur={@picked = none}
+    />
+  </label>
 }

@@ -59,7 +59,8 @@ pub view Help(on.close) {
     <h3>"Keys"</h3>
     <p>
       "Tab to a point, a handle or a weight, and move it with the arrows. Shift makes finer steps. "
-      "Up and Down move a point across its joint, and make a weight heavier or lighter."
+      "Up and Down move a point across its joint, and make a weight heavier or lighter. "
+      "The slider under the force polygon picks out a joint’s force and its ray."
     </p>
     <shortcuts.Sheet commands={toolbar.commands}/>
   </dialog.Dialog>

@@ -75,3 +75,12 @@ test "at every joint, the keys show all that the pointer does, and change nothin
   keys.press("tab")
   expect keys.count(css(".inspected")) == 0 and keys.is_disabled("Undo")
 }
+
+test "a joint that's tapped in the drawing stays picked out when the slider loses the focus" {
+  tab = open_tab("/")
+  tab.focus("Pick out a joint")
+  point(tab, -1.05, 3.2)
+  tab.pointer_down()
+  tab.pointer_up()
+  expect tab.is_visible("Joint 6: 31.3 kN, inside")
+}
