@@ -1,7 +1,8 @@
 import ../geometry/compass { circular, pointed }
 import ../geometry/curve { follow }
+import ../geometry/ring { Shape }
 import ../geometry/vec { pi }
-import ./assorted { random_study, wedge }
+import ./assorted { curve_through, random_study, wedge }
 import ./slices { is_within, measure, spans }
 
 fn semicircle() -> Study { Study { shape: circular(3000.0, 500.0, 90.0, 0.0) } }
@@ -129,4 +130,16 @@ test "on any ring, a load's hook is on the underside of the stone that carries i
     List.filled_by(outline.size / 2 - 1, at => Rung { inner: outline[at], outer: outline[at + 1] })
   expect edges.any(edge => edge.distance_to(hook, 0.0, 1.0) < 1e-6)
   expect F64(hung.x).is_near(hook.x, 0.501)
+}
+
+// A level strip that's as thin as a ring may be, with `step` millimetres between its handles.
+fn strip(step: Int) -> Shape {
+  Shape {
+    inner: curve_through(List.filled_by(7, at => (step * at, 1000))),
+    outer: curve_through(List.filled_by(7, at => (step * at, 1050))),
+  }
+}
+
+test "a ring that's too short for its stones to weigh anything isn't built" {
+  expect build(Study { shape: strip(4), stone_count: 41, material: :tuff }) is none
 }
