@@ -143,3 +143,15 @@ fn strip(step: Int) -> Shape {
 test "a ring that's too short for its stones to weigh anything isn't built" {
   expect build(Study { shape: strip(4), stone_count: 41, material: :tuff }) is none
 }
+
+test "however short a ring is, each stone that's built weighs something" {
+  for step in 1..=40 {
+    for stone_count in 3..=41 {
+      built = build(Study { shape: strip(step), stone_count, material: :tuff })
+      if built is some(made) { expect made.arch.stones.all(stone => stone.newtons > 0) }
+
+      // Anything over 10 cm long can be built.
+      if step * 6 > 100 { expect built is not none }
+    }
+  }
+}
