@@ -8,6 +8,9 @@ pub const max_reach = 4200
 pub const max_height = 4700
 const min_thickness = 50.0
 
+// Weights are whole newtons, so the stones of a much shorter ring could weigh nothing.
+const min_length = 100.0
+
 pub type Face = inner | outer
 
 pub data Shape { inner: Curve, outer: Curve }
@@ -78,6 +81,7 @@ pub fn Ring.from_shape(shape: Shape) -> Ring? {
     distances.push(length)
   }
 
+  if length < min_length { return none }
   Ring { rungs, places: distances.map(distance => distance / length) }
 }
 
