@@ -104,17 +104,19 @@ pub fn judge(arch: Arch, line: Line) -> Verdict {
 }
 
 // The harm to rule out is an accepted line that crosses a joint's bed in thin air. If it passes
-// through a point that's `part / whole` of the way from the inner corner to the outer, then that
+// through the point that's `part / whole` of the way from the inner corner to the outer, then that
 // fraction is from 0 to 1.
-pub proof fn never_rests_on_air(verdict: Verdict, at: Int, point: Point, part: Int, whole: Int) {
+pub proof fn never_rests_on_air(verdict: Verdict, at: Int, part: Int, whole: Int) {
   require verdict.is_accepted and 0 <= at < verdict.arch.joints.size and whole > 0
-  require turning(verdict.arch, verdict.line, at, point) == 0
 
+  // The point's coordinates are multiplied by `whole`, so it needn't be at a whole millimetre.
   spec inner = verdict.arch.joints[at].inner
   spec outer = verdict.arch.joints[at].outer
+  spec x = inner.x * whole + (outer.x - inner.x) * part
+  spec y = inner.y * whole + (outer.y - inner.y) * part
+  spec force = verdict.contacts[at].force
 
-  require (point.x - inner.x) * whole == (outer.x - inner.x) * part
-  require (point.y - inner.y) * whole == (outer.y - inner.y) * part
+  require x * force.upward - y * force.rightward == force.moment * whole
 
   claim 0 <= part <= whole
 
