@@ -85,12 +85,16 @@ fn try_aim(loaded: Arch, aim: Aim, ceiling: Int) -> Trial? {
   try_pins(loaded, try propose(loaded, aim, ceiling))
 }
 
+const near_ceiling = 0.95
+
 // The search's ceiling, if a line pushes about that hard, so that harder ones may fit too.
 pub fn ceiling_reached(trial: Trial) -> Int? {
   judged = try trial.verdict
-  ceiling = try_safest(judged.arch).ceiling
   thrust = read_joints(judged)[0].force.x / F64(judged.arch.total_weight())
-  if thrust >= 0.95 * F64(ceiling) { ceiling } else { none }
+  if thrust < near_ceiling * F64(usual_ceiling) { return none }  // This saves searching again.
+
+  ceiling = try_safest(judged.arch).ceiling
+  if thrust >= near_ceiling * F64(ceiling) { ceiling } else { none }
 }
 
 // What to try for a goal once a line is known to fit, from the boldest to the most careful.
