@@ -11,8 +11,13 @@ live saved = storage.slot("studies", @first_studies)
 
 pub live studies = @saved.value
 
+// A kept study that the latest edit arrived at by chance. The next edit mustn't replace it.
+var met: Study? = none
+
 pub fn save(plan: Study, made_from: Study?) {
-  @saved.change(it => it = after_saving(it, plan, made_from))
+  replaced = if made_from == @met { none } else { made_from }
+  @met = if made_from is not none and @studies.has(plan) { plan } else { none }
+  @saved.change(it => it = after_saving(it, plan, replaced))
 }
 
 pub fn keep_spare(plan: Study) {

@@ -103,6 +103,14 @@ test "two tabs that start from one study and take turns keep one study each" {
   expect second.texts(css(".other span")) == ["15 stones, 3 loads"]
 }
 
+test "edits that happen to pass through a kept study don't carry it off" {
+  tab = open_tab("/")
+  tab.press_in("Number of stones", "right")
+  tab.visit(link_to(Study { ..opening, stone_count: 17 }))
+  for _ in 0..3 { tab.press_in("Number of stones", "left") }
+  expect tab.texts(css(".other span")) == ["16 stones, 1 load"]
+}
+
 test "a study is only discarded when that's asked for, and can be brought back" {
   tab = open_tab("/")
   tab.click("Pointed")
