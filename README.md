@@ -9,17 +9,40 @@ whose pages are experimental, and has only been tried in Chromium.
     stet prove          # proves the claims
     stet release        # writes the site to site/dist
 
+## Questions for the owner
+
+1. **Should the line always be parallel to its rays?** It's drawn through the point where it crosses
+   each joint, and turns on the vertical through each stone's weight. Where that corner lies beyond
+   a joint, it's cut, and that piece matches no ray. Of 820 lines found on assorted rings, 293 had a
+   piece more than 5° from both of its rays, and the worst was 86°. Drawing every corner would match
+   the polygon exactly, but the line would then double back or miss its crossings.
+2. **Should a line fit if it leaves the stone between two joints?** The brief only speaks of joints,
+   so it does. With Pointed, 3 stones, a friction of 1.00 and no load, the line of least thrust goes
+   off the top of the sheet. Checking inside the stones too would turn down lines that the brief
+   accepts.
+3. **Should each joint that the line touches get a hinge?** A run of neighbouring joints gets one,
+   where the line is furthest out. So in that same study only one side of the keystone is cracked,
+   though the line touches both. Marking them all would crack every joint of a long escape.
+4. **Is a millimetre fine enough?** Points and corners are rounded to one, so the search can miss a
+   line that only just fits (see below), and a 5 cm joint can be judged up to 1.6° from its true
+   slope. A finer grid would move the lines in saved studies.
+5. **Should a point be kept on the sheet?** It can be a whole thickness outside the stone, which in
+   a thick ring is out of sight. Undo, the keys or "Centre the points" brings it back. Holding it on
+   the sheet would change the line when the ring is thickened.
+
 ## Using it
 
 - **Shape the arch.** Start from one of eight shapes. Drag a square handle to bend the inner or the
   outer curve, or the stones to move both. Choose 3 to 41 stones, their material and their friction.
 - **Hang loads,** up to six, and drag them along the arch.
 - **Move A, B and C.** The line passes through them. The page marks where it escapes, slides or
-  would open a hinge, and draws its force polygon. Point at a joint to see its force and its ray.
+  would open a hinge, and draws its force polygon. Point at a joint, or use the slider under the
+  polygon, to see its force and its ray.
 - **Search** for the safest line, or for the least or the most thrust, once or at every change.
 
-The arrow keys move the points, the handles and the loads too. Edits can be undone, the latest
-study is kept in the browser, and "Copy link" shares it.
+The arrow keys move the points, the handles and the loads too. Edits can be undone, the study
+is kept in the browser, and "Copy link" shares it. If a link or another tab takes its place, it's
+listed under "Your other studies".
 
 ## The rules
 
@@ -71,44 +94,55 @@ and with some handles dragged. It has 3 to 41 stones, and any material, friction
   program on assorted rings, with a grid of lines, and with the known least thickness of a
   semicircle, which is 10.75% of its radius.
 
+**A study isn't lost to a link or to another tab.**
+- Proved: saving a study keeps every other one, apart from the one that it's said to be an edit of.
+- Only tested: that the page names the right one, through links, Undo, Redo and two tabs.
+- Neither: a browser that's killed can lose its last minute of saves.
+
 ### How near the search comes
 
 A line's points are rounded to a millimetre, so the search can miss one that only just fits. These
 figures are measured, and none is proved.
 
 - **It's tested to find a line whenever one uses at most 98% of the thickness and of the friction,**
-  on assorted rings, including those made as thin or as slippery as that allows. A longer run of
-  163,000 such studies had no miss.
-- A millimetre matters more in a smaller arch. Of 149,000 studies that were smaller still, it missed
-  six. All had a span under 0.8 m and a friction of 0.05, and the roomiest line used 94%.
-- On 200 fixed rings, the safest line is within one percentage point of the best, and the least and
-  the most thrust are at least as extreme as any line that uses 97%. Over 160,000 rings, the safest
-  was at worst two points out, and a few extremes fell further short.
+  whatever its thrust, on assorted rings and thin lintels. That includes the rings made as thin, and
+  both made as slippery, as that allows.
+- Longer runs do find misses. There were none in 457,000 such studies of assorted rings, three in
+  530,000 of lintels, and three in 767,000 of rings at under half that size. The roomiest line that
+  was missed used 95%, and one needed more thrust than the highest ceiling. Another run missed a
+  line that used 94%, in an arch under 0.8 m with a friction of 0.05.
+- On 200 fixed rings, the safest line is within one percentage point of the best that has a thrust
+  of up to ten times the weight. The least and the most thrust are at least as extreme as any line
+  that uses 97%, unless the search has stopped at its ceiling. Over 160,000 rings, the safest was at
+  worst two points out, and a few extremes fell further short.
 
 ## Decisions where the brief is silent
 
-- The arch is one metre deep. Its stones don't crush, and its abutments don't move. Only joints are
-  checked, so a line may leave the stone between two. This isn't an assessment of a building.
+- The arch is one metre deep. Its stones don't crush, and its abutments don't move. This isn't an
+  assessment of a building.
+- A ring has to be at least 5 cm thick and 10 cm long.
 - Each of the three points is on a joint of its own, or on its extension, so it's always clear which
   stones are to each side. A point slides across a joint, and steps from one joint to the next.
-- A hinge is marked where the line passes a face or comes within 2% of the thickness of one. A run
-  of such joints gets one hinge, where the line is furthest out.
-- The line is drawn through the point where it crosses each joint, and turns on the vertical through
-  each stone's weight. Where that corner lies beyond a joint, as it can in a steep stone, it's cut.
-  That piece of the line then isn't quite parallel to its rays.
-- The safest line is the one that uses least of whichever limit it's nearest to. The search doesn't
-  look past a thrust of ten times the weight. If it fails, it shows its nearest miss.
+- A hinge is marked where the line passes a face or comes within 2% of the thickness of one.
+- The safest line is the one that uses least of whichever limit it's nearest to. If the search
+  fails, it shows its nearest miss.
+- A lintel can take any thrust, so the search has a ceiling of ten times the weight. If that gives
+  no line, it tries 30, 100, 300 and 1000. The page says when a line has reached the ceiling.
 - The search puts A, B and C on the springings and the crown, unless rounding them there would spoil
   the line. It then moves them to other joints.
 - A load that's exactly at a joint hangs from the stone on its right, if there is one.
-- With several tabs open, each has its own study, and the latest edit is the one that's kept.
+- Each tab has its own study, and the page opens or reloads on the latest from any tab. The others
+  are kept until they're discarded, and one that's open in a tab comes back if it is. Undo's steps
+  end with the tab, so after a reload an edit or "Start over" can't be taken back.
+- Moving a slider with a second finger ends a drag where it has got to.
 
 ## The code
 
 In site/src, `statics/` has the exact rules, `geometry/` the curves, `study/` what a person chooses
 and what follows from it, and `search/` the optimiser, with the value that keeps its report beside
 its line. None of those has vars or views.
-`bench.stet` has the page's state, and `drawing/` and `panels/` show it.
+`bench.stet` has the page's state, `kept.stet` what's in the browser's storage, and `drawing/` and
+`panels/` show them.
 
 The page uses Stet's look, icons, data table, undo, dialog, toasts and shortcuts. It leaves out
 extra/zoomable, which pans with the drags and arrow keys that here move the arch, and extra/panes,

@@ -49,6 +49,11 @@ pub view Help(on.close) {
       "of every joint, and 100% for one that touches a face. The safest line keeps the larger of "
       "that and the friction used as low as it can."
     </p>
+    <p>
+      "A ray is parallel to the force at its joint, and the line usually is too. In a steep or "
+      "heavily loaded stone, the line may go straight from one joint to the next instead. Pick out "
+      "a joint to see which way its force points."
+    </p>
     <h3>"What’s assumed"</h3>
     <p>
       "The arch is one metre deep, its stones never crush and its abutments never move. Only the "
