@@ -132,8 +132,8 @@ figures are measured, and none is proved.
   the line. It then moves them to other joints.
 - A load that's exactly at a joint hangs from the stone on its right, if there is one.
 - Each tab has its own study, and the page opens or reloads on the latest from any tab. The others
-  are kept until they're discarded, and one that's open in a tab comes back if it is. Undo's steps
-  end with the tab, so after a reload an edit or "Start over" can't be taken back.
+  are kept until they're discarded. One can't be discarded while another tab has it open. Undo's
+  steps end at a reload, so an edit or "Start over" can't be taken back after one.
 - Moving a slider with a second finger ends a drag where it has got to.
 
 ## The code
