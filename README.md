@@ -9,27 +9,6 @@ whose pages are experimental, and has only been tried in Chromium.
     stet prove          # proves the claims
     stet release        # writes the site to site/dist
 
-## Questions for the owner
-
-1. **Should the line always be parallel to its rays?** It's drawn through the point where it crosses
-   each joint, and turns on the vertical through each stone's weight. Where that corner lies beyond
-   a joint, it's cut, and that piece matches no ray. Of 820 lines found on assorted rings, 293 had a
-   piece more than 5° from both of its rays, and the worst was 86°. Drawing every corner would match
-   the polygon exactly, but the line would then double back or miss its crossings.
-2. **Should a line fit if it leaves the stone between two joints?** The brief only speaks of joints,
-   so it does. With Pointed, 3 stones, a friction of 1.00 and no load, the line of least thrust goes
-   off the top of the sheet. Checking inside the stones too would turn down lines that the brief
-   accepts.
-3. **Should each joint that the line touches get a hinge?** A run of neighbouring joints gets one,
-   where the line is furthest out. So in that same study only one side of the keystone is cracked,
-   though the line touches both. Marking them all would crack every joint of a long escape.
-4. **Is a millimetre fine enough?** Points and corners are rounded to one, so the search can miss a
-   line that only just fits (see below), and a 5 cm joint can be judged up to 1.6° from its true
-   slope. A finer grid would move the lines in saved studies.
-5. **Should a point be kept on the sheet?** It can be a whole thickness outside the stone, which in
-   a thick ring is out of sight. Undo, the keys or "Centre the points" brings it back. Holding it on
-   the sheet would change the line when the ring is thickened.
-
 ## Using it
 
 - **Shape the arch.** Start from one of eight shapes. Drag a square handle to bend the inner or the
@@ -115,6 +94,24 @@ figures are measured, and none is proved.
   of up to ten times the weight. The least and the most thrust are at least as extreme as any line
   that uses 97%, unless the search has stopped at its ceiling. Over 160,000 rings, the safest was at
   worst two points out, and a few extremes fell further short.
+
+## The owner's decisions
+
+- **A piece of the line that matches no ray is dashed.** The line is drawn through the point where
+  it crosses each joint, and turns on the vertical through each stone's weight. Where that corner
+  lies beyond a joint, it's cut. A piece that's more than 3° from the rays of both of its stone's
+  joints is dashed, and a short solid stroke through each of those two crossings is parallel to that
+  joint's ray.
+- **Only the joints are judged.** But if a line that fits is drawn more than 10 cm from the ring
+  anywhere between two joints, the verdict names each such place.
+- **A run of neighbouring joints at one face has one hinge and one crack,** where the line is
+  furthest out. Each other joint of the run *touches*, if the line is inside it and within 2% of the
+  face. That has a mark of its own, and the table and the verdict name it.
+- **Where "Most thrust" stops at its ceiling,** it gives the safest line that has that thrust.
+- **A millimetre is fine enough,** though the search can then miss a line that only just fits, and a
+  5 cm joint can be judged up to 1.6° from its true slope.
+- **A point may stay off the sheet.** Undo, the keys or "Centre the points" brings it back.
+- **Undo ends at a reload, and a browser that's killed can lose its last saves.**
 
 ## Decisions where the brief is silent
 
