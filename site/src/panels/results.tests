@@ -24,3 +24,10 @@ test "the opening figures" {
   expect is_about(figure(tab, "Thickness used"), 139.04, within: 1.0)
   expect figure(tab, "Friction used") == 68.0
 }
+
+test "points that give no line give no figures but the weight" {
+  tab = open_tab("/")
+  tab.click("Flat")
+  tab.click("Centre the points")
+  expect tab.texts(css(".figures dd")) == ["106.3 kN", "–", "–", "–", "–", "–"]
+}
