@@ -1,7 +1,7 @@
 // The verdict and the main figures.
 import icons { Icon }
 import ../bench
-import ../study/reading { most_used }
+import ../study/figures { figures_of }
 import ./words
 
 pub view Banner() {
@@ -23,16 +23,16 @@ pub view Banner() {
 }
 
 pub view Figures() {
-  readings = bench.current.readings
+  line = figures_of(bench.current)
   weight = F64(bench.current.masonry.arch.total_weight())
 
   <dl class="figures">
     <Force label="Total weight" newtons={weight}/>
-    <Force label="Thrust" newtons={readings.first()?.force.x}/>
-    <Force label="Left support" newtons={readings.first()?.force.y}/>
-    <Force label="Right support" newtons={readings.last().map(it => -it.force.y)}/>
-    <Limit label="Thickness used" used={most_used(readings, it => it.thickness_used())}/>
-    <Limit label="Friction used" used={most_used(readings, it => it.friction_used)}/>
+    <Force label="Thrust" newtons={line.thrust}/>
+    <Force label="Left support" newtons={line.left_support}/>
+    <Force label="Right support" newtons={line.right_support}/>
+    <Limit label="Thickness used" used={line.thickness_used}/>
+    <Limit label="Friction used" used={line.friction_used}/>
   </dl>
 }
 
