@@ -16,7 +16,7 @@ pub type Analysis {
   claim identical(build(@study), some(@masonry))
   claim @trial == try_pins(@masonry.arch, @study.pins) and @trial.pins == @study.pins
   claim if @trial.verdict is some(judged) {
-    identical(@readings, read_joints(judged))
+    identical(@readings, read_joints(judged)) and @readings.size == judged.arch.joints.size
   } else {
     @readings.is_empty()
   }

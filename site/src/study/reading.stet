@@ -95,8 +95,12 @@ fn face_reached(reading: Reading) -> Face? {
   if across <= hinge_zone { :inner } else if across >= 1.0 - hinge_zone { :outer } else { none }
 }
 
-// The most that any joint uses of a limit. It's none if a joint is being pulled apart.
+// The most that any joint uses of a limit. It's none if there's no line, or it pulls on a joint.
 pub fn most_used(readings: [Reading], used: fn(Bearing) -> F64) -> F64? {
+  claim (result is none) == (readings.is_empty() or readings.any(it => it.bearing is none))
+
+  if readings.is_empty() { return none }
+
   var most = 0.0
   for reading in readings { most = max(most, used(try reading.bearing)) }
   most
