@@ -1,5 +1,6 @@
 // Helpers for the page tests.
 import test_tabs { BrowserTab, css }
+import ./geometry/vec { Vec }
 
 pub fn headline(tab: BrowserTab) -> Text { tab.texts(css(".banner h2")).join("") }
 
@@ -17,6 +18,12 @@ pub fn amount(text: Str) -> F64 {
 
 pub fn number(tab: BrowserTab, selector: Str, attribute: Str) -> F64 {
   tab.attribute(css(selector), attribute)?.to_float() else panic("there's no such number")
+}
+
+// The corners of a polyline, in the sheet's units.
+pub fn points_of(tab: BrowserTab, selector: Str) -> List<Vec> {
+  points = tab.attribute(css(selector), "points") else panic("there's no such polyline")
+  points.split(' ').list().map(pair => Vec(amount(pair.cut(',').0), amount(pair.cut(',').1 else "")))
 }
 
 pub fn is_about(found: F64, expected: F64, within: F64 = 0.2) -> Bool {
