@@ -1,6 +1,8 @@
+import json
 import test_tabs { BrowserTab, css, open_tab }
 import ../geometry/vec { Vec }
 import ../steps { figure, is_about, number, points_of }
+import ../study/assorted { random_study }
 
 with test_tabs
 
@@ -26,4 +28,63 @@ test "the piece of the catenary's line that matches no ray is dashed, with a str
   }
 
   expect figure(tab, "Thrust") == 14.8
+}
+
+fn ray(tab: BrowserTab, joint: Int) -> Vec {
+  line = ".ray[data-joint='{joint}']"
+  Vec(number(tab, line, "x2"), number(tab, line, "y2"))
+    - Vec(number(tab, line, "x1"), number(tab, line, "y1"))
+}
+
+fn degrees_from_parallel(one: Vec, other: Vec) -> F64 {
+  degrees = one.angle_to(other).abs().to_degrees()
+  min(degrees, 180.0 - degrees)
+}
+
+// The sheet rounds each end of a piece to a tenth of a unit, which can turn it by this much.
+fn doubt(along: Vec) -> F64 { min(0.142 / along.length(), 1.0).asin().to_degrees() }
+
+test "on any ring, a piece is solid just when it's within 3° of a ray of its stone" (seed: u32) {
+  set_time_limit(120s)
+  tab = open_tab("/")
+  tab.store(:local, "study", json.encode(random_study(seed)))
+  tab.reload()
+  if each(false, true) { tab.click("Find the safest line") }
+
+  // The line is followed from dot to dot, and a joint that's pulled apart has none.
+  if tab.count(css(".elevation .pulled")) > 0 { return }
+
+  rays = List.filled_by(tab.count(css(".ray")), joint => ray(tab, joint))
+  crossings = List.filled_by(rays.size, joint => crossing(tab, joint))
+  var stone = 0, stroked = Set<Int>()
+  for part in 1..=tab.count(css(".elevation .thrust")) {
+    selector = ".elevation :nth-child({part} of .thrust)"
+    (points, is_solid) = (points_of(tab, selector), tab.count(css("{selector}.dashed")) == 0)
+    for at in 1..points.size {
+      along = points[at] - points[at - 1]
+      if along.length() == 0.0 { continue }
+
+      off = min(
+        degrees_from_parallel(along, rays[stone]),
+        degrees_from_parallel(along, rays[stone + 1]),
+      )
+      if is_solid {
+        expect off <= 3.0 + doubt(along)
+      } else {
+        expect off > 3.0 - doubt(along)
+        stroked.add(stone)
+        stroked.add(stone + 1)
+      }
+
+      if points[at] == crossings[stone + 1] { stone += 1 }
+    }
+  }
+
+  expect rays.is_empty() or stone == rays.size - 1
+  expect tab.count(css(".elevation .stroke")) == stroked.size
+  for joint in stroked {
+    ends = points_of(tab, ".stroke[data-joint='{joint}']")
+    expect degrees_from_parallel(ends[1] - ends[0], rays[joint]) <= doubt(ends[1] - ends[0])
+    expect (ends[0].toward(ends[1], 0.5) - crossings[joint]).length() < 0.15
+  }
 }
