@@ -23,7 +23,16 @@ pub fn number(tab: BrowserTab, selector: Str, attribute: Str) -> F64 {
 // The corners of a polyline, in the sheet's units.
 pub fn points_of(tab: BrowserTab, selector: Str) -> List<Vec> {
   points = tab.attribute(css(selector), "points") else panic("there's no such polyline")
-  points.split(' ').list().map(pair => Vec(amount(pair.cut(',').0), amount(pair.cut(',').1 else "")))
+  points.split(' ')
+    .list()
+    .map(pair => Vec(amount(pair.cut(',').0), amount(pair.cut(',').1 else "")))
+}
+
+// The ends of the line's pieces, from the left.
+pub fn drawn_line(tab: BrowserTab) -> List<Vec> {
+  List
+    .filled_by(tab.count(css(".elevation .thrust")), at => at + 1)
+    .flat_map(part => points_of(tab, ".elevation :nth-child({part} of .thrust)"))
 }
 
 pub fn is_about(found: F64, expected: F64, within: F64 = 0.2) -> Bool {

@@ -21,6 +21,8 @@ svg polyline { fill: none; stroke-linecap: round; stroke-linejoin: round }
 
 /* The line and its marks */
 .thrust { stroke: var(--line); stroke-width: 3 }
+.thrust.dashed { stroke-dasharray: 6 5; stroke-linecap: butt }
+.stroke { stroke: var(--ink); stroke-width: 1.6 }
 .thrust-halo { stroke: var(--paper); stroke-width: 6; opacity: 0.55 }
 .crossing { fill: var(--line) }
 .crossing.escape { fill: var(--escapes); r: 4.6px }

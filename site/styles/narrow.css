@@ -20,7 +20,9 @@
   .elevation { --knob-size: 1.7 }
   .legend { gap: 0 8px }
   .banner { min-height: 10rem }
-  .thrust { stroke-width: 5 }
+  .elevation .thrust { stroke-width: 5 }
+  .elevation .dashed { stroke-dasharray: 9 7 }
+  .elevation .stroke { stroke-width: 2.6 }
   .elevation .crossing.escape { r: 8px }
   .elevation .hinge { r: 10px; stroke-width: 4 }
   .elevation .slip polyline { stroke-width: 4 }

@@ -1,5 +1,7 @@
 import test_tabs { BrowserTab, css, open_blank_tab, open_tab }
-import ../steps { amount, drag, drawing, figure, findings, headline, is_about, point, pull }
+import ../steps {
+  amount, drag, drawn_line, drawing, figure, findings, headline, is_about, point, pull,
+}
 
 with test_tabs
 
@@ -96,10 +98,8 @@ test "a point that's moved outside turns red, and the line still goes through it
   expect tab.texts(css(".pin.outside")) == ["C"]
   expect tab.count(css(".overshoot[points='360.0,0.0 390.0,0.0']")) == 1
 
-  line = tab.attribute(css(".thrust"), "points") else ""
-  expect line.starts_with("-330.0,0.0 ")
-    and line.contains(" 34.5,-328.2 ")
-    and line.ends_with(" 390.0,0.0")
+  line = drawn_line(tab).map(it => (it.x, it.y))
+  expect line.first() == (-330.0, 0.0) and line.has((34.5, -328.2)) and line.last() == (390.0, 0.0)
 }
 
 test "an arrow key that would close the ring up says why it did nothing" {

@@ -1,7 +1,8 @@
 // The line of thrust, and the marks that it leaves on the joints.
 import ../geometry/ring { Rung }
 import ../study/analysis { Analysis }
-import ../study/reading { Reading }
+import ../study/pieces { dashed_ends, pieces_of }
+import ../study/reading { Reading, Vertex }
 import ./outlines
 import ./sheet
 
@@ -10,13 +11,27 @@ pub view ThrustLine(shown: Analysis) {
     <Damage bed={shown.masonry.bed(joint.joint)} joint={joint}/>
   }
 
-  points = sheet.points(shown.path())
+  pieces = pieces_of(shown)
 
-  <polyline class="thrust-halo" points={points}/>
-  <polyline class="thrust" points={points}/>
+  <polyline class="thrust-halo" points={sheet.points(shown.path())}/>
+  for at, piece in pieces key at {
+    <polyline
+      class="thrust"
+      class.dashed={piece.is_dashed}
+      points={sheet.points([piece.from.point, piece.to.point])}
+    />
+  }
   for joint in shown.readings {
     <Crossing bed={shown.masonry.bed(joint.joint)} joint={joint}/>
   }
+  for end in dashed_ends(pieces) key end.joint { <Stroke shown={shown} end={end}/> }
+}
+
+view Stroke(shown: Analysis, end: Vertex) {
+  (force, room) = (shown.readings[end.joint].force, shown.masonry.room_at(end.joint))
+  ends = outlines.stroke(end.point, force, room, shown.has_pin_on(end.joint))
+
+  <polyline class="stroke" data-joint={end.joint} points={sheet.points(ends)}/>
 }
 
 view Damage(bed: Rung, joint: Reading) {

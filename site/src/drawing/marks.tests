@@ -44,15 +44,13 @@ fn degrees_from_parallel(one: Vec, other: Vec) -> F64 {
 // The sheet rounds each end of a piece to a tenth of a unit, which can turn it by this much.
 fn doubt(along: Vec) -> F64 { min(0.142 / along.length(), 1.0).asin().to_degrees() }
 
-test "on any ring, a piece is solid just when it's within 3° of a ray of its stone" (seed: u32) {
+// Reading a whole line back is slow, so study/pieces.tests has the many rings.
+test "a drawn piece is solid just when it's within 3° of a drawn ray of its stone" {
   set_time_limit(120s)
   tab = open_tab("/")
-  tab.store(:local, "study", json.encode(random_study(seed)))
+  tab.store(:local, "study", json.encode(random_study(each(1, 2, 3))))
   tab.reload()
   if each(false, true) { tab.click("Find the safest line") }
-
-  // The line is followed from dot to dot, and a joint that's pulled apart has none.
-  if tab.count(css(".elevation .pulled")) > 0 { return }
 
   rays = List.filled_by(tab.count(css(".ray")), joint => ray(tab, joint))
   crossings = List.filled_by(rays.size, joint => crossing(tab, joint))
@@ -80,11 +78,22 @@ test "on any ring, a piece is solid just when it's within 3° of a ray of its st
     }
   }
 
-  expect rays.is_empty() or stone == rays.size - 1
+  expect stone == rays.size - 1
   expect tab.count(css(".elevation .stroke")) == stroked.size
   for joint in stroked {
     ends = points_of(tab, ".stroke[data-joint='{joint}']")
     expect degrees_from_parallel(ends[1] - ends[0], rays[joint]) <= doubt(ends[1] - ends[0])
     expect (ends[0].toward(ends[1], 0.5) - crossings[joint]).length() < 0.15
+  }
+}
+
+test "the horseshoe's line is dashed up both haunches, and solid elsewhere" {
+  tab = open_tab("/")
+  tab.click("Remove load 1")
+  tab.click("Horseshoe")
+  expect tab.count(css(".elevation .dashed")) == 8 and tab.count(css(".elevation .stroke")) == 10
+  for at, joint in [1, 2, 3, 4, 10, 11, 12, 13] {
+    expect points_of(tab, ".elevation :nth-child({at + 1} of .dashed)")
+      == [crossing(tab, joint), crossing(tab, joint + 1)]
   }
 }

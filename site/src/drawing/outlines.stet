@@ -42,3 +42,10 @@ pub fn arrow(through: Vec, direction: Vec) -> List<Vec> {
   (tip, barb) = (through + half, half.with_length(140.0))
   [through - half, tip, tip - barb.turned(0.4), tip, tip - barb.turned(-0.4)]
 }
+
+// A short stroke through a crossing, along its force. It's shorter between close joints, so as not
+// to hide the dashes, and longer under a pin, so as not to be hidden.
+pub fn stroke(through: Vec, force: Vec, room: F64, is_pinned: Bool) -> List<Vec> {
+  half = force.with_length(if is_pinned { 320.0 } else { (room / 3.0).clamp(75.0, 180.0) })
+  [through - half, through + half]
+}

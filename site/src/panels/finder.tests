@@ -1,6 +1,6 @@
 import json
 import test_tabs { css, open_tab }
-import ../steps { drag, figure, findings, headline, is_about }
+import ../steps { drag, drawn_line, figure, findings, headline, is_about }
 import ../geometry/compass { flat }
 import ../study/assorted { heavy_footed }
 import ../study/study { Study }
@@ -89,9 +89,9 @@ test "each goal finds a line beside a heavy load, and a reload shows that same l
 
   tab.click(each("Find the safest line", "Least thrust", "Most thrust"))
   expect headline(tab) == "This line fits" and tab.has_text(css(".origin"), "found.")
-  line = tab.attribute(css(".thrust"), "points")
+  line = drawn_line(tab)
   tab.reload()
-  expect headline(tab) == "This line fits" and tab.attribute(css(".thrust"), "points") == line
+  expect headline(tab) == "This line fits" and drawn_line(tab) == line
 }
 
 // It spans 5.2 m and is 94 mm deep, so by hand it needs about 150 × 1.9 × 3.3 / 5.2 / 0.094 kN.

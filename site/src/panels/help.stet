@@ -12,6 +12,10 @@ pub view Legend() {
       <g class="slip"><polyline points="-8,-2 8,-2 3,-6"/><polyline points="8,3 -8,3 -3,7"/></g>
     </Key>
     <Key label="pulled apart"><polyline class="pulled" points="0,-7 0,7"/></Key>
+    <Key label="matches no ray"><polyline class="thrust dashed" points="-8.5,0 8.5,0"/></Key>
+    <Key label="along its ray">
+      <circle class="crossing" r="3"/><polyline class="stroke" points="-8,6 8,-6"/>
+    </Key>
   </ul>
 }
 
@@ -51,8 +55,10 @@ pub view Help(on.close) {
     </p>
     <p>
       "A ray is parallel to the force at its joint, and the line usually is too. In a steep or "
-      "heavily loaded stone, the line may go straight from one joint to the next instead. Pick out "
-      "a joint to see which way its force points."
+      "heavily loaded stone, the line may go straight from one joint to the next instead. Where "
+      "that piece is more than 3° from the rays of both joints, it’s dashed, and a short solid "
+      "stroke through each of its ends is parallel to that joint’s ray. Check your own drawing "
+      "against the strokes, and not the dashes. Pick out a joint to see which way its force points."
     </p>
     <h3>"What’s assumed"</h3>
     <p>

@@ -1,4 +1,4 @@
-import test_tabs { open_tab }
+import test_tabs { css, open_tab }
 import ../steps { headline }
 
 with test_tabs
@@ -9,6 +9,14 @@ test "the help opens by its button or its key, and closes" {
   expect tab.is_visible("Things to try")
   tab.click("Close")
   expect not tab.is_visible("Things to try")
+}
+
+test "the dashed piece is in the key, and the help explains it" {
+  tab = open_tab("/")
+  expect tab.texts(css(".legend li:has(.dashed)")) == ["matches no ray"]
+  expect tab.texts(css(".legend li:has(.stroke)")) == ["along its ray"]
+  tab.click("How it works")
+  expect tab.has_text(css(".help"), "more than 3° from the rays of both joints, it’s dashed")
 }
 
 test "the experiments that the help suggests come out as it implies" {

@@ -46,4 +46,10 @@ fn analysis_of(plan: Study, built: Masonry) -> Analysis {
   Analysis { study: plan, masonry: built, trial, readings }
 }
 
-pub fn Analysis.path(self) -> List<Vec> { reading.path(@trial.verdict else return []) }
+pub fn Analysis.path(self) -> List<Vec> {
+  reading.path(@trial.verdict else return []).map(vertex => vertex.point)
+}
+
+pub fn Analysis.has_pin_on(self, joint: Int) -> Bool {
+  @trial.waypoints.any(waypoint => waypoint.joint == joint)
+}

@@ -79,6 +79,17 @@ pub fn Masonry.bed(self, joint: Int) -> Rung {
   Rung { inner: Vec.at(@arch.joints[joint].inner), outer: Vec.at(@arch.joints[joint].outer) }
 }
 
+// How far the middle of a joint is from the nearer of its neighbours.
+pub fn Masonry.room_at(self, joint: Int) -> F64 {
+  middle = @bed(joint).middle()
+  var room = F64.infinity()
+  for other in [joint - 1, joint + 1] {
+    if 0 <= other <= @stones.size { room = min(room, @bed(other).distance_to(middle, 0.0, 1.0)) }
+  }
+
+  room
+}
+
 pub fn hook_at(band: Ring, place: Place) -> Vec { band.rung_at(F64(place) / F64(whole)).inner }
 
 fn joint_at(band: Ring, cut: F64) -> Joint {

@@ -128,22 +128,25 @@ fn crossing(judged: Verdict, joint: Int) -> Vec? {
   Vec.at(bed.inner).toward(Vec.at(bed.outer), ratio(contact.on_outer, contact.pressure()))
 }
 
+// Where the drawn line crosses a joint, or else turns in the stone after that joint.
+pub data Vertex { point: Vec, joint: Int, is_crossing: Bool }
+
 // The line as it's drawn, through the point where it crosses each joint. In a steep stone the
 // corner can lie beyond a joint, and then it's cut so that the line doesn't double back.
-pub fn path(judged: Verdict) -> List<Vec> {
+pub fn path(judged: Verdict) -> List<Vertex> {
   turns = corners(judged)
-  var points = List<Vec>()
+  var vertices = List<Vertex>()
   for joint in 0..judged.contacts.size {
     from = crossing(judged, joint)
-    if from is some(point) { points.push(point) }
+    if from is some(point) { vertices.push(Vertex { point, joint, is_crossing: true }) }
 
     corner = turns.get(joint) else continue
     if from is some(a) and crossing(judged, joint + 1) is some(b) {
       if (corner.x - a.x) * (b.x - corner.x) < 0.0 { continue }
     }
 
-    points.push(corner)
+    vertices.push(Vertex { point: corner, joint, is_crossing: false })
   }
 
-  points
+  vertices
 }

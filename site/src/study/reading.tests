@@ -37,11 +37,11 @@ test "a joint that's pulled apart has no bearing, and isn't said to slide" {
 test "the line turns under each stone's weight, and a load draws that corner toward itself" {
   loaded = gable(loads: [HungWeight { stone: 1, newtons: 1000, x: 0 }])
   judged = judge(loaded, gable_line(loaded, 2000, 2000))
-  expect path(judged).map(it => (it.x, it.y))
+  expect path(judged).map(it => (it.point.x, it.point.y))
     == [(-2000.0, 0.0), (-1000.0, 1500.0), (0.0, 2000.0), (500.0, 2250.0), (2000.0, 0.0)]
 }
 
 test "a line that hangs in tension is still drawn through its three points" {
-  drawn = path(judge_gable(2000, -1000))
+  drawn = path(judge_gable(2000, -1000)).map(it => it.point)
   expect [Vec(-2000.0, 0.0), Vec(0.0, -1000.0), Vec(2000.0, 0.0)].all(point => drawn.has(point))
 }
