@@ -36,6 +36,18 @@ test "a flat arch has no greatest thrust, and the page says where the search sto
   expect tab.is_visible("The search stops at a thrust of 10 times the weight, and more may fit.")
 }
 
+test "at the ceiling, the most thrust doesn't tilt a symmetrical arch" {
+  tab = open_tab("/")
+  tab.click("Remove load 1")
+  tab.click("Flat")
+  tab.click("Most thrust")
+  expect headline(tab) == "This line fits" and is_about(figure(tab, "Thrust"), 863.4, within: 17.2)
+  expect is_about(figure(tab, "Left support"), 43.2, within: 2.0)
+  expect is_about(figure(tab, "Right support"), 43.2, within: 2.0)
+  expect figure(tab, "Friction used") <= 87.0
+  expect tab.is_visible("The search stops at a thrust of 10 times the weight, and more may fit.")
+}
+
 test "a failed search finds no line, doesn't condemn the arch, and is forgotten at a change" {
   set_time_limit(120s)
   tab = open_tab("/")
