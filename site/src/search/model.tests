@@ -18,9 +18,9 @@ fn Formula.at(self, push: Push) -> F64 {
 }
 
 // The least and the most thrust, in newtons, of the lines that use no more than `allowance` of the
-// thickness and of the friction, with a thrust of up to `max_thrust` times the weight. The default
-// is no limit in practice, since a line with that much thrust sags less than a millimetre.
-pub fn thrust_range(loaded: Arch, allowance: F64, max_thrust: F64 = 1e4) -> (F64, F64)? {
+// thickness and of the friction, with a thrust of `min_thrust` to `max_thrust` times the weight. The
+// defaults are no limit in practice, since a line with that much thrust sags less than a millimetre.
+pub fn thrust_range(loaded: Arch, allowance: F64, max_thrust: F64 = 1e4, min_thrust: F64 = -1e3) -> (F64, F64)? {
   weights = loaded.stones.map(it => it.newtons) + loaded.loads.map(it => it.newtons)
   total = F64(weights.sum())
   var limits = List<Formula>(), floors = List<Formula>(), ceilings = List<Formula>()
@@ -48,9 +48,9 @@ pub fn thrust_range(loaded: Arch, allowance: F64, max_thrust: F64 = 1e4) -> (F64
 
   for floor in floors { limits.extend(ceilings.map(ceiling => ceiling - floor)) }
 
-  var region: List<Push> = [(-1e3, -1e4), (max_thrust, -1e4), (max_thrust, 1e4), (-1e3, 1e4)].map(
-    ((thrust, lift)) => Push { thrust, lift }
-  )
+  var region: List<Push> = [
+    (min_thrust, -1e4), (max_thrust, -1e4), (max_thrust, 1e4), (min_thrust, 1e4),
+  ].map(((thrust, lift)) => Push { thrust, lift })
   for limit in limits {
     if region.any(corner => limit.at(corner) < 0.0) { region = cut(region, limit) }
   }
@@ -80,12 +80,12 @@ fn cut(region: [Push], limit: Formula) -> List<Push> {
 }
 
 // How much of its limits the safest line uses. It's none if that's more than all of them.
-pub fn least_used(loaded: Arch, max_thrust: F64 = 1e4) -> F64? {
-  _ = try thrust_range(loaded, 1.0, max_thrust)
+pub fn least_used(loaded: Arch, max_thrust: F64 = 1e4, min_thrust: F64 = -1e3) -> F64? {
+  _ = try thrust_range(loaded, 1.0, max_thrust, min_thrust)
   var low = 0.0, high = 1.0
   for _ in 0..14 {
     middle = (low + high) / 2.0
-    if thrust_range(loaded, middle, max_thrust) is none { low = middle } else { high = middle }
+    if thrust_range(loaded, middle, max_thrust, min_thrust) is none { low = middle } else { high = middle }
   }
 
   high

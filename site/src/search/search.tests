@@ -186,3 +186,22 @@ test "the extreme thrusts are as far out as the model's at 97% of the limits, an
       or inner.1 <= -cost(most, :most_thrust) <= outer.1 + 0.01
   }
 }
+
+// A line's thrust, as a multiple of the whole weight.
+fn times_weight(trial: Trial, loaded: Arch) -> F64 {
+  -cost(trial, :most_thrust) / F64(loaded.total_weight())
+}
+
+// How much more of its limits a line uses than the model's safest with the same thrust.
+fn needless_risk(trial: Trial, loaded: Arch) -> F64 {
+  thrust = times_weight(trial, loaded)
+  cost(trial, :safest) - (least_used(loaded, max_thrust: thrust, min_thrust: thrust) else 1.0)
+}
+
+test "at its ceiling, the most thrust is within two points of the safest line with that thrust" (
+  seed: u32,
+) {
+  loaded = arch_of(each(random_study(seed), random_lintel(seed)))
+  :found(trial) = search(loaded, centred, :most_thrust) else return
+  if ceiling_reached(trial) is not none { expect needless_risk(trial, loaded) <= 0.02 }
+}
