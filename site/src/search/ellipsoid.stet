@@ -22,6 +22,14 @@ pub fn Ellipsoid.ball(radius: F64) -> Ellipsoid {
   }
 }
 
+// A flat one, whose points all have the same `a`. No cut moves it out of that plane.
+pub fn Ellipsoid.disc(a: F64, radius: F64) -> Ellipsoid {
+  Ellipsoid {
+    centre: Triple(a, 0.0, 0.0),
+    radii: [Triple(0.0, 0.0, 0.0), Triple(0.0, radius, 0.0), Triple(0.0, 0.0, radius)],
+  }
+}
+
 // Throws away the half that `worse` points into.
 pub fn Ellipsoid.cut(edit self, worse: Triple) {
   along = Triple(@radii[0].dot(worse), @radii[1].dot(worse), @radii[2].dot(worse))

@@ -18,9 +18,15 @@ fn Formula.at(self, push: Push) -> F64 {
 }
 
 // The least and the most thrust, in newtons, of the lines that use no more than `allowance` of the
-// thickness and of the friction, with a thrust of `min_thrust` to `max_thrust` times the weight. The
-// defaults are no limit in practice, since a line with that much thrust sags less than a millimetre.
-pub fn thrust_range(loaded: Arch, allowance: F64, max_thrust: F64 = 1e4, min_thrust: F64 = -1e3) -> (F64, F64)? {
+// thickness and of the friction, with a thrust of `min_thrust` to `max_thrust` times the weight.
+// The defaults are no limit in practice, since a line with that much thrust sags less than a
+// millimetre.
+pub fn thrust_range(
+  loaded: Arch,
+  allowance: F64,
+  max_thrust: F64 = 1e4,
+  min_thrust: F64 = -1e3,
+) -> (F64, F64)? {
   weights = loaded.stones.map(it => it.newtons) + loaded.loads.map(it => it.newtons)
   total = F64(weights.sum())
   var limits = List<Formula>(), floors = List<Formula>(), ceilings = List<Formula>()
@@ -49,7 +55,10 @@ pub fn thrust_range(loaded: Arch, allowance: F64, max_thrust: F64 = 1e4, min_thr
   for floor in floors { limits.extend(ceilings.map(ceiling => ceiling - floor)) }
 
   var region: List<Push> = [
-    (min_thrust, -1e4), (max_thrust, -1e4), (max_thrust, 1e4), (min_thrust, 1e4),
+    (min_thrust, -1e4),
+    (max_thrust, -1e4),
+    (max_thrust, 1e4),
+    (min_thrust, 1e4),
   ].map(((thrust, lift)) => Push { thrust, lift })
   for limit in limits {
     if region.any(corner => limit.at(corner) < 0.0) { region = cut(region, limit) }
@@ -85,7 +94,11 @@ pub fn least_used(loaded: Arch, max_thrust: F64 = 1e4, min_thrust: F64 = -1e3) -
   var low = 0.0, high = 1.0
   for _ in 0..14 {
     middle = (low + high) / 2.0
-    if thrust_range(loaded, middle, max_thrust, min_thrust) is none { low = middle } else { high = middle }
+    if thrust_range(loaded, middle, max_thrust, min_thrust) is none {
+      low = middle
+    } else {
+      high = middle
+    }
   }
 
   high

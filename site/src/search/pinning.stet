@@ -12,6 +12,9 @@ import ./limits { Demands, Linear, tightest }
 // Rounding may cost this fraction of a limit, or of the thrust, before the pins are moved.
 const tolerance = 0.005
 
+// Under a great thrust, a slight tilt moves a lot of weight from one support to the other.
+const fine_tolerance = 0.001
+
 // The places that the pins start from. Moving one at a time can get stuck, so there are several.
 const starts = [[0, 500, 1000], [100, 500, 900], [0, 350, 700], [300, 650, 1000]]
 
@@ -22,8 +25,11 @@ const max_rounds = 8
 // A pin that might be chosen. `turning` is zero for the lines that pass through it.
 data Peg { joint: Int, pin: Pin, turning: Linear }
 
+// What the pins' line should share with the optimiser's. With just the thrust, it only has to fit.
+pub type Keeps = safety | thrust | both
+
 // The most that the pins' line should use of any limit, and the thrust that it should have.
-data Wanted { used: F64, thrust: F64? }
+data Wanted { keeps: Keeps, used: F64, thrust: F64 }
 
 // How far a line is from what's wanted. Its limits matter more than its thrust.
 data Shortfall { used: F64, thrust: F64 }
@@ -33,16 +39,11 @@ const no_shortfall = Shortfall { used: 0.0, thrust: 0.0 }
 
 data Choice { pegs: List<Peg>, shortfall: Shortfall }
 
-// With `keeps_thrust`, the line should fit and have `ideal`'s thrust. Without, it should be as
-// safe.
-pub fn pin_down(loaded: Arch, joints: [Demands], ideal: Triple, keeps_thrust: Bool) -> Pins {
+pub fn pin_down(loaded: Arch, joints: [Demands], ideal: Triple, keeps: Keeps) -> Pins {
   used = tightest(joints, ideal).used
-  as_safe = if used <= 1.0 { min(used + tolerance, 1.0) } else { used * (1.0 + tolerance) }
-  wanted = if keeps_thrust {
-    Wanted { used: 1.0, thrust: ideal.a }
-  } else {
-    Wanted { used: as_safe, thrust: none }
-  }
+  slack = if keeps == :both { fine_tolerance } else { tolerance }
+  as_safe = if used <= 1.0 { min(used + slack, 1.0) } else { used * (1.0 + slack) }
+  wanted = Wanted { keeps, used: if keeps == :thrust { 1.0 } else { as_safe }, thrust: ideal.a }
 
   var best = choose(loaded, joints, ideal, wanted, starts[0])
   for start in starts[1..] {
@@ -99,8 +100,15 @@ fn peg_near(loaded: Arch, joints: [Demands], line: Triple, joint: Int, steps: In
 fn Wanted.shortfall(self, joints: [Demands], a: Peg, b: Peg, c: Peg) -> Shortfall {
   line = where_zero(a.turning, b.turning, c.turning)
     else return Shortfall { used: F64.infinity(), thrust: 0.0 }
-  drift = @thrust.map(thrust => (line.a - thrust).abs() - thrust.abs() * tolerance) else 0.0
-  Shortfall { used: max(tightest(joints, line).used - @used, 0.0), thrust: max(drift, 0.0) }
+  excess = max(tightest(joints, line).used - @used, 0.0)
+  drift = max((line.a - @thrust).abs() - @thrust.abs() * tolerance, 0.0)
+  match @keeps {
+    :safety => Shortfall { used: excess, thrust: 0.0 }
+    :thrust => Shortfall { used: excess, thrust: drift }
+
+    // These count alike, or else any amount of thrust would be given up for a little safety.
+    :both => Shortfall { used: excess + drift / @thrust, thrust: 0.0 }
+  }
 }
 
 // The line for which three quantities are all zero, by Cramer's rule, if there's just one.

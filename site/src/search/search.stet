@@ -52,7 +52,33 @@ pub fn search(loaded: Arch, current: Pins, goal: Goal) -> Outcome {
     if is_done { break }
   }
 
-  :found(best)
+  :found(if goal == :most_thrust { steadied(loaded, best, safest.ceiling) } else { best })
+}
+
+// Rounding the pins can make about this much difference to a line's thrust, and to what it uses.
+const thrust_doubt = 0.02
+const safety_doubt = 0.01
+
+// Many lines can have the ceiling's thrust, and this gives the safest in place of the boldest.
+fn steadied(loaded: Arch, boldest: Trial, ceiling: Int) -> Trial {
+  require loaded.stones.size >= 2
+
+  thrust = times_weight(boldest)
+  if thrust < F64(ceiling) / 2.0 { return boldest }  // This saves searching again.
+
+  // Someone's own line may push harder still. It keeps that thrust, and only moves for a real gain.
+  is_beyond = thrust > (1.0 + thrust_doubt) * F64(ceiling)
+  (wanted, min_gain) = if is_beyond { (thrust, safety_doubt) } else { (F64(ceiling), 0.0) }
+  trial = try_aim(loaded, :least_used_at(wanted), ceiling) else return boldest
+  is_as_bold = times_weight(trial) >= near_ceiling * wanted
+  is_safer = cost(boldest, :safest) - cost(trial, :safest) > min_gain
+  if trial.is_accepted() and is_as_bold and is_safer { trial } else { boldest }
+}
+
+// A line's thrust, as a multiple of the whole weight.
+fn times_weight(trial: Trial) -> F64 {
+  judged = trial.verdict else return 0.0
+  read_joints(judged)[0].force.x / F64(judged.arch.total_weight())
 }
 
 spec fn finds_safest(loaded: Arch) -> Bool {
@@ -90,7 +116,7 @@ const near_ceiling = 0.95
 // The search's ceiling, if a line pushes about that hard, so that harder ones may fit too.
 pub fn ceiling_reached(trial: Trial) -> Int? {
   judged = try trial.verdict
-  thrust = read_joints(judged)[0].force.x / F64(judged.arch.total_weight())
+  thrust = times_weight(trial)
   if thrust < near_ceiling * F64(usual_ceiling) { return none }  // This saves searching again.
 
   ceiling = try_safest(judged.arch).ceiling

@@ -1,8 +1,8 @@
-import ../geometry/compass { circular }
+import ../geometry/compass { circular, flat }
 import ../statics/samples { gable }
 import ../study/masonry { build }
 import ../study/pins { Pin, centred }
-import ../study/study { Loads, Study }
+import ../study/study { Loads, StoneCount, Study }
 import ../statics/arch { Friction }
 import ../study/assorted { heavy_footed, random_lintel, random_study }
 import ./model { least_used, thrust_range }
@@ -187,21 +187,53 @@ test "the extreme thrusts are as far out as the model's at 97% of the limits, an
   }
 }
 
-// A line's thrust, as a multiple of the whole weight.
-fn times_weight(trial: Trial, loaded: Arch) -> F64 {
-  -cost(trial, :most_thrust) / F64(loaded.total_weight())
-}
-
 // How much more of its limits a line uses than the model's safest with the same thrust.
 fn needless_risk(trial: Trial, loaded: Arch) -> F64 {
-  thrust = times_weight(trial, loaded)
+  thrust = times_weight(trial)
   cost(trial, :safest) - (least_used(loaded, max_thrust: thrust, min_thrust: thrust) else 1.0)
 }
 
-test "at its ceiling, the most thrust is within two points of the safest line with that thrust" (
-  seed: u32,
-) {
-  loaded = arch_of(each(random_study(seed), random_lintel(seed)))
+test "at its ceiling, the most thrust is as safe as the model's line with that thrust" (seed: u32) {
+  plan = each(random_study(seed), random_lintel(seed))
+  loaded = build(plan)?.arch else return  // Some lintels are too thin or too wide to build.
   :found(trial) = search(loaded, centred, :most_thrust) else return
-  if ceiling_reached(trial) is not none { expect needless_risk(trial, loaded) <= 0.02 }
+
+  // A line that's nearly straight can't be pinned down, so it may be left as the search met it.
+  if ceiling_reached(trial) is none or times_weight(trial) > 100.0 { return }
+
+  // A line that's a millimetre out uses this much more of the thickness.
+  expect needless_risk(trial, loaded) <= 0.01 + 2.0 / plan.shape.thickness()
+}
+
+fn lintel(depth: F64, stone_count: StoneCount = 15, friction: Friction = 60) -> Arch {
+  arch_of(Study { shape: flat(2400.0, depth, 2000.0), stone_count, friction })
+}
+
+fn left_share(trial: Trial) -> F64 {
+  judged = trial.verdict else panic("there's a line")
+  read_joints(judged)[0].force.y / F64(judged.arch.total_weight())
+}
+
+test "a level lintel's most thrust rests on both supports alike, and asking again changes nothing" {
+  set_time_limit(120s)
+  loaded = lintel(each(200.0, 750.0), each(3, 9, 15, 24, 41), each(60, 100))
+  trial = search(loaded, centred, :most_thrust).trial()
+  expect times_weight(trial).is_near(10.0, 0.2) and left_share(trial).is_near(0.5, 0.01)
+  expect search(loaded, trial.pins, :most_thrust).trial() == trial
+}
+
+test "a tilted line that's at the ceiling or beyond is levelled, and keeps its thrust" {
+  loaded = lintel(750.0)
+  (crown, thrust) = each((574, 10.1), (546, 15.1))
+  tilted = try_pins(loaded, [
+    Pin { place: 0, across: 620 },
+    Pin { place: 500, across: crown },
+    Pin { place: 1000, across: 380 },
+  ])
+  expect tilted.is_accepted()
+    and times_weight(tilted).is_near(thrust, 0.1)
+    and left_share(tilted) < 0.2
+
+  level = search(loaded, tilted.pins, :most_thrust).trial()
+  expect (times_weight(level) / thrust).is_near(1.0, 0.02) and left_share(level).is_near(0.5, 0.01)
 }
