@@ -18,6 +18,7 @@
   --line: light-dark(#1f56a8, #8dbcff);
   --fits: light-dark(#13734f, #63dba9);
   --escapes: light-dark(#c92a2a, #ff8078);
+  --touches: light-dark(#ffd24a, #b8860b);
   --slides: light-dark(#8a2fb0, #e3a6ff);
 }
 

@@ -32,6 +32,7 @@ svg polyline { fill: none; stroke-linecap: round; stroke-linejoin: round }
 .crack { fill: var(--paper); stroke: var(--ink); stroke-width: 1.2; stroke-linejoin: round }
 .hinge { fill: var(--paper); stroke: var(--ink); stroke-width: 2.4 }
 .hinge.overrun { stroke: var(--escapes) }
+.touch { fill: var(--touches); stroke: var(--ink); stroke-width: 1.4; stroke-linejoin: round; scale: var(--knob-size, 1) }
 
 /* The force polygon */
 .forces { display: block; width: 100%; max-width: 360px; margin: 0 auto }

@@ -1,5 +1,5 @@
 // The line of thrust, and the marks that it leaves on the joints.
-import ../geometry/ring { Rung }
+import ../geometry/ring { Face, Rung }
 import ../study/analysis { Analysis }
 import ../study/pieces { dashed_ends, pieces_of }
 import ../study/reading { Reading, Vertex }
@@ -23,8 +23,20 @@ pub view ThrustLine(shown: Analysis) {
   }
   for joint in shown.readings {
     <Crossing bed={shown.masonry.bed(joint.joint)} joint={joint}/>
+    if joint.touches is some(face) { <Touch shown={shown} joint={joint.joint} face={face}/> }
   }
   for end in dashed_ends(pieces) key end.joint { <Stroke shown={shown} end={end}/> }
+}
+
+// A diamond on the face. If there's a pin on the joint, it's large enough to show round that.
+view Touch(shown: Analysis, joint: Int, face: Face) {
+  bed = shown.masonry.bed(joint)
+  at = sheet.place(if face == :inner { bed.inner } else { bed.outer })
+  size = if shown.has_pin_on(joint) { 20 } else { 6 }
+
+  <g transform="translate({at.x} {at.y})">
+    <polygon class="touch" data-joint={joint} points="{-size},0 0,{size} {size},0 0,{-size}"/>
+  </g>
 }
 
 view Stroke(shown: Analysis, end: Vertex) {

@@ -8,6 +8,7 @@ pub view Legend() {
     <Key label="inside"><circle class="crossing" r="3.5"/></Key>
     <Key label="escapes"><circle class="crossing escape" r="4.6"/></Key>
     <Key label="hinge"><circle class="hinge" r="5.5"/></Key>
+    <Key label="touches"><polygon class="touch" points="-7,0 0,7 7,0 0,-7"/></Key>
     <Key label="slides">
       <g class="slip"><polyline points="-8,-2 8,-2 3,-6"/><polyline points="8,3 -8,3 -3,7"/></g>
     </Key>
@@ -34,7 +35,9 @@ pub view Help(on.close) {
     </p>
     <p>
       "Where the line reaches a face, the joint can turn there like a hinge, and a crack opens on "
-      "the other face. Many old arches have stood on three hinges for centuries."
+      "the other face. Many old arches have stood on three hinges for centuries. A run of "
+      "neighbouring joints has one hinge. The others in the run are marked as touching, if the "
+      "line is inside them and within 2% of the face."
     </p>
     <h3>"Things to try"</h3>
     <ul>

@@ -8,12 +8,44 @@ test "the opening line's faults are named, and marked at the same joints" {
   tab = open_tab("/")
   expect headline(tab) == "This line doesn’t fit"
   expect findings(tab)
-    == "It escapes at joints 3 and 10–13. It would open a hinge at joints 3 and 12."
+    == "It escapes at joints 3 and 10–13. It would open a hinge at joints 3 and 12. It also touches a face at joint 2."
   expect tab.count(css(".elevation .escape")) == 5 and tab.count(css(".elevation .hinge")) == 2
   expect [3, 10, 11, 12, 13].all(joint => tab.count(css(".escape[data-joint='{joint}']")) == 1)
   expect is_about(number(tab, ".escape[data-joint='12']", "cx"), 233.2)
   expect is_about(number(tab, ".escape[data-joint='12']", "cy"), -169.5)
   expect is_about(number(tab, ".hinge[data-joint='12']", "cx"), 242.7)
+}
+
+test "the opening line touches a face beside one of its hinges, and nowhere else" {
+  tab = open_tab("/")
+  expect tab.texts(css("tr[data-joint='2'] td"))[3..]
+    == ["3 mm", "5%", "inside, touches inner face"]
+  expect tab.texts(css("td")).count(cell => cell.contains("touches")) == 1
+  expect tab.count(css(".elevation .touch")) == 1 and tab.count(css(".elevation .crack")) == 2
+  expect tab.texts(css(".legend li:has(.touch)")) == ["touches"]
+
+  // The inner face has a radius of 3 m, and joint 2 is 24° up it.
+  expect tab.attribute(css("g:has(> .touch[data-joint='2'])"), "transform")
+    == "translate(-274 -122)"
+}
+
+test "the least thrust has three hinges and three cracks, and touches a face beside each" {
+  tab = open_tab("/")
+  tab.click("Remove load 1")
+  tab.click("Least thrust")
+  expect figure(tab, "Thrust") == 21.7 and tab.count(css(".elevation .crack")) == 3
+  expect findings(tab).ends_with(
+    "It would open a hinge at joints 2, 7 and 13. It also touches a face at joints 3, 8 and 12."
+  )
+  expect tab.count(css(".elevation .touch")) == 3
+  for (joint, face) in [(3, "inner"), (8, "outer"), (12, "inner")] {
+    expect tab.count(css(".touch[data-joint='{joint}']")) == 1
+    expect tab.texts(css("tr[data-joint='{joint}'] td")).last() == "inside, touches {face} face"
+  }
+
+  // B is on joint 8, and mustn't hide its mark.
+  mark = tab.bounding_box(css(".touch[data-joint='8']"))
+  expect mark.width > 1.4 * tab.bounding_box(css("[aria-label='Point B'] circle")).width
 }
 
 test "the opening figures" {

@@ -69,6 +69,7 @@ pub fn findings(shown: Analysis) -> Text {
     sentence("It slides at", readings, it => it.slides),
     sentence("It would have to pull on", readings, it => it.bearing is none),
     sentence("It would open a hinge at", readings, it => it.hinge is not none),
+    sentence("It also touches a face at", readings, it => it.touches is not none),
   ]
   if shown.trial.is_accepted() {
     sentences.insert(0, "It stays inside all {readings.size} joints and within the friction limit.")
@@ -106,6 +107,7 @@ pub fn joint_state(joint: Reading) -> Text {
   var parts: List<Text> = [if joint.escapes { "escapes" } else { "inside" }]
   if joint.slides { parts.push("slides") }
   if joint.hinge is some(face) { parts.push("{face.name} hinge") }
+  if joint.touches is some(face) { parts.push("touches {face.name} face") }
   parts.join(", ")
 }
 

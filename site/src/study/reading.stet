@@ -6,14 +6,15 @@ import ../statics/arch { Arch }
 import ../statics/thrust { Force }
 import ../statics/verdict { Contact, Verdict, pressing, stays_inside, stays_within_friction }
 
-// A line this near a face, as a fraction of the joint's length, counts as touching it.
+// A line this near a face, as a fraction of the joint's length, has reached it.
 const hinge_zone = 0.02
 
 // Where a force presses on a joint. `across` is 0 at the inner face, and 1 at the outer.
 pub data Bearing { point: Vec, across: F64, friction_used: F64 }
 
 // What happens at one joint. Forces are in newtons. There's no bearing if the joint is being
-// pulled apart. A hinge is named for the face that it turns on, and opens on the other.
+// pulled apart. A hinge is named for the face that it turns on, and opens on the other. A joint
+// touches a face if the line reaches that from inside, and the hinge is at another joint.
 pub data Reading {
   key joint: Int,
   force: Vec,
@@ -21,6 +22,7 @@ pub data Reading {
   escapes: Bool,
   slides: Bool,
   hinge: Face? = none,
+  touches: Face? = none,
 }
 
 // This is 0 in the middle of the joint, and 1 at either face.
@@ -44,9 +46,23 @@ pub fn read_joints(judged: Verdict) -> List<Reading> {
   // A line that's turned down always has a joint marked to say why, and one that fits never does.
   claim judged.is_accepted == result.all(marked => not marked.escapes and not marked.slides)
 
+  // A joint touches just when the line is inside it and at a face, and it doesn't have the hinge.
+  claim every marked in result {
+    marked.touches
+      == if marked.escapes or marked.hinge is not none { none } else { face_reached(marked) }
+  }
+
   var readings = List<Reading>()
   for joint, contact in judged.contacts { readings.push(read_joint(judged.arch, joint, contact)) }
   mark_hinges(edit readings)
+  for edit marked in readings {
+    marked.touches = if marked.hinge is none and not marked.escapes {
+      face_reached(marked)
+    } else {
+      none
+    }
+  }
+
   readings
 }
 
@@ -71,7 +87,7 @@ fn read_joint(loaded: Arch, joint: Int, contact: Contact) -> Reading {
 
 fn ratio(top: i128, bottom: i128) -> F64 { F64(top) / F64(bottom) }
 
-// A run of joints that touch or pass the same face has one hinge, where the line is furthest out.
+// A run of joints that reach or pass the same face has one hinge, where the line is furthest out.
 fn mark_hinges(edit readings: List<Reading>) {
   claim readings.size == (old readings).size
   claim every at, before in old readings {
