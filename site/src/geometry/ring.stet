@@ -118,6 +118,33 @@ pub fn Ring.outline_between(self, from: F64, to: F64) -> List<Vec> {
   outline_of(part)
 }
 
+// Whether any point of a straight piece is further than `limit` from the stone.
+pub fn Ring.is_left_by(self, from: Vec, to: Vec, limit: F64) -> Bool {
+  (outline, length) = (outline_of(@rungs), (to - from).length())
+  var along = 0.0
+  loop {
+    gap = distance_outside(outline, from + (to - from).with_length(along))
+    if gap > limit { return true }
+    if along == length { return false }
+
+    // The gap grows no faster than the point moves, so this can't step over more than a hair.
+    along = min(along + max(limit - gap, 0.5), length)
+  }
+}
+
+// How far a point is from an outline. It's negative inside.
+fn distance_outside(outline: [Vec], point: Vec) -> F64 {
+  var nearest = F64.infinity(), is_inside = false
+  for at, from in outline {
+    to = outline[(at + 1) % outline.size]
+    nearest = min(nearest, Rung { inner: from, outer: to }.distance_to(point, 0.0, 1.0))
+    is_abreast = (from.y > point.y) != (to.y > point.y)
+    if is_abreast and (side(from, to, point) > 0.0) == (to.y > from.y) { is_inside = not is_inside }
+  }
+
+  if is_inside { -nearest } else { nearest }
+}
+
 // This goes anticlockwise: along the inner curve, and back along the outer.
 fn outline_of(rungs: [Rung]) -> List<Vec> {
   rungs.map(rung => rung.inner) + rungs.reversed().map(rung => rung.outer)

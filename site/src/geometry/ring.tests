@@ -28,3 +28,13 @@ test "a figure of eight crosses itself, and a square doesn't" {
   (a, b, c, d) = (Vec(0.0, 0.0), Vec(1.0, 0.0), Vec(1.0, 1.0), Vec(0.0, 1.0))
   expect crosses_itself([a, b, d, c]) and not crosses_itself([a, b, c, d])
 }
+
+test "a piece leaves a ring by its furthest point, which needn't be an end" {
+  // The faces have radii of 3 m and 3.6 m, and these chords have their ends on the centre line.
+  band = Ring.from_shape(circular(3000.0, 600.0, 90.0, 0.0)) else panic("it's sound")
+  (height, is_left) = each((2898.0, true), (2902.0, false))
+  half = (3300.0 * 3300.0 - height * height).sqrt()
+  expect band.is_left_by(Vec(-half, height), Vec(half, height), 100.0) == is_left
+  expect band.is_left_by(Vec(0.0, 3300.0), Vec(0.0, 6600.0 - height), 100.0) == is_left
+  expect not band.is_left_by(Vec(0.0, 3300.0), Vec(0.0, 3300.0), 100.0)
+}

@@ -66,9 +66,10 @@ pub view Help(on.close) {
     <h3>"What’s assumed"</h3>
     <p>
       "The arch is one metre deep, its stones never crush and its abutments never move. Only the "
-      "joints are checked, so a line may leave the stone between two of them. Near the friction "
-      "limit, a line shows that a balance is possible, and not that the stones will settle into "
-      "it. This is for learning, and isn’t an assessment of a building."
+      "joints are checked, so a line may leave the stone between two of them. If one that fits "
+      "does so by more than 10 cm, the verdict says where. Near the friction limit, a line shows "
+      "that a balance is possible, and not that the stones will settle into it. This is for "
+      "learning, and isn’t an assessment of a building."
     </p>
     <h3>"Keys"</h3>
     <p>

@@ -48,6 +48,24 @@ test "the least thrust has three hinges and three cracks, and touches a face bes
   expect mark.width > 1.4 * tab.bounding_box(css("[aria-label='Point B'] circle")).width
 }
 
+test "a line that fits says where it leaves the stone, and one that doesn't fit never does" {
+  tab = open_tab("/")
+  tab.click("Remove load 1")
+  tab.type("Number of stones", "3")
+  expect headline(tab) == "This line fits" and figure(tab, "Thrust") == 22.2
+  expect findings(tab)
+    .ends_with("limit. It leaves the stone between joints 1 and 2. Only the joints are checked.")
+
+  tab.type("Thickness", "10")
+  expect headline(tab) == "This line fits"
+  expect findings(tab).ends_with(
+    "It leaves the stone between joints 0 and 1, between joints 1 and 2, and between joints 2 and 3. Only the joints are checked."
+  )
+
+  tab.type("Friction coefficient", "20")
+  expect findings(tab) == "It slides at joints 0–3."
+}
+
 test "the opening figures" {
   tab = open_tab("/")
   expect is_about(figure(tab, "Total weight"), 156.848, within: 0.06)

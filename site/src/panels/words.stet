@@ -2,6 +2,7 @@
 import ../search/search { Goal, Outcome, ceiling_reached }
 import ../search/showing { Showing }
 import ../study/analysis { Analysis }
+import ../study/pieces { stones_left }
 import ../study/reading { Reading }
 
 pub fn kilonewtons(newtons: F64) -> Text {
@@ -59,7 +60,7 @@ pub fn origin(report: Outcome, goal: Goal) -> Text {
   }
 }
 
-// What the line does at the joints.
+// What the line does at the joints, and between them.
 pub fn findings(shown: Analysis) -> Text {
   if shown.trial.verdict is none { return "A, B and C are in a straight row." }
 
@@ -70,6 +71,7 @@ pub fn findings(shown: Analysis) -> Text {
     sentence("It would have to pull on", readings, it => it.bearing is none),
     sentence("It would open a hinge at", readings, it => it.hinge is not none),
     sentence("It also touches a face at", readings, it => it.touches is not none),
+    departures(stones_left(shown)),
   ]
   if shown.trial.is_accepted() {
     sentences.insert(0, "It stays inside all {readings.size} joints and within the friction limit.")
@@ -81,6 +83,13 @@ pub fn findings(shown: Analysis) -> Text {
 fn sentence(opening: Str, readings: [Reading], applies: fn(Reading) -> Bool) -> Text {
   joints = readings.filter(applies).map(it => it.joint)
   if joints.is_empty() { "" } else { "{opening} {joint_names(joints)}." }
+}
+
+fn departures(stones: [Int]) -> Text {
+  var places = stones.map(stone => "between joints {stone} and {stone + 1}")
+  last = places.pop() else return ""
+  named = if places.is_empty() { last } else { "{places.join(", ")}, and {last}" }
+  "It leaves the stone {named}. Only the joints are checked."
 }
 
 const can_stand = "So the arch can stand, as long as its abutments hold."

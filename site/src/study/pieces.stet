@@ -6,6 +6,9 @@ import ./reading { Vertex, path }
 // A piece that's further than this from both of its stone's rays is dashed.
 const max_degrees_from_ray = 3.0
 
+// A line that's drawn more than this many millimetres from the ring has left the stone.
+const max_gap = 100.0
+
 pub data Piece { from: Vertex, to: Vertex, is_dashed: Bool }
 
 pub fn pieces_of(shown: Analysis) -> List<Piece> {
@@ -38,4 +41,21 @@ pub fn dashed_ends(pieces: [Piece]) -> List<Vertex> {
   }
 
   ends
+}
+
+// The stones at which a line that fits leaves the ring, which the judge doesn't look at.
+pub fn stones_left(shown: Analysis) -> List<Int> {
+  claim if not shown.trial.is_accepted() { result.is_empty() }
+
+  if not shown.trial.is_accepted() { return [] }
+
+  var stones = List<Int>()
+  for piece in pieces_of(shown) {
+    if stones.last() == piece.from.joint { continue }
+    if shown.masonry.ring.is_left_by(piece.from.point, piece.to.point, max_gap) {
+      stones.push(piece.from.joint)
+    }
+  }
+
+  stones
 }
