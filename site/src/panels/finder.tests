@@ -12,7 +12,7 @@ test "the search solves the opening puzzle, as one step however often it's asked
   tab.click("Find the safest line")
   tab.click("Find the safest line")
   expect headline(tab) == "This line fits" and tab.is_visible("This is the safest line found.")
-  expect findings(tab) == "It stays inside all 16 joints and within the friction limit."
+  expect findings(tab) == "The line stays inside all 16 joints and within the friction limit."
 
   tab.click("Undo")
   expect headline(tab) == "This line doesn’t fit" and tab.is_disabled("Undo")
@@ -34,6 +34,7 @@ test "a flat arch has no greatest thrust, and the page says where the search sto
   tab.click("Flat")
   tab.click("Most thrust")
   expect tab.is_visible("The search stops at a thrust of 10 times the weight, and more may fit.")
+  expect tab.has_text(css(".banner"), "and more may fit. The line stays inside all 16 joints")
 }
 
 test "at the ceiling, the most thrust doesn't tilt a symmetrical arch" {

@@ -73,8 +73,10 @@ pub fn findings(shown: Analysis) -> Text {
     sentence("It also touches a face at", readings, it => it.touches is not none),
     departures(stones_left(shown)),
   ]
+
+  // This names the line, since the sentence before it may be about the search.
   if shown.trial.is_accepted() {
-    sentences.insert(0, "It stays inside all {readings.size} joints and within the friction limit.")
+    sentences.insert(0, "The line stays inside all {readings.size} joints and within the friction limit.")
   }
 
   sentences.filter(it => not it.is_empty()).join(" ")
