@@ -3,6 +3,7 @@ import test_tabs { BrowserTab, css, open_tab }
 import ../geometry/vec { Vec }
 import ../steps { figure, is_about, number, points_of }
 import ../study/assorted { random_study }
+import ./gaps { gap_between, widest_slip_stroke }
 
 with test_tabs
 
@@ -95,5 +96,22 @@ test "the horseshoe's line is dashed up both haunches, and solid elsewhere" {
   for at, joint in [1, 2, 3, 4, 10, 11, 12, 13] {
     expect points_of(tab, ".elevation :nth-child({at + 1} of .dashed)")
       == [crossing(tab, joint), crossing(tab, joint + 1)]
+  }
+}
+
+test "with 41 stones, each sliding joint is marked, and no two marks overlap" {
+  tab = open_tab("/")
+  tab.click("Remove load 1")
+  tab.type("Number of stones", "41")
+  tab.type("Friction coefficient", "20")
+  sliding = [0, 1, 2, 12, 13, 14, 15, 16, 25, 26, 27, 28, 29, 39, 40, 41]
+  expect tab.count(css(".elevation .slip")) == sliding.size
+
+  marks = sliding.map(joint => {
+    [1, 2, 3].map(part => points_of(tab, ".slip[data-joint='{joint}'] > :nth-child({part})"))
+  })
+
+  for at in 1..marks.size {
+    expect gap_between(marks[at - 1], marks[at]) > widest_slip_stroke
   }
 }
