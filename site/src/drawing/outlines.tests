@@ -1,3 +1,8 @@
+import ../study/masonry { Masonry, build }
+import ../study/presets { Preset }
+import ../study/study { Study, max_stones, min_stones }
+import ./gaps { gap_between, widest_slip_stroke }
+
 // An upright joint at the crown.
 const crown = Rung { inner: Vec(0.0, 1000.0), outer: Vec(0.0, 1500.0) }
 
@@ -11,4 +16,26 @@ test "a stone that leans down on its neighbour is shown slipping down past it" {
   (left, right) = (slip_arrow(crown, force, 1.0), slip_arrow(crown, force, -1.0))
   expect left[0].x < 0.0 and left[1].y < left[0].y
   expect right[0].x > 0.0 and right[1].y > right[0].y
+}
+
+// A joint's bed and its two arrows, as they'd be drawn if it slid outward or inward.
+fn slip_mark(built: Masonry, joint: Int, way: F64) -> List<List<Vec>> {
+  bed = built.bed(joint)
+  arrows = [1.0, -1.0].map(side => slip_arrow(bed, (bed.outer - bed.inner) * way, side))
+  [[bed.inner, bed.outer], arrows[0], arrows[1]]
+}
+
+test "on each shape as it starts, no two slide marks overlap, whichever way the joints slide" {
+  set_time_limit(120s)
+  shape = each(Preset.all).shape()
+  (way, other_way) = (each(1.0, -1.0), each(1.0, -1.0))
+  for stone_count in min_stones..=max_stones {
+    built = build(Study { shape, stone_count }) else panic("the shape is sound")
+    for joint in 1..=stone_count {
+      for other in 0..joint {
+        gap = gap_between(slip_mark(built, joint, way), slip_mark(built, other, other_way))
+        expect gap / sheet.millimetres_per_unit > widest_slip_stroke
+      }
+    }
+  }
 }
