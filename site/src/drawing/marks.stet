@@ -8,7 +8,11 @@ import ./sheet
 
 pub view ThrustLine(shown: Analysis) {
   for joint in shown.readings {
-    <Damage bed={shown.masonry.bed(joint.joint)} joint={joint}/>
+    <Damage
+      bed={shown.masonry.bed(joint.joint)}
+      room={shown.masonry.room_at(joint.joint)}
+      joint={joint}
+    />
   }
 
   pieces = pieces_of(shown)
@@ -46,7 +50,7 @@ view Stroke(shown: Analysis, end: Vertex) {
   <polyline class="stroke" data-joint={end.joint} points={sheet.points(ends)}/>
 }
 
-view Damage(bed: Rung, joint: Reading) {
+view Damage(bed: Rung, room: F64, joint: Reading) {
   if joint.hinge is some(face) {
     <polyline class="crack" points={sheet.points(outlines.crack(bed, face))}/>
   }
@@ -60,8 +64,8 @@ view Damage(bed: Rung, joint: Reading) {
   if joint.slides {
     <g class="slip" data-joint={joint.joint}>
       <polyline points={sheet.points([bed.inner, bed.outer])}/>
-      <polyline points={sheet.points(outlines.slip_arrow(bed, joint.force, 1.0))}/>
-      <polyline points={sheet.points(outlines.slip_arrow(bed, joint.force, -1.0))}/>
+      <polyline points={sheet.points(outlines.slip_arrow(bed, joint.force, 1.0, room))}/>
+      <polyline points={sheet.points(outlines.slip_arrow(bed, joint.force, -1.0, room))}/>
     </g>
   }
 }

@@ -6,6 +6,11 @@ import ./sheet
 const abutment_shoulder = 380.0
 const crack_width = 130.0
 
+// A slip arrow's shaft is a step from its joint, and its barb goes a step further. The margin is
+// for the width of their stroke, and for joints that close in on each other.
+const slip_step = 75.0
+const slip_margin = 30.0
+
 // The pier under a springing. `outward` is -1 on the left, and 1 on the right.
 pub fn abutment(springing: Rung, outward: F64) -> List<Vec> {
   (inner, outer) = (springing.inner, springing.outer)
@@ -28,12 +33,17 @@ pub fn crack(joint: Rung, hinge: Face) -> List<Vec> {
 
 // A half arrow beside a joint, which shows the way that the stone on that side would slip. `side`
 // is 1 for the stone before the joint, which slips the way that it pushes, and -1 for the other.
-pub fn slip_arrow(joint: Rung, force: Vec, side: F64) -> List<Vec> {
+// `room` is the distance to the next joint, whose mark needs half of it. If that's too little for
+// both a shaft and a barb, the shaft lies on the joint.
+pub fn slip_arrow(joint: Rung, force: Vec, side: F64, room: F64) -> List<Vec> {
+  reach = max(room / 2.0 - slip_margin, 0.0)
+  (offset, barb) = (if reach >= 2.0 * slip_step { slip_step } else { 0.0 }, min(reach, slip_step))
+
   bed = (joint.outer - joint.inner).with_length(1.0)
   away = bed.turned(pi / 2.0) * side
   along = bed * (force.dot(bed).sign() * side)
-  middle = joint.middle() + away * 75.0
-  [middle - along * 170.0, middle + along * 170.0, middle + along * 60.0 + away * 75.0]
+  middle = joint.middle() + away * offset
+  [middle - along * 170.0, middle + along * 170.0, middle + along * 60.0 + away * barb]
 }
 
 // An arrow through a point, which shows a direction and not a size.

@@ -13,15 +13,23 @@ test "a crack opens on the face opposite its hinge" {
 
 test "a stone that leans down on its neighbour is shown slipping down past it" {
   force = Vec(100.0, -900.0)
-  (left, right) = (slip_arrow(crown, force, 1.0), slip_arrow(crown, force, -1.0))
+  (left, right) = (slip_arrow(crown, force, 1.0, 600.0), slip_arrow(crown, force, -1.0, 600.0))
   expect left[0].x < 0.0 and left[1].y < left[0].y
   expect right[0].x > 0.0 and right[1].y > right[0].y
+}
+
+test "between close joints, the barbs alone show which way each stone slips" {
+  force = Vec(100.0, -900.0)
+  (left, right) = (slip_arrow(crown, force, 1.0, 200.0), slip_arrow(crown, force, -1.0, 200.0))
+  expect left.map(it => (it.rounded().x, it.rounded().y)) == [(0, 1420), (0, 1080), (-70, 1190)]
+  expect right.map(it => (it.rounded().x, it.rounded().y)) == [(0, 1080), (0, 1420), (70, 1310)]
 }
 
 // A joint's bed and its two arrows, as they'd be drawn if it slid outward or inward.
 fn slip_mark(built: Masonry, joint: Int, way: F64) -> List<List<Vec>> {
   bed = built.bed(joint)
-  arrows = [1.0, -1.0].map(side => slip_arrow(bed, (bed.outer - bed.inner) * way, side))
+  force = (bed.outer - bed.inner) * way
+  arrows = [1.0, -1.0].map(side => slip_arrow(bed, force, side, built.room_at(joint)))
   [[bed.inner, bed.outer], arrows[0], arrows[1]]
 }
 
