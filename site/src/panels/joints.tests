@@ -84,3 +84,32 @@ test "a joint that's tapped in the drawing stays picked out when the slider lose
   tab.pointer_up()
   expect tab.is_visible("Joint 6: 31.3 kN, inside")
 }
+
+// The cells of a row that show whole, without scrolling sideways.
+fn cells_in_sight(tab: BrowserTab, joint: Int) -> List<Text> {
+  (cells, panel) = ("tr[data-joint='{joint}'] td", tab.bounding_box(css(".joints")))
+  var shown = List<Text>()
+  for at, text in tab.texts(css(cells)) {
+    cell = css("{cells}:nth-child({at + 1})")
+    box = tab.bounding_box(cell)
+
+    // The panel has a border of 1 pixel, and 14 of padding.
+    is_in_panel = panel.x + 14.0 <= box.x and box.x + box.width <= panel.x + panel.width - 14.0
+    if is_in_panel and not tab.overflows_horizontally(cell) { shown.push(text) }
+  }
+
+  shown
+}
+
+test "on a phone, a joint's clearance, friction and state show beside its number" {
+  tab = open_tab("/")
+  tab.resize(390, 800)
+  tab.click("Remove load 1")
+  tab.type("Number of stones", "41")
+  tab.type("Friction coefficient", "20")
+  expect cells_in_sight(tab, 0) == ["0", "300 mm", "181%", "inside, slides"]
+
+  tab.scroll_by(css(".joints .pin-first"), 400.0, 0.0)
+  cells = cells_in_sight(tab, 0)
+  expect cells[0] == "0" and cells[cells.size - 2..] == ["0.0 kN", "72.8 kN"]
+}
