@@ -113,3 +113,18 @@ test "on a phone, a joint's clearance, friction and state show beside its number
   cells = cells_in_sight(tab, 0)
   expect cells[0] == "0" and cells[cells.size - 2..] == ["0.0 kN", "72.8 kN"]
 }
+
+test "on a phone, every row shows those four cells whole, however long their words are" {
+  set_time_limit(120s)
+  tab = open_tab("/")
+  tab.resize(390, 800)
+  (shape, friction) = each(("Semicircle", "5"), ("Catenary", "5"), ("Horseshoe", "60"))
+  tab.click(shape)
+  tab.type("Friction coefficient", friction)
+  if shape == "Horseshoe" { tab.type("Load 1", "150") }
+
+  expect tab.texts(css(".joints th"))[..4] == ["Joint", "From a face", "Friction used", "State"]
+  for joint in 0..=15 {
+    expect cells_in_sight(tab, joint) == tab.texts(css("tr[data-joint='{joint}'] td"))[..4]
+  }
+}
