@@ -19,6 +19,10 @@
   .elevation, .legend, .figures { background: var(--paper) }
   .elevation { --knob-size: 1.7 }
   .legend { gap: 0 8px }
+  .joints .pin-first { margin-inline: 0; padding-inline: 0 }
+  .joints :is(th, td) { padding-inline: 5px }
+  .joints th, .joints th * { white-space: normal }
+  .joints th button { gap: 2px; height: auto; margin: 0; padding: 0; text-align: inherit }
   .banner { min-height: 10rem }
   .elevation .thrust { stroke-width: 5 }
   .elevation .dashed { stroke-dasharray: 9 7 }

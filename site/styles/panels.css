@@ -28,6 +28,7 @@
 .goals .primary { grid-column: 1 / -1 }
 
 .joints td { height: 2.1rem; padding-block: 0; white-space: nowrap }
+.joints td.wrap { white-space: normal }
 .joints tr.inspected { --row-background: var(--desk) }
 
 .legend { display: flex; flex-wrap: wrap; gap: 0 12px; margin: 0; padding: 5px 12px; list-style: none; font-size: 0.8rem; color: var(--pencil) }

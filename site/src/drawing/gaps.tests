@@ -19,9 +19,10 @@ pub fn gap_between(one: [List<Vec>], other: [List<Vec>]) -> F64 {
 }
 
 fn segments(mark: [List<Vec>]) -> List<Rung> {
-  mark.flat_map(
-    points => List.filled_by(points.size - 1, at => Rung { inner: points[at], outer: points[at + 1] })
-  )
+  mark.flat_map(points => List.filled_by(points.size - 1, at => Rung {
+    inner: points[at],
+    outer: points[at + 1],
+  }))
 }
 
 fn straddles(segment: Rung, other: Rung) -> Bool {

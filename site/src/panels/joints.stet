@@ -1,6 +1,6 @@
 // The working, joint by joint.
 import fields
-import extra/data_table { column }
+import extra/data_table { Column, column }
 import ../bench
 import ../drawing/inspector
 import ../study/analysis { Analysis }
@@ -34,25 +34,57 @@ fn row_for(shown: Analysis, reading: Reading) -> JointRow {
   }
 }
 
-pub view JointTable() {
-  live rows = bench.current.readings.map(reading => row_for(bench.current, reading))
-  live columns = [
+// This is where styles/narrow.css changes to a phone's layout.
+const phone = "(max-width: 760px)"
+
+var is_narrow = Window.matches_media(phone)
+
+task follow_width {
+  loop {
+    await Window.wait_for(["resize"])
+    @is_narrow = Window.matches_media(phone)
+  }
+}
+
+fn wide_columns() -> List<Column> {
+  [
     column("joint", "Joint", width: 72),
     column("weight", "Weight so far", width: 130, numeric: true),
     column("force", "Force", width: 100, numeric: true),
     column("clearance", "From a face", width: 135, numeric: true),
     column("friction", "Friction used", width: 130, numeric: true),
-    column("state", "State", width: 215),
+    column("state", "State", width: 215, cell_class: "wrap"),
   ]
+}
+
+// The first four fit a phone that's 390 pixels wide, and the forces are a scroll away.
+fn narrow_columns() -> List<Column> {
+  [
+    column("joint", "Joint", width: 60),
+    column("clearance", "From a face", width: 76, numeric: true, cell_class: "wrap"),
+    column("friction", "Friction used", width: 78, numeric: true, cell_class: "wrap"),
+    column("state", "State", width: 122, cell_class: "wrap"),
+    column("weight", "Weight so far", width: 90, numeric: true),
+    column("force", "Force", width: 100, numeric: true),
+  ]
+}
+
+pub view JointTable() {
+  live rows = bench.current.readings.map(reading => row_for(bench.current, reading))
+  live columns = if @is_narrow { narrow_columns() } else { wide_columns() }
   live table = data_table.table(@rows, row => "{row.joint}", @columns, is_paged: false)
 
   <section class="joints">
     <h2>"Joint by joint"</h2>
+    if @is_narrow and not @rows.is_empty() {
+      <p class="hint">"Scroll sideways for the weight and the force."</p>
+    }
     <data_table.Table
       table={@table}
       label="Joints"
       empty="There’s no line to measure."
       cards={false}
+      class.pin-first={@is_narrow}
     >
       view row(index, row) {
         <data_table.TableRow

@@ -112,6 +112,9 @@ test "on a phone, a joint's clearance, friction and state show beside its number
   tab.scroll_by(css(".joints .pin-first"), 400.0, 0.0)
   cells = cells_in_sight(tab, 0)
   expect cells[0] == "0" and cells[cells.size - 2..] == ["0.0 kN", "72.8 kN"]
+
+  tab.resize(1400, 800)
+  expect cells_in_sight(tab, 0) == ["0", "0.0 kN", "72.8 kN", "300 mm", "181%", "inside, slides"]
 }
 
 test "on a phone, every row shows those four cells whole, however long their words are" {
@@ -124,6 +127,10 @@ test "on a phone, every row shows those four cells whole, however long their wor
   if shape == "Horseshoe" { tab.type("Load 1", "150") }
 
   expect tab.texts(css(".joints th"))[..4] == ["Joint", "From a face", "Friction used", "State"]
+  for heading in tab.texts(css(".joints th")) {
+    expect not tab.overflows_horizontally(css(".joints th span:not(:has(*))", text: heading))
+  }
+
   for joint in 0..=15 {
     expect cells_in_sight(tab, joint) == tab.texts(css("tr[data-joint='{joint}'] td"))[..4]
   }

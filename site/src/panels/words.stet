@@ -76,7 +76,10 @@ pub fn findings(shown: Analysis) -> Text {
 
   // This names the line, since the sentence before it may be about the search.
   if shown.trial.is_accepted() {
-    sentences.insert(0, "The line stays inside all {readings.size} joints and within the friction limit.")
+    sentences.insert(
+      0,
+      "The line stays inside all {readings.size} joints and within the friction limit.",
+    )
   }
 
   sentences.filter(it => not it.is_empty()).join(" ")
