@@ -14,9 +14,9 @@ whose pages are experimental, and has only been tried in Chromium.
 - **Shape the arch.** Start from one of eight shapes. Drag a square handle to bend the inner or the
   outer curve, or the stones to move both. Choose 3 to 41 stones, their material and their friction.
 - **Hang loads,** up to six, and drag them along the arch.
-- **Move A, B and C.** The line passes through them. The page marks where it escapes, slides or
-  would open a hinge, and draws its force polygon. Point at a joint, or use the slider under the
-  polygon, to see its force and its ray.
+- **Move A, B and C.** The line passes through them. The page marks where it escapes, slides,
+  would open a hinge or touches a face, and draws its force polygon. Point at a joint, or use the
+  slider under the polygon, to see its force and its ray.
 - **Search** for the safest line, or for the least or the most thrust, once or at every change.
 
 The arrow keys move the points, the handles and the loads too. Edits can be undone, the study
@@ -57,9 +57,24 @@ and with some handles dragged. It has 3 to 41 stones, and any material, friction
 - Proved: the headline is "This line fits" exactly when the line is accepted. In the readings that
   the marks are drawn from, a joint escapes exactly when the line doesn't press inside it, and
   slides exactly when it's pressed and needs more friction than there is.
-- Only tested: turning a drag or a key into a new study, finding the hinges, the figures, the other
-  wording, and all that's drawn, including the force polygon. On assorted rings, a line that's found
-  is checked to hold each stone still, going by the outlines and not by the judge.
+- Only tested: turning a drag or a key into a new study, finding the hinges, the figures' values,
+  the other wording, and all that's drawn, including the force polygon. On assorted rings, a line
+  that's found is checked to hold each stone still, going by the outlines and not by the judge.
+
+**Every solid piece of the line is within 3° of the ray of one of its stone's joints.**
+- Only tested: every piece is measured on assorted rings, wherever the points are, and some lines
+  are read back from the page and compared with the drawn polygon. The drawing then rounds each end
+  to a millimetre, which can turn a very short piece further.
+
+**A line that doesn't exist has no figures.**
+- Proved: with no line, there's no thrust, support, thickness used or friction used. A line always
+  has the first three, and has the last two unless it pulls on a joint.
+
+**The page says where a line touches a face or leaves the stone.**
+- Proved: no joint touches if the line escapes there or it has the hinge, and every other joint
+  touches just when it's found to be at a face. Measuring that 2% is only tested.
+- Proved: no stone is listed as left by a line that doesn't fit. Finding those that a line does
+  leave is only tested, against the stones' outlines on assorted rings of up to 8 stones.
 
 **A failed search is reported as finding no line, without claiming that the arch must fall.**
 - Proved: a line that's reported as found is accepted. That holds because the search checks its
@@ -94,6 +109,9 @@ figures are measured, and none is proved.
   of up to ten times the weight. The least and the most thrust are at least as extreme as any line
   that uses 97%, unless the search has stopped at its ceiling. Over 160,000 rings, the safest was at
   worst two points out, and a few extremes fell further short.
+- At its ceiling, the most thrust is tested to be as safe as any line with that thrust, to within a
+  percentage point and a millimetre. Of 17,669 such lines, five were over two points out, all in
+  lintels under 15 cm deep, and the worst was three.
 
 ## The owner's decisions
 
@@ -120,11 +138,21 @@ figures are measured, and none is proved.
 - A ring has to be at least 5 cm thick and 10 cm long.
 - Each of the three points is on a joint of its own, or on its extension, so it's always clear which
   stones are to each side. A point slides across a joint, and steps from one joint to the next.
-- A hinge is marked where the line passes a face or comes within 2% of the thickness of one.
+- The line is at a face if it passes it, or comes within 2% of the thickness of it.
 - The safest line is the one that uses least of whichever limit it's nearest to. If the search
   fails, it shows its nearest miss.
 - A lintel can take any thrust, so the search has a ceiling of ten times the weight. If that gives
   no line, it tries 30, 100, 300 and 1000. The page says when a line has reached the ceiling.
+- If the line on the page fits and pushes over 2% harder than the ceiling, "Most thrust" doesn't go
+  back to the ceiling. It gives the safest line with about that line's thrust, if that's a point
+  safer. A line of hundreds of times the weight may sag too little to be improved.
+- A piece counts as near a ray if it's nearly parallel, whichever way it runs. A line's distance from
+  the ring is to the nearest part of any stone, and the abutments don't count.
+- Where joints are too close for a pair of slide arrows, their shafts lie on the joint and their
+  barbs shrink. It's tested that no two marks overlap on the eight shapes as they start, with any
+  number of stones. On a much smaller or tighter ring they still can.
+- On a phone, the table has the clearance, friction and state first, and scrolls sideways to the
+  weight and the force.
 - The search puts A, B and C on the springings and the crown, unless rounding them there would spoil
   the line. It then moves them to other joints.
 - A load that's exactly at a joint hangs from the stone on its right, if there is one.
@@ -143,4 +171,5 @@ its line. None of those has vars or views.
 
 The page uses Stet's look, icons, data table, undo, dialog, toasts and shortcuts. It leaves out
 extra/zoomable, which pans with the drags and arrow keys that here move the arch, and extra/panes,
-since the columns have to stack on a phone and the drawing keeps its proportions.
+since the columns have to stack on a phone and the drawing keeps its proportions. The table's cards
+are off, since a phone should show each joint in a row that can be compared with the next.

@@ -3,6 +3,7 @@ import ../geometry/vec { Vec }
 import ../study/analysis { analyse }
 import ../study/assorted { curve_through, random_study }
 import ../study/masonry { hook_at }
+import ../study/pieces { stones_left }
 import ../study/pins { Pin, Pins, max_across, min_across }
 import ../study/reading { Reading }
 import ../study/slices { measure }
@@ -92,6 +93,7 @@ test "the heaviest arch is judged and searched without overflow, with its pins a
   expect shown.analysis.masonry.arch.total_weight() > 1_700_000
   expect not shown.analysis.trial.is_accepted() and shown.analysis.path().size > max_stones
   expect Goal.all.all(goal => shown.searched(goal).report is some(:found(_)))
+  expect stones_left(shown.searched(:safest).analysis).is_empty()
 }
 
 test "wherever the pins are on any ring, the drawn line is finite and their forces pass through them" (
