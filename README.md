@@ -68,7 +68,7 @@ and with some handles dragged. It has 3 to 41 stones, and any material, friction
 
 **A line that doesn't exist has no figures.**
 - Proved: with no line, there's no thrust, support, thickness used or friction used. A line always
-  has the first three, and has the last two unless it pulls on a joint.
+  has its thrust and its supports, and has the other two unless it pulls on a joint.
 
 **The page says where a line touches a face or leaves the stone.**
 - Proved: no joint touches if the line escapes there or it has the hinge, and every other joint
