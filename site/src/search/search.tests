@@ -2,7 +2,7 @@ import ../geometry/compass { circular, flat }
 import ../statics/samples { gable }
 import ../study/masonry { build }
 import ../study/pins { Pin, centred }
-import ../study/study { Loads, StoneCount, Study }
+import ../study/study { Load, Loads, StoneCount, Study }
 import ../statics/arch { Friction }
 import ../study/assorted { heavy_footed, random_lintel, random_study }
 import ./model { least_used, thrust_range }
@@ -94,6 +94,14 @@ test "no line on a grid of pins beats the search" (
       }
     }
   }
+}
+
+test "the most thrust isn't left far short where rounding spoils the boldest line" {
+  loads: Loads = [Load { place: 380, kilonewtons: 80 }, Load { place: 0, kilonewtons: 16 }]
+  shape = circular(2500.0, 200.0, 30.0, 0.0)
+  loaded = arch_of(Study { shape, stone_count: 5, friction: 41, loads })
+  most = thrust_range(loaded, 0.97)?.1 else panic("it stands")
+  expect -cost(search(loaded, centred, :most_thrust).trial(), :most_thrust) >= most
 }
 
 test "a heavy load on a springing doesn't hide a line from any goal" {
