@@ -104,11 +104,13 @@ figures are measured, and none is proved.
 - Longer runs do find misses. There were none in 457,000 such studies of assorted rings, three in
   530,000 of lintels, and three in 767,000 of rings at under half that size. The roomiest line that
   was missed used 95%, and one needed more thrust than the highest ceiling. Another run missed a
-  line that used 94%, in an arch under 0.8 m with a friction of 0.05.
+  line that used 94%, in an arch under 0.8 m with a friction of 0.05, and a third missed one that
+  used 93%, in a lintel 67 mm deep with a friction of 0.15.
 - On 200 fixed rings, the safest line is within one percentage point of the best that has a thrust
   of up to ten times the weight. The least and the most thrust are at least as extreme as any line
   that uses 97%, unless the search has stopped at its ceiling. Over 160,000 rings, the safest was at
-  worst two points out, and a few extremes fell further short.
+  worst two points out, and a few extremes fell further short. On 2 of 15,000 rings, the least
+  thrust was over 2% above that of a more careful line that the search could have tried.
 - At its ceiling, the most thrust is tested to be as safe as any line with that thrust, to within a
   percentage point and a millimetre. Of 17,669 such lines, five were over two points out, all in
   lintels under 15 cm deep, and the worst was three.
@@ -146,8 +148,8 @@ figures are measured, and none is proved.
 - If the line on the page fits and pushes over 2% harder than the ceiling, "Most thrust" doesn't go
   back to the ceiling. It gives the safest line with about that line's thrust, if that's a point
   safer. A line of hundreds of times the weight may sag too little to be improved.
-- A piece counts as near a ray if it's nearly parallel, whichever way it runs. A line's distance from
-  the ring is to the nearest part of any stone, and the abutments don't count.
+- A piece counts as near a ray if it's nearly parallel, whichever way it runs. A line's distance
+  from the ring is to the nearest part of any stone, and the abutments don't count.
 - Where joints are too close for a pair of slide arrows, their shafts lie on the joint and their
   barbs shrink. It's tested that no two marks overlap on the eight shapes as they start, with any
   number of stones. On a much smaller or tighter ring they still can.

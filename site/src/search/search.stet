@@ -52,12 +52,24 @@ pub fn search(loaded: Arch, current: Pins, goal: Goal) -> Outcome {
     if is_done { break }
   }
 
-  :found(if goal == :most_thrust { steadied(loaded, best, safest.ceiling) } else { best })
+  if goal != :most_thrust { return :found(best) }
+  :found(steadied(loaded, made_good(loaded, best, safest.ceiling), safest.ceiling))
 }
 
 // Rounding the pins can make about this much difference to a line's thrust, and to what it uses.
 const thrust_doubt = 0.02
 const safety_doubt = 0.01
+
+// The boldest pins may only fit by giving up much of the thrust, and a more careful aim does
+// better.
+fn made_good(loaded: Arch, boldest: Trial, ceiling: Int) -> Trial {
+  require loaded.stones.size >= 2
+
+  trial = try_aim(loaded, :most_thrust(allowances[1]), ceiling) else return boldest
+  is_bolder =
+    times_weight(trial) - times_weight(boldest) > thrust_doubt * times_weight(boldest).abs()
+  if trial.is_accepted() and is_bolder { trial } else { boldest }
+}
 
 // Many lines can have the ceiling's thrust, and this gives the safest in place of the boldest.
 fn steadied(loaded: Arch, boldest: Trial, ceiling: Int) -> Trial {
