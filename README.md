@@ -112,8 +112,9 @@ figures are measured, and none is proved.
   worst two points out, and a few extremes fell further short. On 2 of 15,000 rings, the least
   thrust was over 2% above that of a more careful line that the search could have tried.
 - At its ceiling, the most thrust is tested to be as safe as any line with that thrust, to within a
-  percentage point and a millimetre. Of 17,669 such lines, five were over two points out, all in
-  lintels under 15 cm deep, and the worst was three.
+  percentage point and a millimetre. Longer runs find exceptions here too. Of 98,000 such lines in
+  lintels under 26 cm deep, 80 were over two points out. In five of them no safer pins were found
+  that kept the thrust, and the line was 13 to 80 points out.
 
 ## The owner's decisions
 

@@ -106,8 +106,8 @@ fn Wanted.shortfall(self, joints: [Demands], a: Peg, b: Peg, c: Peg) -> Shortfal
     :safety => Shortfall { used: excess, thrust: 0.0 }
     :thrust => Shortfall { used: excess, thrust: drift }
 
-    // These count alike, or else any amount of thrust would be given up for a little safety.
-    :both => Shortfall { used: excess + drift / @thrust, thrust: 0.0 }
+    // These are added, and the thrust counts double, or it would be given up for a little safety.
+    :both => Shortfall { used: excess + 2.0 * drift / @thrust, thrust: 0.0 }
   }
 }
 

@@ -213,6 +213,12 @@ test "at its ceiling, the most thrust is as safe as the model's line with that t
   expect needless_risk(trial, loaded) <= 0.01 + 2.0 / plan.shape.thickness()
 }
 
+test "a thin lintel with a heavy load on its springing keeps both its thrust and its safety" {
+  loaded = arch_of(random_lintel(3967305263))
+  trial = search(loaded, centred, :most_thrust).trial()
+  expect ceiling_reached(trial) == 10 and needless_risk(trial, loaded) <= 0.04
+}
+
 fn lintel(depth: F64, stone_count: StoneCount = 15, friction: Friction = 60) -> Arch {
   arch_of(Study { shape: flat(2400.0, depth, 2000.0), stone_count, friction })
 }
