@@ -13,15 +13,36 @@ whose pages are experimental, and has only been tried in Chromium.
 
 - **Shape the arch.** Start from one of eight shapes. Drag a square handle to bend the inner or the
   outer curve, or the stones to move both. Choose 3 to 41 stones, their material and their friction.
-- **Hang loads,** up to six, and drag them along the arch.
+- **Fill over the arch,** and set the fill's depth and weight, or drag its surface.
+- **Add loads,** up to six, hung or on top, and drag them along the arch.
 - **Move A, B and C.** The line passes through them. The page marks where it escapes, slides,
   would open a hinge or touches a face, and draws its force polygon. Point at a joint, or use the
   slider under the polygon, to see its force and its ray.
 - **Search** for the safest line, or for the least or the most thrust, once or at every change.
 
-The arrow keys move the points, the handles and the loads too. Edits can be undone, the study
-is kept in the browser, and "Copy link" shares it. If a link or another tab takes its place, it's
-listed under "Your other studies".
+The arrow keys move the points, the handles, the loads and the surface too. Edits can be undone, the
+study is kept in the browser, and "Copy link" shares it. If a link or another tab takes its place,
+it's listed under "Your other studies".
+
+## Fill, and loads on top
+
+- **The fill** starts off, and its two settings are remembered while it's off. Its level surface is
+  −3.00 to 1.50 m above the ring's highest point, in steps of 5 cm, and that depth stays as the
+  shape changes. It weighs 5 to 27 kN/m³, and is one metre from front to back.
+- It's whatever lies below the surface and directly above the top of the ring, from the ring's
+  leftmost point to its rightmost. There's none under an overhang or beyond the ring. Each vertical
+  strip rests on the uppermost stone beneath it, and a stone's share acts at its own centre.
+- **Fill only presses straight down. Its sideways pressure is left out.** It has no strength and
+  isn't stone, so a line that passes a joint's outer corner still escapes.
+- **A load on top** stands on the vertical through the outer curve at its place, on the fill or the
+  ring, whichever is higher there. It spreads evenly over a width equal to the depth of fill beneath
+  it, centred on it. If that would pass the ring's leftmost or rightmost point, both sides narrow
+  equally. Each stone takes the part directly above it, at that part's middle. With no width, it all
+  goes to the uppermost stone beneath it, or exactly at a joint to the one on the right.
+- "Total weight" is the stones, the fill and the loads. The verdict, the table, the line, the force
+  polygon, the searches and their ceiling all take in all three.
+- Older saves and links open with no fill, and their loads hung. A link with a setting out of range
+  is refused.
 
 ## The rules
 
@@ -128,9 +149,13 @@ figures are measured, and none is proved.
 - **A run of neighbouring joints at one face has one hinge and one crack,** where the line is
   furthest out. Each other joint of the run *touches*, if the line is inside it and within 2% of the
   face. That has a mark of its own, and the table and the verdict name it.
-- **Where "Most thrust" stops at its ceiling,** it gives the safest line that has that thrust.
-- **A millimetre is fine enough,** though the search can then miss a line that only just fits, and a
+- **Where "Most thrust" stops at its ceiling,** it gives the safest line that has that thrust. If
+  the line on the page fits and pushes over 2% harder than the ceiling, it doesn't go back to the
+  ceiling. It gives the safest line with about that line's thrust, if that's a point safer. A line
+  of hundreds of times the weight may sag too little to be improved.
+- **A millimetre is fine enough,** though the search then has the limits that are given above, and a
   5 cm joint can be judged up to 1.6° from its true slope.
+- **Where joint numbers would overlap, fewer are shown.**
 - **A point may stay off the sheet.** Undo, the keys or "Centre the points" brings it back.
 - **Undo ends at a reload, and a browser that's killed can lose its last saves.**
 
@@ -146,9 +171,6 @@ figures are measured, and none is proved.
   fails, it shows its nearest miss.
 - A lintel can take any thrust, so the search has a ceiling of ten times the weight. If that gives
   no line, it tries 30, 100, 300 and 1000. The page says when a line has reached the ceiling.
-- If the line on the page fits and pushes over 2% harder than the ceiling, "Most thrust" doesn't go
-  back to the ceiling. It gives the safest line with about that line's thrust, if that's a point
-  safer. A line of hundreds of times the weight may sag too little to be improved.
 - A piece counts as near a ray if it's nearly parallel, whichever way it runs. A line's distance
   from the ring is to the nearest part of any stone, and the abutments don't count.
 - Where joints are too close for a pair of slide arrows, their shafts lie on the joint and their
