@@ -63,7 +63,7 @@ svg .prompt { fill: var(--ink); font-size: 15px }
 svg .prompt.blocked { fill: var(--escapes); font-weight: 600 }
 
 /* The joint that's being looked at */
-.joint-numbers text { font-size: 11px; text-anchor: middle; dominant-baseline: central }
+.joint-numbers text { font-size: inherit; text-anchor: middle; dominant-baseline: central }
 .joint-numbers text, .readout { stroke: var(--paper); stroke-width: 4; stroke-linejoin: round; paint-order: stroke }
 svg .readout { fill: var(--ink); font-size: 16px }
 .inspected-bed { stroke: var(--ink); stroke-width: 3 }

@@ -30,7 +30,6 @@
   .elevation .crossing.escape { r: 8px }
   .elevation .hinge { r: 10px; stroke-width: 4 }
   .elevation .slip polyline { stroke-width: 4 }
-  .joint-numbers text { font-size: 18px }
   svg .prompt, svg .readout, .elevation .scale-bar text { font-size: 25px }
 }
 

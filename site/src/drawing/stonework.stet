@@ -1,6 +1,8 @@
 // The ground, the abutments and the stones.
 import ../geometry/vec { Vec }
+import ../screen
 import ../study/masonry { Masonry }
+import ./numbering { joint_numbers }
 import ./outlines
 import ./sheet
 
@@ -37,11 +39,11 @@ pub view Stonework(built: Masonry) {
 }
 
 pub view JointNumbers(built: Masonry) {
-  <g class="joint-numbers" aria-hidden="true">
-    for joint in 0..=built.stones.size {
-      bed = built.bed(joint)
-      at = sheet.place(bed.outer + (bed.outer - bed.inner).with_length(115.0))
-      <text x={at.x} y={at.y}>"{joint}"</text>
+  font_size = if screen.is_narrow { 18.0 } else { 11.0 }
+
+  <g class="joint-numbers" aria-hidden="true" style.font-size="{font_size}px">
+    for number in joint_numbers(built, font_size) {
+      <text x={number.at.x} y={number.at.y}>"{number.joint}"</text>
     }
   </g>
 }

@@ -3,6 +3,7 @@ import fields
 import extra/data_table { Column, column }
 import ../bench
 import ../drawing/inspector
+import ../screen
 import ../study/analysis { Analysis }
 import ../study/reading { Reading }
 import ./words
@@ -34,18 +35,6 @@ fn row_for(shown: Analysis, reading: Reading) -> JointRow {
   }
 }
 
-// This is where styles/narrow.css changes to a phone's layout.
-const phone = "(max-width: 760px)"
-
-var is_narrow = Window.matches_media(phone)
-
-task follow_width {
-  loop {
-    await Window.wait_for(["resize"])
-    @is_narrow = Window.matches_media(phone)
-  }
-}
-
 fn wide_columns() -> List<Column> {
   [
     column("joint", "Joint", width: 72),
@@ -71,12 +60,12 @@ fn narrow_columns() -> List<Column> {
 
 pub view JointTable() {
   live rows = bench.current.readings.map(reading => row_for(bench.current, reading))
-  live columns = if @is_narrow { narrow_columns() } else { wide_columns() }
+  live columns = if screen.is_narrow { narrow_columns() } else { wide_columns() }
   live table = data_table.table(@rows, row => "{row.joint}", @columns, is_paged: false)
 
   <section class="joints">
     <h2>"Joint by joint"</h2>
-    if @is_narrow and not @rows.is_empty() {
+    if screen.is_narrow and not @rows.is_empty() {
       <p class="hint">"Scroll sideways for the weight and the force."</p>
     }
     <data_table.Table
@@ -84,7 +73,7 @@ pub view JointTable() {
       label="Joints"
       empty="There’s no line to measure."
       cards={false}
-      class.pin-first={@is_narrow}
+      class.pin-first={screen.is_narrow}
     >
       view row(index, row) {
         <data_table.TableRow

@@ -1,0 +1,13 @@
+// Whether the page has a phone's layout.
+
+// This is where styles/narrow.css changes to it.
+const phone = "(max-width: 760px)"
+
+pub var is_narrow = Window.matches_media(phone)
+
+task follow_width {
+  loop {
+    await Window.wait_for(["resize"])
+    @is_narrow = Window.matches_media(phone)
+  }
+}
