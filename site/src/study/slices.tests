@@ -19,6 +19,16 @@ pub fn is_within(outline: [Vec], point: Vec) -> Bool {
   spans(outline, point.x).any(((low, high)) => low <= point.y <= high)
 }
 
+// Which outline is highest on the vertical at x, and how high that is.
+pub fn uppermost(outlines: [List<Vec>], x: F64) -> (Int, F64)? {
+  var tops = List<(Int, F64)>()
+  for at, outline in outlines {
+    if spans(outline, x).last() is some((_, high)) { tops.push((at, high)) }
+  }
+
+  tops.max_by(it => it.1)
+}
+
 // An outline's area in square metres, and the x of its centre in millimetres. From one corner to
 // the next its depth changes steadily, so two slices at Gauss's points give both exactly.
 pub fn measure(outline: [Vec]) -> (F64, F64) {
