@@ -27,12 +27,13 @@ pub fn thrust_range(
   max_thrust: F64 = 1e4,
   min_thrust: F64 = -1e3,
 ) -> (F64, F64)? {
-  weights = loaded.stones.map(it => it.newtons) + loaded.loads.map(it => it.newtons)
+  carried = loaded.fill + loaded.loads
+  weights = loaded.stones.map(it => it.newtons) + carried.map(it => it.newtons)
   total = F64(weights.sum())
   var limits = List<Formula>(), floors = List<Formula>(), ceilings = List<Formula>()
   for at, joint in loaded.joints {
     behind = loaded.stones[..at].map(it => (it.newtons, it.x))
-      + loaded.loads.filter(it => it.stone < at).map(it => (it.newtons, it.x))
+      + carried.filter(it => it.stone < at).map(it => (it.newtons, it.x))
     weight = F64(behind.sum(it => it.0)) / total
     moment = F64(behind.sum(it => it.0 * it.1)) / total
     (run, rise) = (F64(joint.outer.x - joint.inner.x), F64(joint.outer.y - joint.inner.y))

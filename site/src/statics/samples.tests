@@ -1,4 +1,4 @@
-import ./arch { Arch, Friction, HungWeight, Joint, Point, Weight }
+import ./arch { Arch, Friction, CarriedWeight, Joint, Point, Weight }
 import ./thrust { Line, Waypoint, line_through }
 
 pub fn joint(inner: (Int, Int), outer: (Int, Int)) -> Joint {
@@ -7,7 +7,7 @@ pub fn joint(inner: (Int, Int), outer: (Int, Int)) -> Joint {
 
 // Two 1 kN stones that lean together, with level beds and an upright joint at the crown. It's
 // simple enough to work out by hand.
-pub fn gable(friction: Friction = 100, loads: List<HungWeight> = []) -> Arch {
+pub fn gable(friction: Friction = 100, loads: List<CarriedWeight> = []) -> Arch {
   Arch {
     joints: [
       joint((-1500, 0), (-2500, 0)), joint((0, 1500), (0, 2500)), joint((1500, 0), (2500, 0)),

@@ -1,4 +1,4 @@
-import ./arch { HungWeight }
+import ./arch { CarriedWeight }
 import ./samples { gable, gable_line, waypoint }
 
 fn newtons(force: Force) -> (Int, Int) {
@@ -14,7 +14,7 @@ test "the thrust balances half the arch about its foot" {
 }
 
 test "a load at three quarters of the span puts a quarter of itself on the left abutment" {
-  loaded = gable(loads: [HungWeight { stone: 1, newtons: 800, x: 1000 }])
+  loaded = gable(loads: [CarriedWeight { stone: 1, newtons: 800, x: 1000 }])
   line = gable_line(loaded, 2000, 2000)
   expect newtons(line.force_across(loaded, 0)) == (700, 1200)
   expect newtons(line.force_across(loaded, 2)) == (700, -1600)

@@ -5,7 +5,7 @@ import ../geometry/ring { Face, Ring, Shape }
 import ../geometry/vec { Vec }
 import ./pins { Pin, whole }
 import ./presets { Preset }
-import ./study { Load, Material, Study, max_load_kilonewtons, max_loads, max_stones, min_stones }
+import ./study { Fill, Load, Material, Study, max_load_kilonewtons, max_loads, max_stones, min_stones }
 import ../statics/arch
 
 // A small brick arch with 150 kN on its left springing. With a pin on that springing, rounding once
@@ -51,6 +51,15 @@ pub fn random_study(seed: Int) -> Study {
     friction: 5 + max(rng.below(96), rng.below(96)),
     loads: List.filled_by(rng.below(1 + rng.below(max_loads + 1)), _ => random_load(edit rng)),
   }
+}
+
+// The same ring under any fill. Half of them have a surface that's no higher than the crown.
+pub fn random_filled(seed: Int) -> Study {
+  var rng = random.new(seed + 1)
+  steps = if rng.below(2) == 0 { rng.below(31) } else { -rng.below(1 + rng.below(61)) }
+  fill =
+    Fill { is_on: true, depth_centimetres: 5 * steps, kilonewtons_per_cubic_metre: 5 + rng.below(23) }
+  Study { ..random_study(seed), fill }
 }
 
 // A thin beam that's straight or nearly so. These need by far the most thrust for their weight.

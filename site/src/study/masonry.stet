@@ -1,13 +1,16 @@
-// Cuts a ring into stones, weighs them and hangs the loads. The arch is taken to be one metre deep.
+// Cuts a ring into stones, weighs them, and adds the fill and the loads. The arch is taken to be
+// one metre deep.
 import ../geometry/ring { Ring, Rung, runs_between }
+import ../geometry/skyline { Skyline }
 import ../geometry/vec { Vec, nearest_int }
-import ../statics/arch { Arch, HungWeight, Joint, Weight }
+import ../statics/arch { Arch, CarriedWeight, Joint, Weight }
+import ./fill { LaidFill, lay_fill }
 import ./pins { Place, whole }
 import ./study { Load, Material, Study }
 
 pub data Stone { outline: List<Vec>, centre: Vec, newtons: Int }
 
-pub data Masonry { ring: Ring, stones: List<Stone>, arch: Arch }
+pub data Masonry { ring: Ring, stones: List<Stone>, top: Skyline, fill: LaidFill?, arch: Arch }
 
 // This is none if nothing could be built to the study's shape.
 pub fn build(study: Study) -> Masonry? {
@@ -41,6 +44,13 @@ pub fn build(study: Study) -> Masonry? {
     every at, weight in built.arch.stones { weight.x == nearest_int(built.stones[at].centre.x) }
   }
 
+  // There's fill just when it's switched on, and the statics gets all of it, once.
+  claim if result is some(built) {
+    identical(built.fill, lay_fill(study.fill, built.top, study.stone_count))
+      and built.arch.fill == (built.fill?.shares else [])
+      and built.arch.fill_weight() == (built.fill?.newtons else 0)
+  }
+
   // Each load acts under its hook, and hangs from the stone that the hook is in.
   claim if result is some(built) {
     every at, load in study.loads {
@@ -54,14 +64,17 @@ pub fn build(study: Study) -> Masonry? {
   cuts = List.filled_by(count + 1, at => F64(at) / F64(count))
   stones =
     List.filled_by(count, at => weigh(band.outline_between(cuts[at], cuts[at + 1]), study.material))
+  top = Skyline.over(stones.map(stone => stone.outline))
+  laid = lay_fill(study.fill, top, count)
   loaded = Arch {
     joints: cuts.map(cut => joint_at(band, cut)),
     stones: stones.map(stone => Weight { newtons: stone.newtons, x: nearest_int(stone.centre.x) }),
+    fill: laid?.shares else [],
     loads: study.loads.map(load => hang(load, band, count)),
     friction: study.friction,
   }
 
-  Masonry { ring: band, stones, arch: loaded }
+  Masonry { ring: band, stones, top, fill: laid, arch: loaded }
 }
 
 // The cuts are evenly spaced, from one springing to the other.
@@ -98,8 +111,8 @@ fn joint_at(band: Ring, cut: F64) -> Joint {
 }
 
 // A hook that's exactly at a joint belongs to the stone on its right, if there is one.
-fn hang(load: Load, band: Ring, stone_count: Int) -> HungWeight {
-  HungWeight {
+fn hang(load: Load, band: Ring, stone_count: Int) -> CarriedWeight {
+  CarriedWeight {
     stone: min(load.place * stone_count / whole, stone_count - 1),
     newtons: load.kilonewtons * 1000,
     x: nearest_int(hook_at(band, load.place).x),

@@ -1,4 +1,4 @@
-import ../statics/arch { HungWeight }
+import ../statics/arch { CarriedWeight }
 import ../statics/samples { gable, gable_line }
 import ../statics/verdict { judge }
 
@@ -35,7 +35,7 @@ test "a joint that's pulled apart has no bearing, and isn't said to slide" {
 }
 
 test "the line turns under each stone's weight, and a load draws that corner toward itself" {
-  loaded = gable(loads: [HungWeight { stone: 1, newtons: 1000, x: 0 }])
+  loaded = gable(loads: [CarriedWeight { stone: 1, newtons: 1000, x: 0 }])
   judged = judge(loaded, gable_line(loaded, 2000, 2000))
   expect path(judged).map(it => (it.point.x, it.point.y))
     == [(-2000.0, 0.0), (-1000.0, 1500.0), (0.0, 2000.0), (500.0, 2250.0), (2000.0, 0.0)]

@@ -1,5 +1,6 @@
 // Measures outlines in upright slices, which shares nothing with how the page weighs a stone.
 import ../geometry/vec { Vec }
+import ./study { Study }
 
 // The stretches of the vertical at x that are inside an outline, from the lowest up.
 pub fn spans(outline: [Vec], x: F64) -> List<(F64, F64)> {
@@ -48,6 +49,48 @@ pub fn measure(outline: [Vec]) -> (F64, F64) {
   }
 
   (area / 1e6, moment / area)
+}
+
+// The height of the fill's surface. With no fill, it's below everything.
+fn surface_of(plan: Study, outlines: [List<Vec>]) -> F64 {
+  if not plan.fill.is_on { return -F64.infinity() }
+  highest = outlines.flat_map(it => it.map(corner => corner.y)).max() else panic("there are stones")
+  highest + 10.0 * F64(plan.fill.depth_centimetres)
+}
+
+// Adds up strips from one x to the next, which have to include every x where `height_at` changes
+// its slope. Each stone gets the area that it's uppermost under, and the x of that area's centre.
+fn sum_strips(
+  outlines: [List<Vec>],
+  take xs: List<F64>,
+  height_at: fn(Vec) -> F64,
+) -> List<(F64, F64)> {
+  xs.sort_with((a, b) => a < b)
+  var sums = List.filled(outlines.size, (0.0, 0.0))
+  for at in 1..xs.size {
+    half = (xs[at] - xs[at - 1]) / 2.0
+    for side in [-1.0, 1.0] {
+      x = xs[at - 1] + half + side * half / 3.0.sqrt()
+      (stone, y) = uppermost(outlines, x) else continue
+      sums[stone].0 += height_at(Vec(x, y)) * half
+      sums[stone].1 += height_at(Vec(x, y)) * half * x
+    }
+  }
+
+  sums.map(((area, moment)) => (area, if area > 0.0 { moment / area } else { 0.0 }))
+}
+
+// The newtons of fill on each stone, and the x at which they act.
+pub fn fill_by_slices(plan: Study, outlines: [List<Vec>]) -> List<(F64, F64)> {
+  surface = surface_of(plan, outlines)
+  var xs = outlines.flat_map(it => it.map(corner => corner.x))
+  for outline in outlines {
+    // With the outline on its side, a vertical finds where the surface cuts it.
+    for (from, to) in spans(outline.map(it => Vec(it.y, it.x)), surface) { xs.extend([from, to]) }
+  }
+
+  density = F64(plan.fill.kilonewtons_per_cubic_metre) / 1000.0
+  sum_strips(outlines, xs, top => max(surface - top.y, 0.0) * density)
 }
 
 test "a notched square has the area and the centre that are worked out by hand" {

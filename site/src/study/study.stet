@@ -24,11 +24,29 @@ pub table Material | label: Str  | kilonewtons_per_cubic_metre: Int {
 pub data Load { place: Place, kilonewtons: LoadSize }
 pub type Loads = List<Load> where it.size <= max_loads
 
+pub const min_depth = -300
+pub const max_depth = 150
+pub const depth_step = 5
+pub const min_fill_weight = 5
+pub const max_fill_weight = 27
+
+// The height of the fill's surface above the ring's highest point, in centimetres.
+pub type Depth = Int where min_depth <= it <= max_depth and it % depth_step == 0
+pub type FillWeight = Int where min_fill_weight <= it <= max_fill_weight
+
+// The two settings are kept while it's off.
+pub data Fill {
+  is_on: Bool = false,
+  depth_centimetres: Depth = 30,
+  kilonewtons_per_cubic_metre: FillWeight = 18,
+}
+
 pub data Study {
   shape: Shape,
   stone_count: StoneCount = 15,
   material: Material = :sandstone,
   friction: Friction = 60,
+  fill: Fill = Fill {},
   loads: Loads = [],
   pins: Pins = pins.centred,
 }
