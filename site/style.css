@@ -15,6 +15,8 @@
   --ink: light-dark(#33291d, #ece5d8);
   --pencil: light-dark(#756851, #aaa08d);
   --iron: light-dark(#414852, #c3c9d2);
+  --earth: light-dark(#b9c49a, #4a5638);
+  --earth-edge: light-dark(#66753f, #9db073);
   --line: light-dark(#1f56a8, #8dbcff);
   --fits: light-dark(#13734f, #63dba9);
   --escapes: light-dark(#c92a2a, #ff8078);

@@ -5,12 +5,12 @@ import ./bench
 import ./drawing/elevation { Elevation }
 import ./drawing/forces { ForcePolygon }
 import ./drawing/inspector { JointPicker }
-import ./panels/controls { LoadControls, ShapeControls, StoneControls }
+import ./panels/controls { FillControls, LoadControls, ShapeControls, StoneControls }
 import ./panels/finder { Finder }
 import ./panels/help { Legend }
 import ./panels/joints { JointTable }
 import ./panels/others { OtherStudies }
-import ./panels/results { Banner, Figures }
+import ./panels/results { Banner, Figures, WeightParts }
 import ./panels/toolbar { Toolbar }
 
 view Page() {
@@ -38,6 +38,7 @@ view Page() {
         <Legend/>
         <Banner/>
         <Figures/>
+        <WeightParts/>
       </section>
       <div class="side answers">
         <Finder/>
@@ -46,13 +47,15 @@ view Page() {
           <ForcePolygon/>
           <JointPicker/>
           <p class="hint">
-            "The weights are stacked to scale. Each ray from O is the force across one joint."
+            "The weights are stacked to scale: each stone, then its fill and its loads. "
+            "Each ray from O is the force across one joint."
           </p>
         </section>
       </div>
       <div class="side choices">
         <ShapeControls/>
         <StoneControls/>
+        <FillControls/>
         <LoadControls/>
         <OtherStudies/>
       </div>

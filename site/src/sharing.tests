@@ -1,5 +1,5 @@
 import test_tabs { BrowserTab, css, open_tab }
-import ./steps { figure, headline }
+import ./steps { figure, headline, main_forces }
 import ./study/presets { Preset, opening }
 
 with test_tabs
@@ -131,6 +131,48 @@ test "the one study that an earlier version of the page kept isn't lost to a lin
   tab.reload()
   tab.click("Open study 1")
   expect shows(tab, :pointed)
+}
+
+// The pointed arch with one load, as the page wrote it before there was any fill.
+const older_study =
+  `{"shape":{"inner":[{"x":-2500,"y":0},{"x":-2191,"y":1541},{"x":-1313,"y":2844},`
+    + `{"x":0,"y":3708},{"x":1313,"y":2844},{"x":2191,"y":1541},{"x":2500,"y":0}],`
+    + `"outer":[{"x":-3050,"y":0},{"x":-2670,"y":1820},{"x":-1593,"y":3337},{"x":0,"y":4296},`
+    + `{"x":1593,"y":3337},{"x":2670,"y":1820},{"x":3050,"y":0}]},"stone_count":15,`
+    + `"material":"sandstone","friction":60,"loads":[{"place":370,"kilonewtons":20}],`
+    + `"pins":[{"place":0,"across":500},{"place":500,"across":500},{"place":1000,"across":500}]}`
+
+test "an older save or link opens with no fill" {
+  tab = open_tab("/")
+  if each(true, false) {
+    tab.visit("/?study={codec.base64_url(older_study)}")
+  } else {
+    tab.store(:local, "studies", "[{older_study}]")
+    tab.reload()
+  }
+
+  expect shows(tab, :pointed) and not tab.is_checked("Fill over the arch")
+  expect main_forces(tab) == [145.4, 19.5, 76.5, 68.9]
+}
+
+test "a link is refused if a setting of the fill is out of range, even while it's off" {
+  set_time_limit(120s)
+  tab = open_tab("/")
+  (depth, weight, is_sound) = each(
+    (-300, 5, true),
+    (150, 27, true),
+    (-305, 18, false),
+    (155, 18, false),
+    (32, 18, false),
+    (30, 4, false),
+    (30, 28, false),
+  )
+  text = json.encode(Study { shape: Preset.flat.shape() })
+    .replace(`"depth_centimetres":30`, "\"depth_centimetres\":{depth}")
+    .replace(`_metre":18`, "_metre\":{weight}")
+  tab.visit("/?study={codec.base64_url(text)}")
+  expect shows(tab, :flat) == is_sound
+  expect tab.is_visible("That link doesn’t hold an arch that can be built.") != is_sound
 }
 
 fn damaged_studies() -> List<Text> {

@@ -12,6 +12,34 @@ pub fn figure(tab: BrowserTab, label: Str) -> F64 {
   amount(tab.texts(css(".figures dd"))[at])
 }
 
+// The stones, the fill and the loads.
+pub fn weight_parts(tab: BrowserTab) -> List<F64> { tab.texts(css(".parts dd")).map(amount) }
+
+// The total weight, the thrust and the two supports.
+pub fn main_forces(tab: BrowserTab) -> List<F64> {
+  tab.texts(css(".figures dd"))[..4].map(amount)
+}
+
+pub fn weight_so_far(tab: BrowserTab, joint: Int) -> F64 {
+  amount(tab.texts(css("tr[data-joint='{joint}'] td"))[1])
+}
+
+// The kilonewtons of each stretch of the force polygon that has a class, going by its height.
+pub fn stacked(tab: BrowserTab, class: Str) -> List<F64> {
+  last = tab.count(css(".ray")) - 1
+  whole = number(tab, ".ray[data-joint='{last}']", "y2") - number(tab, ".ray[data-joint='0']", "y2")
+  scale = figure(tab, "Total weight") / whole
+  List.filled_by(tab.count(css(".forces .{class}")), at => {
+    number(tab, ".forces :nth-child({at + 1} of .{class})", "height") * scale
+  })
+}
+
+// Forces may differ by 0.1 kN.
+pub fn are_about(found: [F64], expected: [F64]) -> Bool {
+  found.size == expected.size
+    and List.filled_by(found.size, at => found[at] - expected[at]).all(it => it.abs() <= 0.1001)
+}
+
 pub fn amount(text: Str) -> F64 {
   text.cut(' ').0.replace("%", "").to_float() else panic("the figure isn't a number")
 }

@@ -41,6 +41,7 @@ svg polyline { fill: none; stroke-linecap: round; stroke-linejoin: round }
 .ray.sliding { stroke: var(--slides) }
 .ray.escaping { stroke: var(--escapes) }
 .pole { fill: var(--line) }
+.forces .fill { fill: var(--earth); stroke: var(--earth-edge) }
 .hung { fill: var(--iron) }
 .guide { fill: none; stroke: var(--pencil); stroke-dasharray: 2 4 }
 

@@ -16,7 +16,7 @@
   .bench { display: flex; flex-direction: column; align-items: stretch; gap: 0 }
   .side, .joints { margin: 12px 12px 0 }
   .board { display: contents }
-  .elevation, .legend, .figures { background: var(--paper) }
+  .elevation, .legend, .figures, .parts { background: var(--paper) }
   .elevation { --knob-size: 1.7 }
   .legend { gap: 0 8px }
   .joints .pin-first { margin-inline: 0; padding-inline: 0 }

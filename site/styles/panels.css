@@ -9,6 +9,14 @@
 .figures { display: grid; grid-template-columns: repeat(6, auto); gap: 10px; margin: 0; padding: 12px 18px }
 .figures dt { font-size: 0.78rem; font-weight: 400; color: var(--pencil) }
 .figures dd { margin: 0; font-size: 1.1rem; font-weight: 600; font-variant-numeric: tabular-nums; white-space: nowrap }
+.parts, .parts dl, .parts dl > div { display: flex; flex-wrap: wrap; align-items: baseline; gap: 0 14px; margin: 0 }
+.parts { padding: 0 18px 12px; font-size: 0.86rem; color: var(--pencil) }
+.parts dl > div { gap: 5px; --swatch: var(--stone) }
+.parts dl > :nth-child(2) { --swatch: var(--earth) }
+.parts dl > :nth-child(3) { --swatch: var(--iron) }
+.parts dl > ::before { content: ""; width: 10px; height: 10px; background: var(--swatch); border: 1px solid var(--pencil) }
+.parts dt { font-weight: 400 }
+.parts dd { margin: 0; font-weight: 600; font-variant-numeric: tabular-nums; color: var(--ink) }
 .over { color: var(--escapes) }
 
 .presets { display: grid; grid-template-columns: repeat(4, minmax(0, 1fr)); gap: 2px; margin: 0 -8px }

@@ -60,7 +60,7 @@ view LoadLine(drawn: Polygon) {
 
   for at, stretch in drawn.stretches key at {
     <rect
-      class={if stretch.is_hung { "hung" } else { "stone" }}
+      class={stretch.source.class}
       x={x}
       y={stretch.top}
       width="11"

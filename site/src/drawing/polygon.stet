@@ -1,7 +1,7 @@
 // Lays out the force polygon. The weights go end to end down a load line, and the ray from the pole
 // to each division is the force across one joint.
 import ../geometry/vec { Vec }
-import ../statics/arch { Arch }
+import ../statics/arch { Arch, CarriedWeight }
 
 pub const width = 300.0
 pub const height = 340.0
@@ -12,8 +12,15 @@ const box_top = 16.0
 const box_width = 232.0
 const box_height = 280.0
 
-// One stone's weight, or what hangs from one stone.
-pub data Stretch { top: F64, bottom: F64, is_hung: Bool }
+// `class` says how it's drawn. A load looks the same whether it's hung or on top.
+pub table Source | class: Literal {
+  stone          | "stone"
+  fill           | "fill"
+  loads          | "hung"
+}
+
+// One stone's weight, its fill, or its part of the loads.
+pub data Stretch { top: F64, bottom: F64, source: Source }
 
 pub data Polygon {
   pole: Vec,
@@ -38,13 +45,24 @@ pub fn lay_out(loaded: Arch, reaction: Vec) -> Polygon {
 
   var stretches = List<Stretch>()
   for at, stone in loaded.stones {
-    bottom = divisions[at].y + F64(stone.newtons) * scale
-    stretches.push(Stretch { top: divisions[at].y, bottom, is_hung: false })
-    if loaded.loads.any(load => load.stone == at) {
-      stretches.push(Stretch { top: bottom, bottom: divisions[at + 1].y, is_hung: true })
+    var from = divisions[at].y
+    for source in Source.all {
+      newtons = match source {
+        :stone => stone.newtons
+        :fill => weight_on(at, loaded.fill)
+        :loads => weight_on(at, loaded.loads)
+      }
+
+      if newtons == 0 { continue }
+      stretches.push(Stretch { top: from, bottom: from + F64(newtons) * scale, source })
+      from += F64(newtons) * scale
     }
   }
 
   pole = start + Vec(-reaction.x, reaction.y) * scale
   Polygon { pole, divisions, stretches, units_per_newton: scale }
+}
+
+fn weight_on(stone: Int, weights: [CarriedWeight]) -> Int {
+  weights.sum(it => if it.stone == stone { it.newtons } else { 0 })
 }

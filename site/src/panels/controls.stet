@@ -1,4 +1,4 @@
-// The controls for the shape, the stones and the loads.
+// The controls for the shape, the stones, the fill and the loads.
 import icons { Icon }
 import ../bench
 import ../drawing/hand
@@ -7,7 +7,11 @@ import ../geometry/curve { follow }
 import ../geometry/ring { Shape }
 import ../geometry/vec { nearest_int }
 import ../study/presets { Preset }
-import ../study/study { Material, Study, max_load_kilonewtons, max_loads, max_stones, min_stones }
+import ../study/study {
+  Fill, Material, Study, depth_step, max_depth, max_fill_weight, max_load_kilonewtons, max_loads,
+  max_stones, min_depth, min_fill_weight, min_stones,
+}
+import ./words
 
 live plan = bench.current.study
 
@@ -99,6 +103,44 @@ pub view StoneControls() {
   </section>
 }
 
+pub view FillControls() {
+  chosen = @plan.fill
+
+  <section>
+    <h2>"Fill"</h2>
+    <label>
+      <input
+        type="checkbox"
+        role="switch"
+        checked={chosen.is_on}
+        on.change={bench.change(Study { ..@plan, fill: Fill { ..@plan.fill, is_on: checked } })}
+      />
+      "Fill over the arch"
+    </label>
+    if chosen.is_on {
+      <Slider
+        label="Depth at the crown"
+        shown={words.metres(F64(chosen.depth_centimetres * 10))}
+        amount={chosen.depth_centimetres}
+        low={min_depth}
+        high={max_depth}
+        step={depth_step}
+        on.slide={set_fill(Fill { ..@plan.fill, depth_centimetres: value })}
+      />
+      <Slider
+        label="Weight of the fill"
+        shown="{chosen.kilonewtons_per_cubic_metre} kN/m³"
+        amount={chosen.kilonewtons_per_cubic_metre}
+        low={min_fill_weight}
+        high={max_fill_weight}
+        on.slide={set_fill(Fill { ..@plan.fill, kilonewtons_per_cubic_metre: value })}
+      />
+    }
+  </section>
+}
+
+fn set_fill(fill: Fill) { bench.preview(Study { ..@plan, fill }) }
+
 pub view LoadControls() {
   <section tabindex="-1">
     <header>
@@ -111,7 +153,11 @@ pub view LoadControls() {
         <Icon name={icons.plus}/>"Hang a load"
       </button>
     </header>
-    if @plan.loads.is_empty() { <p class="hint">"The arch carries only its own weight."</p> }
+    if @plan.loads.is_empty() {
+      <p class="hint">
+        "The arch carries only its own weight{if @plan.fill.is_on { " and the fill" } else { "" }}."
+      </p>
+    }
     for index, load in @plan.loads key index {
       <div class="load">
         <Slider
@@ -141,7 +187,7 @@ fn set_load(index: Int, kilonewtons: Int) {
 }
 
 // The drawing follows the thumb, and the whole slide is one step to undo.
-view Slider(label: Str, shown: Str, amount: Int, low: Int, high: Int, on.slide: Int) {
+view Slider(label: Str, shown: Str, amount: Int, low: Int, high: Int, step: Int = 1, on.slide: Int) {
   <label class="slider">
     <span>{label}</span>
     <b>{shown}</b>
@@ -151,6 +197,7 @@ view Slider(label: Str, shown: Str, amount: Int, low: Int, high: Int, on.slide: 
       aria-valuetext={shown}
       min={low}
       max={high}
+      step={step}
       value={amount}
       on.input={
         bench.begin(:slider(label))

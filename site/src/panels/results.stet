@@ -36,6 +36,20 @@ pub view Figures() {
   </dl>
 }
 
+// Each part has its colour in the force polygon beside it.
+pub view WeightParts() {
+  (loaded, material) = (bench.current.masonry.arch, bench.current.study.material)
+
+  <div class="parts {material.name}">
+    <span>"Of the total weight:"</span>
+    <dl>
+      <Force label="Stones" newtons={F64(loaded.stones_weight())}/>
+      <Force label="Fill" newtons={F64(loaded.fill_weight())}/>
+      <Force label="Loads" newtons={F64(loaded.loads_weight())}/>
+    </dl>
+  </div>
+}
+
 view Force(label: Str, newtons: F64?) {
   <div><dt>{label}</dt><dd>{newtons.map(words.kilonewtons) else "–"}</dd></div>
 }

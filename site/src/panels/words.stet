@@ -10,6 +10,10 @@ pub fn kilonewtons(newtons: F64) -> Text {
   "{(newtons / 1000.0).to_fixed(1)} kN"
 }
 
+pub fn metres(millimetres: F64) -> Text {
+  "{(millimetres / 1000.0).to_fixed(2).replace("-", "−")} m"
+}
+
 // This rounds up, so that a line that's just over a limit never reads as 100%.
 pub fn percent_used(fraction: F64) -> Text {
   if fraction > 9.99 { return "over 999%" }
