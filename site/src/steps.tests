@@ -69,6 +69,15 @@ pub fn is_about(found: F64, expected: F64, within: F64 = 0.2) -> Bool {
 
 pub fn drawing() -> Text { css(".elevation") }
 
+// Whether all that a selector matches is inside the drawing.
+pub fn is_in_view(tab: BrowserTab, selector: Str) -> Bool {
+  frame = tab.bounding_box(drawing())
+  tab.bounding_boxes(css(selector)).all(box => {
+    frame.x <= box.x and box.x + box.width <= frame.x + frame.width
+      and frame.y <= box.y and box.y + box.height <= frame.y + frame.height
+  })
+}
+
 // Points are given in metres, with y upward.
 pub fn point(tab: BrowserTab, x: F64, y: F64) { tab.point_at(drawing(), x * 100.0, y * -100.0) }
 

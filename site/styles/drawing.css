@@ -19,6 +19,11 @@ svg polyline { fill: none; stroke-linecap: round; stroke-linejoin: round }
 .course { fill: light-dark(#e3dccd, #3b3832) }
 .course-line { fill: none; stroke: light-dark(#c6bca7, #282622) }
 
+/* The fill */
+.share { fill: var(--earth); fill-opacity: 0.55; stroke: var(--earth-edge); stroke-width: 0.6; stroke-linejoin: round }
+.share.tint-1 { fill-opacity: 0.75 }
+.surface { stroke: var(--earth-edge); stroke-width: 3 }
+
 /* The line and its marks */
 .thrust { stroke: var(--line); stroke-width: 3 }
 .thrust.dashed { stroke-dasharray: 6 5; stroke-linecap: butt }

@@ -36,5 +36,6 @@
 /* If there's room, the drawing stays in sight while the controls scroll under it. */
 @media (max-width: 760px) and (max-aspect-ratio: 3 / 4) {
   html { scroll-padding-top: 70vw }
+  html:has(.elevation.tall) { scroll-padding-top: 96vw }
   .elevation { position: sticky; top: 0; z-index: 5 }
 }

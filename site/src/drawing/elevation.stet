@@ -1,5 +1,6 @@
 // The main drawing.
 import ../bench
+import ./earthwork { Earthwork }
 import ./hand
 import ./inspector { InspectedJoint }
 import ./marks { ThrustLine }
@@ -10,9 +11,10 @@ import ./stonework { Backdrop, JointNumbers, Stonework }
 pub view Elevation() {
   <svg
     class="elevation {bench.current.study.material.name}"
-    viewBox="{sheet.left} {sheet.top} {sheet.width} {sheet.height}"
+    viewBox="{sheet.left} {hand.sheet_top} {sheet.width} {sheet.bottom - hand.sheet_top}"
     role="group"
     aria-label="The arch and its line of thrust"
+    class.tall={hand.sheet_top < sheet.usual_top}
     class.dragging={hand.held is not none}
     on.pointerdown={hand.press(event)}
     on.pointermove={hand.move(event)}
@@ -20,19 +22,20 @@ pub view Elevation() {
     on.pointerleave={if not event.touch { inspector.look_at(none) }}
     on.pointercancel={hand.abandon(event)}
   >
-    <Backdrop/>
+    <Backdrop top={hand.sheet_top}/>
+    <Earthwork built={bench.current.masonry}/>
     <Stonework built={bench.current.masonry}/>
     <HungLoads shown={bench.current}/>
     <Handles shown={bench.current}/>
     <JointNumbers built={bench.current.masonry}/>
     <ThrustLine shown={bench.current}/>
-    <InspectedJoint/>
+    <InspectedJoint top={hand.sheet_top}/>
     <Pins shown={bench.current}/>
     <text
       class="prompt"
       class.blocked={bench.is_blocked}
       x={sheet.left + 18.0}
-      y={sheet.top + sheet.height - 18.0}
+      y={sheet.bottom - 18.0}
     >
       if bench.is_blocked {
         "The curves can’t touch, fold or leave the sheet."

@@ -3,7 +3,9 @@ import ../bench
 import ../geometry/vec { Vec }
 import ../statics/arch { Point }
 import ../study/analysis { Analysis }
+import ../study/study { max_depth }
 import ./grips { Grip }
+import ./headroom { top_for }
 import ./inspector
 import ./sheet
 
@@ -13,7 +15,7 @@ const wobble_pixels = 3.0
 const least_reach_millimetres = 260.0
 
 // Each move is worked out from where the drag began, so that rounding doesn't build up.
-data Drag { pointer: Int, grip: Grip, from: Vec, start: Analysis }
+data Drag { pointer: Int, grip: Grip, from: Vec, start: Analysis, sheet_top: F64 }
 
 var drag: Drag? = none
 var has_moved = false
@@ -23,6 +25,13 @@ pub var mirrors = true
 live ongoing = if bench.editor == :hand { @drag } else { none }
 pub live held = @ongoing?.grip
 
+// The sheet has room for the deepest fill, so the arch holds still while the surface moves. During
+// a drag it only grows if it has to, and the pointer is measured on the sheet as it was.
+live steady_top = @ongoing?.sheet_top else top_for(bench.current, max_depth)
+
+pub live sheet_top =
+  min(@steady_top, top_for(bench.current, bench.current.study.fill.depth_centimetres))
+
 pub fn set_mirrors(is_on: Bool) { @mirrors = is_on }
 
 pub fn press(event: PointerEvent) {
@@ -30,18 +39,18 @@ pub fn press(event: PointerEvent) {
   if event.button != 0 or is_second_finger { return }
 
   bench.commit()
-  from = sheet.point_at(event.x, event.y, event.width)
+  from = sheet.point_at(event.x, event.y, event.width, @steady_top)
   inspector.look_near(from)
   pixels = if event.touch { finger_reach_pixels } else { mouse_reach_pixels }
   reach = max(pixels * sheet.millimetres_per_pixel(event.width), least_reach_millimetres)
   grip = grips.grip_at(bench.current, from, reach) else return
-  @drag = Drag { pointer: event.id, grip, from, start: bench.current }
+  @drag = Drag { pointer: event.id, grip, from, start: bench.current, sheet_top: @steady_top }
   @has_moved = false
   bench.begin(:hand)
 }
 
 pub fn move(event: PointerEvent) {
-  point = sheet.point_at(event.x, event.y, event.width)
+  point = sheet.point_at(event.x, event.y, event.width, @steady_top)
   now = @ongoing else return inspector.look_near(point)
   if now.pointer != event.id { return }
 

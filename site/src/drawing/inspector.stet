@@ -24,7 +24,7 @@ pub fn look_near(point: Vec) {
   @chosen = if is_near { joint } else { none }
 }
 
-pub view InspectedJoint() {
+pub view InspectedJoint(top: F64) {
   shown = @reading else return
   bed = bench.current.masonry.bed(shown.joint)
 
@@ -35,7 +35,7 @@ pub view InspectedJoint() {
       points={sheet.points(outlines.arrow(bearing.point, shown.force))}
     />
   }
-  <text class="readout" x={sheet.left + 18.0} y={sheet.top + 30.0}>
+  <text class="readout" x={sheet.left + 18.0} y={top + 30.0}>
     {words.joint_summary(shown)}
   </text>
 }

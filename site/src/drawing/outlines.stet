@@ -1,5 +1,6 @@
 // The outlines of things that are drawn round the arch, in millimetres.
 import ../geometry/ring { Face, Rung }
+import ../geometry/skyline { Ledge }
 import ../geometry/vec { Vec, pi }
 import ./sheet
 
@@ -16,6 +17,21 @@ pub fn abutment(springing: Rung, outward: F64) -> List<Vec> {
   (inner, outer) = (springing.inner, springing.outer)
   back = outward * (max(inner.x * outward, outer.x * outward) + abutment_shoulder)
   [inner, outer, Vec(back, outer.y), Vec(back, sheet.ground), Vec(inner.x, sheet.ground)]
+}
+
+// What stands on some ledges, up to a level. Each run of neighbouring ledges has one outline, whose
+// last two corners are on that level.
+pub fn columns(ledges: [Ledge], level: F64) -> List<List<Vec>> {
+  var done = List<List<Vec>>(), floor = List<Vec>()
+  for at, ledge in ledges {
+    floor.extend([ledge.left, ledge.right])
+    if ledges.get(at + 1)?.left.x == ledge.right.x { continue }
+
+    done.push(floor + [Vec(ledge.right.x, level), Vec(floor[0].x, level)])
+    floor.clear()
+  }
+
+  done
 }
 
 // The wedge that opens as a joint turns on one face. Its middle corner is the hinge.

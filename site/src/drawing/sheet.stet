@@ -2,9 +2,12 @@
 import ../geometry/vec { Vec }
 
 pub const left = -460.0
-pub const top = -510.0
 pub const width = 920.0
-pub const height = 620.0
+pub const bottom = 110.0
+
+// The top edge is here unless what's on the arch needs more room.
+pub const usual_top = -510.0
+
 pub const millimetres_per_unit = 10.0
 
 // The level of the ground, in millimetres.
@@ -28,7 +31,7 @@ pub fn millimetres_per_pixel(pixels_wide: F64) -> F64 {
 
 // The point that's under a pixel of the drawing. It's kept on the sheet, so that nothing can be
 // dragged out of sight.
-pub fn point_at(x: F64, y: F64, pixels_wide: F64) -> Vec {
+pub fn point_at(x: F64, y: F64, pixels_wide: F64, top: F64) -> Vec {
   units = Vec(x, y) * (millimetres_per_pixel(pixels_wide) / millimetres_per_unit)
-  Vec(left + units.x.clamp(0.0, width), -top - units.y.clamp(0.0, height)) * millimetres_per_unit
+  Vec(left + units.x.clamp(0.0, width), -top - units.y.clamp(0.0, bottom - top)) * millimetres_per_unit
 }

@@ -6,7 +6,7 @@ import ./numbering { joint_numbers }
 import ./outlines
 import ./sheet
 
-pub view Backdrop() {
+pub view Backdrop(top: F64) {
   ground = sheet.place(Vec(0.0, sheet.ground)).y
 
   <defs>
@@ -18,7 +18,7 @@ pub view Backdrop() {
       <path class="course-line" d="M 0 21 H 56 M 0 43 H 56 M 14 0 V 21 M 42 21 V 43"/>
     </pattern>
   </defs>
-  <rect x={sheet.left} y={sheet.top} width={sheet.width} height={sheet.height} fill="url(#grid)"/>
+  <rect x={sheet.left} y={top} width={sheet.width} height={sheet.bottom - top} fill="url(#grid)"/>
   <rect class="ground" x={sheet.left} y={ground} width={sheet.width} height="60"/>
   <g class="scale-bar">
     <path d="M 300 {ground + 20.0} v 6 h 100 v -6"/>
