@@ -52,7 +52,7 @@ svg polyline { fill: none; stroke-linecap: round; stroke-linejoin: round }
 
 /* The things that can be moved */
 .elevation { touch-action: none }
-.movable, .elevation .stone { cursor: grab; outline: none }
+.movable, .elevation .stone, .surface { cursor: grab; outline: none }
 .elevation.dragging, .elevation.dragging * { cursor: grabbing }
 .movable > * { scale: calc(var(--knob-size, 1) * var(--lift, 1)); transition: scale 0.12s }
 .movable:is(:hover, .held, :focus-visible) { --lift: 1.2 }
@@ -60,6 +60,8 @@ svg polyline { fill: none; stroke-linecap: round; stroke-linejoin: round }
 .stalk { stroke: var(--pencil); opacity: 0.6 }
 .handle { fill: var(--paper); stroke: var(--pencil); stroke-width: 1.6 }
 .movable:is(:hover, .held) .handle { fill: var(--pencil) }
+.level { stroke: var(--earth-edge); stroke-dasharray: 2 5 }
+.level-knob { fill: var(--earth); stroke: var(--earth-edge); stroke-width: 1.6; stroke-linejoin: round }
 .chain { stroke: var(--iron); stroke-width: 2.2; stroke-dasharray: 4 4 }
 .pin circle { fill: var(--line); stroke: var(--paper); stroke-width: 2 }
 .pin.outside circle { fill: var(--escapes) }

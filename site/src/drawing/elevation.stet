@@ -4,7 +4,7 @@ import ./earthwork { Earthwork }
 import ./hand
 import ./inspector { InspectedJoint }
 import ./marks { ThrustLine }
-import ./movables { Handles, HungLoads, Pins }
+import ./movables { FillLevel, Handles, HungLoads, Pins }
 import ./sheet
 import ./stonework { Backdrop, JointNumbers, Stonework }
 
@@ -25,6 +25,7 @@ pub view Elevation() {
     <Backdrop top={hand.sheet_top}/>
     <Earthwork built={bench.current.masonry}/>
     <Stonework built={bench.current.masonry}/>
+    <FillLevel shown={bench.current}/>
     <HungLoads shown={bench.current}/>
     <Handles shown={bench.current}/>
     <JointNumbers built={bench.current.masonry}/>
@@ -39,6 +40,8 @@ pub view Elevation() {
     >
       if bench.is_blocked {
         "The curves can’t touch, fold or leave the sheet."
+      } else if bench.current.study.fill.is_on {
+        "Drag A, B and C, the handles, the stones, a weight or the surface."
       } else {
         "Drag A, B and C, the square handles, the stones or a weight."
       }

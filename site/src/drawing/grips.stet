@@ -6,14 +6,18 @@ import ../statics/arch { Point }
 import ../study/analysis { Analysis }
 import ../study/masonry { hook_at }
 import ../study/pins { max_across, min_across, whole }
-import ../study/study { Study, max_load_kilonewtons }
+import ../study/study { Study, depth_step, max_load_kilonewtons }
+import ./sheet
 
 // A `pair` is both curves at once, which is what's held when the stones themselves are dragged.
-pub type Grip = pin(Int) | load(Int) | handle(Face, Int) | pair(Int)
+pub type Grip = pin(Int) | load(Int) | handle(Face, Int) | pair(Int) | surface
 
 // Handles stand off from their curves, so that a pin on a face doesn't cover one.
 const stalk_length = 270.0
 const chain_length = 950.0
+
+// The surface's knob is at the side of the sheet, where it's clear of the handles and the loads.
+const surface_knob_x = 4400.0
 
 // A pin that's dragged to within this many thousandths of a face lands exactly on it.
 const snap = 25
@@ -28,25 +32,43 @@ pub fn position(shown: Analysis, grip: Grip) -> Vec {
       stalk = (rung.outer - rung.inner).with_length(stalk_length)
       if face == :inner { rung.inner - stalk } else { rung.outer + stalk }
     }
+
+    // Under a low ring the surface can be below the sheet, so its knob stops at the ground.
+    :surface => Vec(surface_knob_x, max(surface_of(shown), sheet.ground))
   }
+}
+
+fn surface_of(shown: Analysis) -> F64 {
+  shown.masonry.fill?.surface else panic("only fill has a surface")
 }
 
 pub fn hook(shown: Analysis, load: Int) -> Vec {
   hook_at(shown.masonry.ring, shown.study.loads[load].place)
 }
 
-// What a press at `point` takes hold of: the nearest grip in reach, or else the stones.
+// What a press at `point` takes hold of: the nearest grip in reach, or else the stones, or else
+// the fill's surface anywhere along it.
 pub fn grip_at(shown: Analysis, point: Vec, reach: F64) -> Grip? {
-  marked = List.filled_by(3, index => Grip.pin(index))
+  has_fill = shown.masonry.fill is not none
+  var marked = List.filled_by(3, index => Grip.pin(index))
     + List.filled_by(shown.study.loads.size, index => Grip.load(index))
     + List.filled_by(handle_count, index => Grip.handle(:inner, index))
     + List.filled_by(handle_count, index => Grip.handle(:outer, index))
+  if has_fill { marked.push(:surface) }
+
   nearest = try marked.min_by(grip => (position(shown, grip) - point).length())
   if (position(shown, nearest) - point).length() <= reach { return nearest }
-  if not shown.masonry.stones.any(stone => encloses(stone.outline, point)) { return none }
+  if not shown.masonry.stones.any(stone => encloses(stone.outline, point)) {
+    return if has_fill and is_near_surface(shown, point, reach) { :surface } else { none }
+  }
 
   pairs = List.filled_by(handle_count, index => Grip.pair(index))
   pairs.min_by(grip => (position(shown, grip) - point).length())
+}
+
+fn is_near_surface(shown: Analysis, point: Vec, reach: F64) -> Bool {
+  (point.y - position(shown, :surface).y).abs() <= reach
+    and point.x >= shown.masonry.top.leftmost() - reach
 }
 
 fn encloses(outline: [Vec], point: Vec) -> Bool {
@@ -65,6 +87,10 @@ pub fn dragged(start: Analysis, grip: Grip, by: Vec, mirrors: Bool) -> Study {
     :load(index) => hook_near(start, index, hook(start, index) + by)
     :handle(face, index) => start.study.reshaped([face], index, by.rounded(), mirrors)
     :pair(index) => start.study.reshaped(Face.all, index, by.rounded(), mirrors)
+    :surface => {
+      rise = position(start, grip).y + by.y - surface_of(start)
+      start.study.with_surface_raised(nearest_int(rise / F64(depth_step * 10)))
+    }
   }
 }
 
@@ -92,7 +118,8 @@ pub fn nearest_of(first: Int, last: Int, distance: fn(Int) -> F64) -> Int {
   List.filled_by(last - first + 1, at => first + at).min_by(at => distance(at)) else first
 }
 
-// The study after an arrow key. A step is a millimetre for a handle, and a thousandth for the rest.
+// The study after an arrow key. A step is a millimetre for a handle, and a thousandth for a pin
+// or a load. The surface has steps of its own.
 pub fn nudged(shown: Analysis, grip: Grip, steps: Point, mirrors: Bool) -> Study {
   var plan = shown.study
   match grip {
@@ -108,5 +135,6 @@ pub fn nudged(shown: Analysis, grip: Grip, steps: Point, mirrors: Bool) -> Study
     }
     :handle(face, index) => plan.reshaped([face], index, steps, mirrors)
     :pair(index) => plan.reshaped(Face.all, index, steps, mirrors)
+    :surface => plan.with_surface_raised(steps.y.sign())
   }
 }

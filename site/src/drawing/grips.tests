@@ -1,7 +1,9 @@
+import ../geometry/ring { Shape }
 import ../study/analysis { analyse }
+import ../study/assorted { wedge }
 import ../study/pins { Pin, joints_of }
 import ../study/presets { Preset, opening }
-import ../study/study { StoneCount }
+import ../study/study { Fill, StoneCount }
 
 fn start() -> Analysis { analyse(opening) else panic("it's sound") }
 
@@ -39,6 +41,34 @@ test "a mirrored drag moves the twin, keeps the crown in the middle and stays ab
 test "a dragged load stays under the pointer" {
   moved = analyse(dragged(start(), :load(0), Vec(3000.0, 0.0), true)) else panic("it's sound")
   expect (hook(moved, 0).x - hook(start(), 0).x - 3000.0).abs() < 15.0
+}
+
+fn filled(shape: Shape, depth_centimetres: Int) -> Analysis {
+  analyse(Study { shape, fill: Fill { is_on: true, depth_centimetres } }) else panic("it's sound")
+}
+
+test "a press takes the surface anywhere along it, but not from a handle or the stones" {
+  expect grip_at(start(), Vec(4400.0, 3900.0), 300.0) is none
+
+  deep = filled(opening.shape, 30)
+  for x in [-3600.0, 1200.0, 4400.0] { expect grip_at(deep, Vec(x, 3950.0), 300.0) == Grip.surface }
+  expect grip_at(deep, Vec(0.0, 3900.0), 300.0) == Grip.handle(:outer, 3)
+  expect grip_at(deep, Vec(-3000.0, 3200.0), 300.0) is none
+  expect grip_at(filled(opening.shape, -195), Vec(2858.0, 1650.0), 300.0) == Grip.pair(5)
+}
+
+test "a dragged surface goes to the nearest step, and stops at the ends of its range" {
+  depths = [24.0, 26.0, -480.0, 9000.0, -9000.0].map(up => {
+    dragged(filled(opening.shape, 30), :surface, Vec(700.0, up), true).fill.depth_centimetres
+  })
+
+  expect depths == [30, 35, -20, 150, -300]
+}
+
+test "a surface that's below the sheet can be dragged up from the ground" {
+  sunk = filled(wedge, -300)
+  expect grip_at(sunk, Vec(4400.0, sheet.ground), 300.0) == Grip.surface
+  expect dragged(sunk, :surface, Vec(0.0, 1900.0 - sheet.ground), true).fill.depth_centimetres == 0
 }
 
 type Handle = Int where 0 <= it < handle_count

@@ -158,3 +158,31 @@ test "when two fingers work at once, neither takes back what the other has done"
     expect amount(place.replace("translate(0 ", "").replace(")", "")) < -415.0
   }
 }
+
+test "the surface is moved by a drag, which is one step to undo, and by the keys" {
+  tab = open_tab("/")
+  tab.click("Fill over the arch")
+  pull(tab, (-2.0, 3.9), (-2.0, 5.0))
+  expect tab.is_visible("1.40 m")
+  point(tab, -2.0, 1.8)
+  tab.pointer_up()
+  expect tab.is_visible("−1.80 m") and place_of(tab, "Surface of the fill") == "translate(440 -180)"
+
+  tab.click("Undo")
+  expect tab.is_visible("0.30 m")
+  for key in ["up", "up", "shift+down"] { tab.press_in("Surface of the fill", key) }
+  expect tab.value("Depth at the crown") == "35"
+}
+
+test "a finger on the surface lets go when another switches the fill off" {
+  tab = open_tablet()
+  tab.click("Fill over the arch")
+  tab.finger_down(drawing(), 440.0, -390.0)
+  tab.finger_move(drawing(), 440.0, -420.0)
+  tab.press_in("Fill over the arch", "space")
+  tab.finger_move(drawing(), 440.0, -480.0)
+  tab.finger_up()
+  expect figure(tab, "Total weight") == 156.9
+  tab.click("Fill over the arch")
+  expect tab.is_visible("0.60 m")
+}

@@ -1,4 +1,4 @@
-// Draws the things that can be moved: the curves' handles, the loads and the pins.
+// Draws the things that can be moved: the curves' handles, the fill's level, the loads and the pins.
 import ../geometry/curve { handle_count }
 import ../geometry/ring { Face }
 import ../geometry/vec { Vec }
@@ -24,6 +24,17 @@ pub view Handles(shown: Analysis) {
       </Movable>
     }
   }
+}
+
+// This goes right across, so it shows where the surface is even if there's no fill under it.
+pub view FillLevel(shown: Analysis) {
+  if shown.masonry.fill is none { return }
+  at = grips.position(shown, :surface)
+
+  <polyline class="level" points={sheet.points([Vec(shown.masonry.top.leftmost(), at.y), at])}/>
+  <Movable grip={:surface} at={at} label="Surface of the fill">
+    <path class="knob level-knob" d="M 0 -13 L 8 -4 V 4 L 0 13 L -8 4 V -4 Z"/>
+  </Movable>
 }
 
 pub view HungLoads(shown: Analysis) {

@@ -66,6 +66,12 @@ pub fn Study.without_load(self, index: Int) -> Study {
   Study { ..self, loads: @loads[..index] + @loads[index + 1..] }
 }
 
+// The surface moves by whole steps, and stops at the ends of its range.
+pub fn Study.with_surface_raised(self, steps: Int) -> Study {
+  depth = (@fill.depth_centimetres + steps * depth_step).clamp(min_depth, max_depth)
+  Study { ..self, fill: Fill { ..@fill, depth_centimetres: depth } }
+}
+
 // The first and the last joint that a pin may go to, which keeps the three in order.
 pub fn Study.pin_range(self, index: Int) -> (Int, Int) {
   joints = joints_of(@pins, @stone_count)
