@@ -53,13 +53,22 @@ pub fn random_study(seed: Int) -> Study {
   }
 }
 
-// The same ring under any fill. Half of them have a surface that's no higher than the crown.
+// The same ring under any fill, with most of its loads on top. Half of them have a surface that's
+// no higher than the crown.
 pub fn random_filled(seed: Int) -> Study {
-  var rng = random.new(seed + 1)
+  var rng = random.new(seed + 1), plan = random_study(seed)
   steps = if rng.below(2) == 0 { rng.below(31) } else { -rng.below(1 + rng.below(61)) }
-  fill =
-    Fill { is_on: true, depth_centimetres: 5 * steps, kilonewtons_per_cubic_metre: 5 + rng.below(23) }
-  Study { ..random_study(seed), fill }
+  plan.fill = Fill {
+    is_on: true,
+    depth_centimetres: 5 * steps,
+    kilonewtons_per_cubic_metre: 5 + rng.below(23),
+  }
+
+  for edit load in plan.loads {
+    if rng.below(4) > 0 { load.mounting = :on_top }
+  }
+
+  plan
 }
 
 // A thin beam that's straight or nearly so. These need by far the most thrust for their weight.

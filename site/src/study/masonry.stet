@@ -6,20 +6,29 @@ import ../geometry/vec { Vec, nearest_int }
 import ../statics/arch { Arch, CarriedWeight, Joint, Weight }
 import ./fill { LaidFill, lay_fill }
 import ./pins { Place, whole }
+import ./standing { Footing, footing_at, outer_at, spread }
 import ./study { Load, Material, Study }
 
 pub data Stone { outline: List<Vec>, centre: Vec, newtons: Int }
 
-pub data Masonry { ring: Ring, stones: List<Stone>, top: Skyline, fill: LaidFill?, arch: Arch }
+// A load, as the stones take it. Only one that's on top has a footing.
+pub data PlacedLoad { footing: Footing?, parts: List<CarriedWeight> }
+
+pub data Masonry {
+  ring: Ring,
+  stones: List<Stone>,
+  top: Skyline,
+  fill: LaidFill?,
+  loads: List<PlacedLoad>,
+  arch: Arch,
+}
 
 // This is none if nothing could be built to the study's shape.
 pub fn build(study: Study) -> Masonry? {
-  // The statics gets each stone that's drawn and each load that's hung, once and at full weight.
+  // The statics gets each stone that's drawn, once and at full weight.
   claim if result is some(built) {
     built.stones.size == study.stone_count
       and built.arch.stones.map(stone => stone.newtons) == built.stones.map(stone => stone.newtons)
-      and built.arch.loads.map(load => load.newtons)
-        == study.loads.map(load => load.kilonewtons * 1000)
       and built.arch.friction == study.friction
   }
 
@@ -51,11 +60,25 @@ pub fn build(study: Study) -> Masonry? {
       and built.arch.fill_weight() == (built.fill?.newtons else 0)
   }
 
-  // Each load acts under its hook, and hangs from the stone that the hook is in.
+  // It gets each part of each load once, and a load's parts add up to that load.
+  claim if result is some(built) {
+    built.loads.size == study.loads.size
+      and built.arch.loads == built.loads.flat_map(load => load.parts)
+      and built.arch.loads_weight() == study.loads.sum(load => load.kilonewtons * 1000)
+      and every at, load in study.loads {
+        built.loads[at].parts.sum(part => part.newtons) == load.kilonewtons * 1000
+      }
+  }
+
+  // A hung load is in one part, which acts under its hook and on the stone that the hook is in.
   claim if result is some(built) {
     every at, load in study.loads {
-      built.arch.loads[at].x == nearest_int(hook_at(built.ring, load.place).x)
-        and is_in_stone(load.place, built.arch.loads[at].stone, study.stone_count)
+      if load.mounting == :hung {
+        parts = built.loads[at].parts
+        parts.size == 1
+          and parts[0].x == nearest_int(hook_at(built.ring, load.place).x)
+          and is_in_stone(load.place, parts[0].stone, study.stone_count)
+      }
     }
   }
 
@@ -66,15 +89,16 @@ pub fn build(study: Study) -> Masonry? {
     List.filled_by(count, at => weigh(band.outline_between(cuts[at], cuts[at + 1]), study.material))
   top = Skyline.over(stones.map(stone => stone.outline))
   laid = lay_fill(study.fill, top, count)
+  loads = study.loads.map(load => placed(load, band, top, laid?.surface, count))
   loaded = Arch {
     joints: cuts.map(cut => joint_at(band, cut)),
     stones: stones.map(stone => Weight { newtons: stone.newtons, x: nearest_int(stone.centre.x) }),
     fill: laid?.shares else [],
-    loads: study.loads.map(load => hang(load, band, count)),
+    loads: loads.flat_map(load => load.parts),
     friction: study.friction,
   }
 
-  Masonry { ring: band, stones, top, fill: laid, arch: loaded }
+  Masonry { ring: band, stones, top, fill: laid, loads, arch: loaded }
 }
 
 // The cuts are evenly spaced, from one springing to the other.
@@ -108,6 +132,15 @@ pub fn hook_at(band: Ring, place: Place) -> Vec { band.rung_at(F64(place) / F64(
 fn joint_at(band: Ring, cut: F64) -> Joint {
   rung = band.rung_at(cut)
   Joint { inner: rung.inner.rounded(), outer: rung.outer.rounded() }
+}
+
+fn placed(load: Load, band: Ring, top: Skyline, surface: F64?, stone_count: Size) -> PlacedLoad {
+  if load.mounting == :hung {
+    return PlacedLoad { footing: none, parts: [hang(load, band, stone_count)] }
+  }
+
+  footing = footing_at(outer_at(band, load.place).x, top, surface)
+  PlacedLoad { footing, parts: spread(load.kilonewtons * 1000, footing, top, stone_count) }
 }
 
 // A hook that's exactly at a joint belongs to the stone on its right, if there is one.

@@ -1,6 +1,6 @@
 // Measures outlines in upright slices, which shares nothing with how the page weighs a stone.
 import ../geometry/vec { Vec }
-import ./study { Study }
+import ./study { Load, Study }
 
 // The stretches of the vertical at x that are inside an outline, from the lowest up.
 pub fn spans(outline: [Vec], x: F64) -> List<(F64, F64)> {
@@ -91,6 +91,28 @@ pub fn fill_by_slices(plan: Study, outlines: [List<Vec>]) -> List<(F64, F64)> {
 
   density = F64(plan.fill.kilonewtons_per_cubic_metre) / 1000.0
   sum_strips(outlines, xs, top => max(surface - top.y, 0.0) * density)
+}
+
+// The newtons that each stone takes of a load that stands on the vertical at x, and where they act.
+pub fn load_by_slices(plan: Study, outlines: [List<Vec>], load: Load, x: F64) -> List<(F64, F64)> {
+  xs = outlines.flat_map(it => it.map(corner => corner.x))
+  newtons = F64(load.kilonewtons) * 1000.0
+
+  // The vertical may only graze a corner, so this looks a hair to each side, and prefers the right.
+  sides = [1e-7, -1e-7].filter_map(hair => uppermost(outlines, x + hair))
+  floor = sides.map(it => it.1).max() else panic("the load is over the ring")
+  half = min(
+    (surface_of(plan, outlines) - floor) / 2.0,
+    min(x - (xs.min() else x), (xs.max() else x) - x),
+  )
+
+  if half < 1e-6 {
+    under = sides.first_where(it => it.1 > floor - 1e-3)?.0
+    return List.filled_by(outlines.size, stone => (if stone == under { newtons } else { 0.0 }, x))
+  }
+
+  ends = xs.filter(it => (it - x).abs() < half) + [x - half, x + half]
+  sum_strips(outlines, ends, _ => newtons / (2.0 * half))
 }
 
 test "a notched square has the area and the centre that are worked out by hand" {

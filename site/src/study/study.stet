@@ -20,8 +20,13 @@ pub table Material | label: Str  | kilonewtons_per_cubic_metre: Int {
   granite          | "Granite"   | 27
 }
 
-// A weight that hangs from a hook in the inner curve.
-pub data Load { place: Place, kilonewtons: LoadSize }
+// A load hangs from a hook in the inner curve, or stands over the outer curve.
+pub table Mounting | label: Str {
+  hung   | "Hung"
+  on_top | "On top"
+}
+
+pub data Load { place: Place, kilonewtons: LoadSize, mounting: Mounting = :hung }
 pub type Loads = List<Load> where it.size <= max_loads
 
 pub const min_depth = -300
