@@ -142,7 +142,7 @@ const older_study =
     + `"material":"sandstone","friction":60,"loads":[{"place":370,"kilonewtons":20}],`
     + `"pins":[{"place":0,"across":500},{"place":500,"across":500},{"place":1000,"across":500}]}`
 
-test "an older save or link opens with no fill" {
+test "an older save or link opens with no fill, and its loads hung" {
   tab = open_tab("/")
   if each(true, false) {
     tab.visit("/?study={codec.base64_url(older_study)}")
@@ -152,6 +152,7 @@ test "an older save or link opens with no fill" {
   }
 
   expect shows(tab, :pointed) and not tab.is_checked("Fill over the arch")
+  expect tab.value("Position of load 1") == "hung"
   expect main_forces(tab) == [145.4, 19.5, 76.5, 68.9]
 }
 

@@ -63,6 +63,9 @@ svg polyline { fill: none; stroke-linecap: round; stroke-linejoin: round }
 .level { stroke: var(--earth-edge); stroke-dasharray: 2 5 }
 .level-knob { fill: var(--earth); stroke: var(--earth-edge); stroke-width: 1.6; stroke-linejoin: round }
 .chain { stroke: var(--iron); stroke-width: 2.2; stroke-dasharray: 4 4 }
+.post { stroke: var(--iron); stroke-width: 3.5 }
+.spread polygon { fill: var(--iron); fill-opacity: 0.2; stroke: var(--iron); stroke-width: 0.5; stroke-linejoin: round }
+.spread polyline { stroke: var(--iron); stroke-width: 3; stroke-linecap: butt }
 .pin circle { fill: var(--line); stroke: var(--paper); stroke-width: 2 }
 .pin.outside circle { fill: var(--escapes) }
 .movable text { fill: var(--paper); font-weight: 700; text-anchor: middle }

@@ -29,7 +29,9 @@
 .slider b { grid-area: 1 / 2; font-weight: 600; font-variant-numeric: tabular-nums }
 .slider span { grid-area: 1 / 1 }
 .slider input { grid-column: 1 / -1; width: 100% }
-.load { display: grid; grid-template-columns: 1fr auto; gap: 8px; align-items: center }
+.load { display: grid; grid-template-columns: 1fr auto; gap: 4px 8px; align-items: center }
+.mounting { display: flex; grid-column: 1 / -1; gap: 10px; align-items: center }
+.mounting select { flex: none; width: auto }
 .other { display: grid; grid-template-columns: auto 1fr auto auto; gap: 6px; align-items: center; font-size: 0.86rem; color: var(--pencil) }
 
 .goals { display: grid; grid-template-columns: 1fr 1fr; gap: 6px }

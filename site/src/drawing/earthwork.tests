@@ -1,8 +1,8 @@
 import json
 import test_tabs { BrowserTab, css, open_tab }
 import ../steps { drawing, is_in_view, point, points_of, pull }
-import ../study/assorted { wedge }
-import ../study/study { Fill, Study }
+import ../study/assorted { massive, wedge }
+import ../study/study { Fill, Load, Study }
 
 with test_tabs
 
@@ -61,4 +61,14 @@ test "on a taller sheet a handle still follows the pointer, and the surface stay
   expect is_in_view(tab, ".surface")
   tab.pointer_up()
   expect is_in_view(tab, ".surface")
+}
+
+test "the heaviest loads on the highest and widest fill are in view" {
+  loads = [0, 500, 1000].map(place => Load { place, kilonewtons: 150, mounting: :on_top })
+  fill = Fill { is_on: each(true, false), depth_centimetres: 150 }
+  tab = open_tab("/")
+  tab.store(:local, "study", json.encode(Study { shape: massive, fill, loads }))
+  tab.reload()
+  tab.resize(390, 800)
+  expect tab.count(css(".post")) == 3 and is_in_view(tab, ".weight, .post, .surface, .level-knob")
 }

@@ -3,8 +3,9 @@ import ../bench
 import ./earthwork { Earthwork }
 import ./hand
 import ./inspector { InspectedJoint }
+import ./loads { Loads }
 import ./marks { ThrustLine }
-import ./movables { FillLevel, Handles, HungLoads, Pins }
+import ./movables { FillLevel, Handles, Pins }
 import ./sheet
 import ./stonework { Backdrop, JointNumbers, Stonework }
 
@@ -26,7 +27,7 @@ pub view Elevation() {
     <Earthwork built={bench.current.masonry}/>
     <Stonework built={bench.current.masonry}/>
     <FillLevel shown={bench.current}/>
-    <HungLoads shown={bench.current}/>
+    <Loads shown={bench.current}/>
     <Handles shown={bench.current}/>
     <JointNumbers built={bench.current.masonry}/>
     <ThrustLine shown={bench.current}/>
@@ -41,7 +42,7 @@ pub view Elevation() {
       if bench.is_blocked {
         "The curves can’t touch, fold or leave the sheet."
       } else if bench.current.study.fill.is_on {
-        "Drag A, B and C, the handles, the stones, a weight or the surface."
+        "Drag A, B, C, a handle, the stones, a weight or the surface."
       } else {
         "Drag A, B and C, the square handles, the stones or a weight."
       }

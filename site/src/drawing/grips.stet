@@ -6,6 +6,7 @@ import ../statics/arch { Point }
 import ../study/analysis { Analysis }
 import ../study/masonry { hook_at }
 import ../study/pins { max_across, min_across, whole }
+import ../study/standing { footing_at, outer_at }
 import ../study/study { Study, depth_step, max_load_kilonewtons }
 import ./sheet
 
@@ -16,6 +17,13 @@ pub type Grip = pin(Int) | load(Int) | handle(Face, Int) | pair(Int) | surface
 const stalk_length = 270.0
 const chain_length = 950.0
 
+// A load on top stands on a post, which lifts it clear of the handles and the joints' numbers.
+pub const post_length = 750.0
+
+// How far a weight reaches from its middle before it's scaled, where it's largest: held, on a
+// phone.
+pub const weight_reach = Vec(430.0, 350.0)
+
 // The surface's knob is at the side of the sheet, where it's clear of the handles and the loads.
 const surface_knob_x = 4400.0
 
@@ -25,7 +33,7 @@ const snap = 25
 pub fn position(shown: Analysis, grip: Grip) -> Vec {
   match grip {
     :pin(index) => Vec.at(shown.trial.waypoints[index].point)
-    :load(index) => hook(shown, index) - Vec(0.0, chain_length)
+    :load(index) => weight_position(shown, index)
     :pair(index) => shown.study.shape.pair(index).middle()
     :handle(face, index) => {
       rung = shown.study.shape.pair(index)
@@ -42,8 +50,21 @@ fn surface_of(shown: Analysis) -> F64 {
   shown.masonry.fill?.surface else panic("only fill has a surface")
 }
 
-pub fn hook(shown: Analysis, load: Int) -> Vec {
-  hook_at(shown.masonry.ring, shown.study.loads[load].place)
+// A load's hook, or the point that it stands on.
+pub fn root_of(shown: Analysis, load: Int) -> Vec {
+  shown.masonry.loads[load].footing?.point
+    else hook_at(shown.masonry.ring, shown.study.loads[load].place)
+}
+
+pub fn weight_scale(kilonewtons: Int) -> F64 { 0.85 + F64(kilonewtons).sqrt() / 20.0 }
+
+// At the side of the sheet, a large weight sits off centre on its post to stay in view.
+fn weight_position(shown: Analysis, index: Int) -> Vec {
+  (load, root) = (shown.study.loads[index], root_of(shown, index))
+  if load.mounting == :hung { return root - Vec(0.0, chain_length) }
+
+  limit = -sheet.left * sheet.millimetres_per_unit - weight_reach.x * weight_scale(load.kilonewtons)
+  Vec(root.x.clamp(-limit, limit), root.y + post_length)
 }
 
 // What a press at `point` takes hold of: the nearest grip in reach, or else the stones, or else
@@ -84,7 +105,7 @@ fn encloses(outline: [Vec], point: Vec) -> Bool {
 pub fn dragged(start: Analysis, grip: Grip, by: Vec, mirrors: Bool) -> Study {
   match grip {
     :pin(index) => pin_near(start, index, position(start, grip) + by)
-    :load(index) => hook_near(start, index, hook(start, index) + by)
+    :load(index) => load_near(start, index, root_of(start, index) + by)
     :handle(face, index) => start.study.reshaped([face], index, by.rounded(), mirrors)
     :pair(index) => start.study.reshaped(Face.all, index, by.rounded(), mirrors)
     :surface => {
@@ -103,16 +124,27 @@ fn pin_near(start: Analysis, index: Int, target: Vec) -> Study {
   start.study.with_pin(index, joint, snapped else across)
 }
 
-// Height counts for little, so that the weight stays under the pointer as it's drawn sideways.
-fn hook_near(start: Analysis, index: Int, target: Vec) -> Study {
+fn load_near(start: Analysis, index: Int, target: Vec) -> Study {
   var plan = start.study
+  (built, mounting) = (start.masonry, start.study.loads[index].mounting)
   plan.loads[index].place = nearest_of(0, whole, place => {
-    gap = hook_at(start.masonry.ring, place) - target
-    Vec(gap.x, gap.y / 10.0).length()
+    match mounting {
+      :hung => sideways_gap(hook_at(built.ring, place), target)
+      :on_top => {
+        outer = outer_at(built.ring, place)
+        foot = footing_at(outer.x, built.top, built.fill?.surface).point
+
+        // A place under an overhang has the same foot as one above it, which is preferred.
+        sideways_gap(foot, target) + (built.top.landing(outer.x).point.y - outer.y) / 10.0
+      }
+    }
   })
 
   plan
 }
+
+// Height counts for little, so that the weight stays under the pointer as it's drawn sideways.
+fn sideways_gap(from: Vec, to: Vec) -> F64 { Vec(to.x - from.x, (to.y - from.y) / 10.0).length() }
 
 pub fn nearest_of(first: Int, last: Int, distance: fn(Int) -> F64) -> Int {
   List.filled_by(last - first + 1, at => first + at).min_by(at => distance(at)) else first

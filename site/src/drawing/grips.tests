@@ -3,7 +3,7 @@ import ../study/analysis { analyse }
 import ../study/assorted { wedge }
 import ../study/pins { Pin, joints_of }
 import ../study/presets { Preset, opening }
-import ../study/study { Fill, StoneCount }
+import ../study/study { Fill, Load, StoneCount }
 
 fn start() -> Analysis { analyse(opening) else panic("it's sound") }
 
@@ -40,7 +40,27 @@ test "a mirrored drag moves the twin, keeps the crown in the middle and stays ab
 
 test "a dragged load stays under the pointer" {
   moved = analyse(dragged(start(), :load(0), Vec(3000.0, 0.0), true)) else panic("it's sound")
-  expect (hook(moved, 0).x - hook(start(), 0).x - 3000.0).abs() < 15.0
+  expect (root_of(moved, 0).x - root_of(start(), 0).x - 3000.0).abs() < 15.0
+}
+
+test "so does one on top, with or without fill, and it never slips under an overhang" {
+  plan = Study {
+    shape: each(Preset.all).shape(),
+    fill: Fill { is_on: each(true, false) },
+    loads: [Load { place: 500, kilonewtons: 20, mounting: :on_top }],
+  }
+
+  from = analyse(plan) else panic("it's sound")
+  for right in [-5000.0, -2000.0, 1000.0, 5000.0] {
+    moved = analyse(dragged(from, :load(0), Vec(right, 0.0), true)) else panic("it's sound")
+    (top, outer) = (moved.masonry.top, outer_at(moved.masonry.ring, moved.study.loads[0].place))
+    expect top.landing(outer.x).point.y.is_near(outer.y, 1e-3)
+
+    // On a steep bare haunch it stops a little short, as a hung load does.
+    slack = if plan.fill.is_on { 10.0 } else { 70.0 }
+    pointer = root_of(from, 0).x + right
+    expect root_of(moved, 0).x.is_near(pointer.clamp(top.leftmost(), top.rightmost()), slack)
+  }
 }
 
 fn filled(shape: Shape, depth_centimetres: Int) -> Analysis {

@@ -1,4 +1,4 @@
-// Draws the things that can be moved: the curves' handles, the fill's level, the loads and the pins.
+// Draws the things that can be moved: the curves' handles, the fill's level and the pins.
 import ../geometry/curve { handle_count }
 import ../geometry/ring { Face }
 import ../geometry/vec { Vec }
@@ -37,25 +37,6 @@ pub view FillLevel(shown: Analysis) {
   </Movable>
 }
 
-pub view HungLoads(shown: Analysis) {
-  for index, load in shown.study.loads key index {
-    (hook, at) = (grips.hook(shown, index), grips.position(shown, :load(index)))
-    <polyline class="chain" points={sheet.points([hook, at])}/>
-    <circle class="hung" cx={sheet.place(hook).x} cy={sheet.place(hook).y} r="3.5"/>
-    <Movable grip={:load(index)} at={at} label="Hanging load {index + 1}">
-      <g class="weight">
-        <path
-          class="knob hung"
-          d="M -15 -17 H 15 L 21 17 H -21 Z"
-          transform="scale({0.85 + F64(load.kilonewtons).sqrt() / 20.0})"
-        />
-        <text y="0">"{load.kilonewtons}"</text>
-        <text class="unit" y="11">"kN"</text>
-      </g>
-    </Movable>
-  }
-}
-
 pub view Pins(shown: Analysis) {
   for index, letter in pin_letters key index {
     // A pin hides its joint's dot, so it takes on the dot's colour.
@@ -69,7 +50,7 @@ pub view Pins(shown: Analysis) {
 }
 
 // The drawing as a whole hears the pointer, so that a near miss still takes hold of something.
-view Movable(grip: Grip, at: Vec, label: Str, children: view()) {
+pub view Movable(grip: Grip, at: Vec, label: Str, children: view()) {
   <g
     class="movable"
     class.held={hand.held == grip}

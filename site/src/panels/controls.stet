@@ -8,8 +8,8 @@ import ../geometry/ring { Shape }
 import ../geometry/vec { nearest_int }
 import ../study/presets { Preset }
 import ../study/study {
-  Fill, Material, Study, depth_step, max_depth, max_fill_weight, max_load_kilonewtons, max_loads,
-  max_stones, min_depth, min_fill_weight, min_stones,
+  Fill, Material, Mounting, Study, depth_step, max_depth, max_fill_weight, max_load_kilonewtons,
+  max_loads, max_stones, min_depth, min_fill_weight, min_stones,
 }
 import ./words
 
@@ -175,6 +175,18 @@ pub view LoadControls() {
         >
           <Icon name={icons.x}/>
         </button>
+        <div class="mounting">
+          <select
+            aria-label="Position of load {index + 1}"
+            value={load.mounting}
+            on.change={set_mounting(index, value)}
+          >
+            for mounting in Mounting.all { <option value={mounting.name}>{mounting.label}</option> }
+          </select>
+          if bench.current.masonry.loads.get(index)?.footing is some(footing) {
+            <span class="hint">{words.spread(footing.width)}</span>
+          }
+        </div>
       </div>
     }
   </section>
@@ -186,8 +198,22 @@ fn set_load(index: Int, kilonewtons: Int) {
   bench.preview(changed)
 }
 
+fn set_mounting(index: Int, mounting: Mounting) {
+  var changed = copy @plan
+  changed.loads[index].mounting = mounting
+  bench.change(changed)
+}
+
 // The drawing follows the thumb, and the whole slide is one step to undo.
-view Slider(label: Str, shown: Str, amount: Int, low: Int, high: Int, step: Int = 1, on.slide: Int) {
+view Slider(
+  label: Str,
+  shown: Str,
+  amount: Int,
+  low: Int,
+  high: Int,
+  step: Int = 1,
+  on.slide: Int,
+) {
   <label class="slider">
     <span>{label}</span>
     <b>{shown}</b>

@@ -14,6 +14,11 @@ pub fn metres(millimetres: F64) -> Text {
   "{(millimetres / 1000.0).to_fixed(2).replace("-", "−")} m"
 }
 
+pub fn spread(millimetres: F64) -> Text {
+  if millimetres < 1e-6 { return "Doesn’t spread" }
+  "Spreads over {if millimetres < 5.0 { "less than 0.01 m" } else { metres(millimetres) }}"
+}
+
 // This rounds up, so that a line that's just over a limit never reads as 100%.
 pub fn percent_used(fraction: F64) -> Text {
   if fraction > 9.99 { return "over 999%" }

@@ -1,7 +1,7 @@
-import ../geometry/ring { Rung, Shape }
+import ../geometry/ring { Rung }
 import ../geometry/vec { Vec }
 import ../study/analysis { analyse }
-import ../study/assorted { curve_through, random_study }
+import ../study/assorted { massive, random_study }
 import ../study/masonry { hook_at }
 import ../study/pieces { stones_left }
 import ../study/pins { Pin, Pins, max_across, min_across }
@@ -63,14 +63,6 @@ fn push_on(joint: Reading, inner: Vec, outer: Vec, friction: Int) -> Push {
   slant = Vec(face.y, -face.x).angle_to(joint.force).abs()
   expect slant <= (F64(friction) / 100.0).atan() + (1.42 / face.length()).asin()
   Push { force: joint.force, point }
-}
-
-// Nearly as wide and as tall as the sheet, and nearly solid.
-const massive = Shape {
-  inner: curve_through([(-100, 0), (-87, 50), (-50, 87), (0, 100), (50, 87), (87, 50), (100, 0)]),
-  outer: curve_through([
-    (-4150, 0), (-3700, 2300), (-2150, 4000), (0, 4650), (2150, 4000), (3700, 2300), (4150, 0),
-  ]),
 }
 
 test "the heaviest arch is judged and searched without overflow, with its pins as far out as they go" {

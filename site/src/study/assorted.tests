@@ -36,6 +36,14 @@ pub const wedge = Shape {
   outer: curve_through(List.filled_by(7, at => (1000 * at - 3000, 1300 + 100 * at))),
 }
 
+// Nearly as wide and as tall as the sheet, and nearly solid.
+pub const massive = Shape {
+  inner: curve_through([(-100, 0), (-87, 50), (-50, 87), (0, 100), (50, 87), (87, 50), (100, 0)]),
+  outer: curve_through([
+    (-4150, 0), (-3700, 2300), (-2150, 4000), (0, 4650), (2150, 4000), (3700, 2300), (4150, 0),
+  ]),
+}
+
 pub fn curve_through(handles: [(Int, Int)]) -> Curve {
   handles.map(((x, y)) => arch.Point { x, y })
 }
