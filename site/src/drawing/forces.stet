@@ -59,12 +59,15 @@ view LoadLine(drawn: Polygon) {
   x = drawn.divisions[0].x
 
   for at, stretch in drawn.stretches key at {
+    // A short stretch has a finer outline, which would otherwise hide its colour.
+    height = stretch.bottom - stretch.top
     <rect
       class={stretch.source.class}
       x={x}
       y={stretch.top}
       width="11"
-      height={stretch.bottom - stretch.top}
+      height={height}
+      style.stroke-width="{min(height / 5.0, 1.2)}px"
     />
   }
   for joint in [0, drawn.divisions.size - 1] {
