@@ -16,9 +16,7 @@ pub fn figure(tab: BrowserTab, label: Str) -> F64 {
 pub fn weight_parts(tab: BrowserTab) -> List<F64> { tab.texts(css(".parts dd")).map(amount) }
 
 // The total weight, the thrust and the two supports.
-pub fn main_forces(tab: BrowserTab) -> List<F64> {
-  tab.texts(css(".figures dd"))[..4].map(amount)
-}
+pub fn main_forces(tab: BrowserTab) -> List<F64> { tab.texts(css(".figures dd"))[..4].map(amount) }
 
 pub fn weight_so_far(tab: BrowserTab, joint: Int) -> F64 {
   amount(tab.texts(css("tr[data-joint='{joint}'] td"))[1])
@@ -73,8 +71,10 @@ pub fn drawing() -> Text { css(".elevation") }
 pub fn is_in_view(tab: BrowserTab, selector: Str) -> Bool {
   frame = tab.bounding_box(drawing())
   tab.bounding_boxes(css(selector)).all(box => {
-    frame.x <= box.x and box.x + box.width <= frame.x + frame.width
-      and frame.y <= box.y and box.y + box.height <= frame.y + frame.height
+    frame.x <= box.x
+      and box.x + box.width <= frame.x + frame.width
+      and frame.y <= box.y
+      and box.y + box.height <= frame.y + frame.height
   })
 }
 

@@ -15,7 +15,12 @@ const square = 50.0
 // room wherever it's moved, and however heavy it's made.
 pub fn top_for(shown: Analysis, depth_centimetres: Int) -> F64 {
   depth = if shown.study.fill.is_on { F64(max(depth_centimetres, 0) * 10) } else { 0.0 }
-  above = if shown.study.loads.any(it => it.mounting == :on_top) { above_foot } else { above_surface }
+  above = if shown.study.loads.any(it => it.mounting == :on_top) {
+    above_foot
+  } else {
+    above_surface
+  }
+
   needed = (shown.masonry.top.highest + depth + above) / sheet.millimetres_per_unit
   if needed <= -sheet.usual_top { sheet.usual_top } else { -(needed / square).ceil() * square }
 }

@@ -35,9 +35,7 @@ pub view InspectedJoint(top: F64) {
       points={sheet.points(outlines.arrow(bearing.point, shown.force))}
     />
   }
-  <text class="readout" x={sheet.left + 18.0} y={top + 30.0}>
-    {words.joint_summary(shown)}
-  </text>
+  <text class="readout" x={sheet.left + 18.0} y={top + 30.0}>{words.joint_summary(shown)}</text>
 }
 
 // This does for the keys and for a finger what pointing at a joint does.

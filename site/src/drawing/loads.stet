@@ -39,6 +39,7 @@ pub view Loads(shown: Analysis) {
 view Bearings(built: Masonry, load: Int) {
   footing = built.loads[load].footing else return
   ledges = footing.ledges(built.top)
+
   if ledges.is_empty() { return }
 
   for part in built.loads[load].parts key part.stone {

@@ -29,6 +29,7 @@ pub view Handles(shown: Analysis) {
 // This goes right across, so it shows where the surface is even if there's no fill under it.
 pub view FillLevel(shown: Analysis) {
   if shown.masonry.fill is none { return }
+
   at = grips.position(shown, :surface)
 
   <polyline class="level" points={sheet.points([Vec(shown.masonry.top.leftmost(), at.y), at])}/>

@@ -33,5 +33,6 @@ pub fn millimetres_per_pixel(pixels_wide: F64) -> F64 {
 // dragged out of sight.
 pub fn point_at(x: F64, y: F64, pixels_wide: F64, top: F64) -> Vec {
   units = Vec(x, y) * (millimetres_per_pixel(pixels_wide) / millimetres_per_unit)
-  Vec(left + units.x.clamp(0.0, width), -top - units.y.clamp(0.0, bottom - top)) * millimetres_per_unit
+  Vec(left + units.x.clamp(0.0, width), -top - units.y.clamp(0.0, bottom - top))
+    * millimetres_per_unit
 }

@@ -97,4 +97,18 @@ pub proof fn counts_each_weight_once(arch: Arch, index: Int) {
     == stone.newtons * stone.x
       + fill.sum(it => it.newtons * it.x)
       + loads.sum(it => it.newtons * it.x)
+
+  passing_adds(arch.fill, index)
+  passing_adds(arch.loads, index)
+}
+
+// Passing a stone adds just the weights that are on it.
+proof fn passing_adds(weights: [CarriedWeight], index: Int) {
+  spec on_it = weights.filter(it => it.stone == index)
+  claim weights.sum(it => if it.stone < index + 1 { it.newtons } else { 0 })
+    == weights.sum(it => if it.stone < index { it.newtons } else { 0 })
+      + on_it.sum(it => it.newtons)
+  claim weights.sum(it => if it.stone < index + 1 { it.newtons * it.x } else { 0 })
+    == weights.sum(it => if it.stone < index { it.newtons * it.x } else { 0 })
+      + on_it.sum(it => it.newtons * it.x)
 }

@@ -5,7 +5,9 @@ import ../geometry/ring { Face, Ring, Shape }
 import ../geometry/vec { Vec }
 import ./pins { Pin, whole }
 import ./presets { Preset }
-import ./study { Fill, Load, Material, Study, max_load_kilonewtons, max_loads, max_stones, min_stones }
+import ./study {
+  Fill, Load, Material, Study, max_load_kilonewtons, max_loads, max_stones, min_stones,
+}
 import ../statics/arch
 
 // A small brick arch with 150 kN on its left springing. With a pin on that springing, rounding once

@@ -82,6 +82,13 @@ pub fn build(study: Study) -> Masonry? {
     }
   }
 
+  // With no fill and no load on top, the statics gets nothing but the stones and the whole loads.
+  claim if result is some(built) and not study.fill.is_on { built.arch.fill.is_empty() }
+  claim if result is some(built) and study.loads.all(load => load.mounting == :hung) {
+    built.arch.loads.size == study.loads.size
+      and every at, load in built.loads { built.arch.loads[at] == load.parts[0] }
+  }
+
   band = try Ring.from_shape(study.shape)
   count = study.stone_count
   cuts = List.filled_by(count + 1, at => F64(at) / F64(count))
@@ -90,6 +97,7 @@ pub fn build(study: Study) -> Masonry? {
   top = Skyline.over(stones.map(stone => stone.outline))
   laid = lay_fill(study.fill, top, count)
   loads = study.loads.map(load => placed(load, band, top, laid?.surface, count))
+  proof parts_add_up(loads, study.loads)
   loaded = Arch {
     joints: cuts.map(cut => joint_at(band, cut)),
     stones: stones.map(stone => Weight { newtons: stone.newtons, x: nearest_int(stone.centre.x) }),
@@ -99,6 +107,23 @@ pub fn build(study: Study) -> Masonry? {
   }
 
   Masonry { ring: band, stones, top, fill: laid, loads, arch: loaded }
+}
+
+proof fn parts_add_up(loads: [PlacedLoad], chosen: [Load]) {
+  require loads.size == chosen.size
+  require every at, load in chosen {
+    loads[at].parts.sum(part => part.newtons) == load.kilonewtons * 1000
+  }
+
+  spec parts = loads.flat_map(load => load.parts)
+  claim parts.sum(part => part.newtons) == chosen.sum(load => load.kilonewtons * 1000)
+  claim if loads.all(load => load.parts.size == 1) {
+    parts.size == loads.size and every at, load in loads { parts[at] == load.parts[0] }
+  }
+
+  if loads.size > 0 {
+    parts_add_up(loads[..loads.size - 1], chosen[..chosen.size - 1])
+  }
 }
 
 // The cuts are evenly spaced, from one springing to the other.
@@ -135,6 +160,8 @@ fn joint_at(band: Ring, cut: F64) -> Joint {
 }
 
 fn placed(load: Load, band: Ring, top: Skyline, surface: F64?, stone_count: Size) -> PlacedLoad {
+  claim result.parts.sum(part => part.newtons) == load.kilonewtons * 1000
+
   if load.mounting == :hung {
     return PlacedLoad { footing: none, parts: [hang(load, band, stone_count)] }
   }

@@ -27,6 +27,17 @@ pub fn share_out(newtons: Size, portions: [Portion]) -> List<CarriedWeight> {
   whole = max(portions.sum(it => it.size), 1)
   var shares = List<CarriedWeight>(), carry = whole / 2
   for stone, portion in portions {
+    invariant shares.size == stone and 0 <= carry < whole
+    invariant shares.sum(it => it.newtons) * whole + carry
+      == newtons * portions[..stone].sum(it => it.size) + whole / 2
+    invariant every at, share in shares {
+      share.stone == at
+        and share.x == portions[at].x
+        and is_fair(share, newtons, portions)
+        and share.newtons >= 0
+        and (portions[at].size > 0 or share.newtons == 0)
+    }
+
     due = newtons * portion.size + carry
     shares.push(CarriedWeight { stone, newtons: due / whole, x: portion.x })
     carry = due % whole

@@ -22,8 +22,8 @@ pub table Material | label: Str  | kilonewtons_per_cubic_metre: Int {
 
 // A load hangs from a hook in the inner curve, or stands over the outer curve.
 pub table Mounting | label: Str {
-  hung   | "Hung"
-  on_top | "On top"
+  hung             | "Hung"
+  on_top           | "On top"
 }
 
 pub data Load { place: Place, kilonewtons: LoadSize, mounting: Mounting = :hung }
