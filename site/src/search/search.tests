@@ -2,9 +2,9 @@ import ../geometry/compass { circular, flat }
 import ../statics/samples { gable }
 import ../study/masonry { build }
 import ../study/pins { Pin, centred }
-import ../study/study { Load, Loads, StoneCount, Study }
+import ../study/study { Fill, Load, Loads, StoneCount, Study }
 import ../statics/arch { Friction }
-import ../study/assorted { heavy_footed, random_lintel, random_study }
+import ../study/assorted { heavy_footed, random_filled, random_lintel, random_study }
 import ./model { least_used, thrust_range }
 
 fn arch_of(plan: Study) -> Arch { build(plan)?.arch else panic("the shape is sound") }
@@ -59,6 +59,19 @@ test "the search for the most thrust stops at ten times the weight, and knows th
   :found(trial) = search(shallow, centred, :most_thrust) else panic("it stands")
   expect ceiling_reached(trial) == 10 and ceiling_reached(try_pins(shallow, centred)) is none
   expect (-cost(trial, :most_thrust) / F64(shallow.total_weight())).is_near(10.0, 0.2)
+}
+
+test "the ceiling counts the fill and the loads on top" {
+  loaded = arch_of(Study {
+    shape: flat(2400.0, 750.0, 2000.0),
+    fill: Fill { is_on: true, depth_centimetres: 100, kilonewtons_per_cubic_metre: 20 },
+    loads: [Load { place: 370, kilonewtons: 20, mounting: :on_top }],
+  })
+
+  // The stones weigh 86.3 kN, and the fill 113.3.
+  trial = search(loaded, centred, :most_thrust).trial()
+  expect ceiling_reached(trial) == 10
+    and (-cost(trial, :most_thrust) / 219_600.0).is_near(10.0, 0.2)
 }
 
 type Thickness = Int where 200 <= it <= 1200
@@ -143,7 +156,7 @@ fn most_slippery(plan: Study) -> Study {
 }
 
 test "every goal finds a line if one uses 98% of its limits, however the ring is bent" (seed: u32) {
-  plan = random_study(seed)
+  plan = each(random_study(seed), random_filled(seed))
   if not is_comfortable(plan) { return }
 
   for tight in [plan, thinnest(plan), most_slippery(plan)] {
@@ -170,8 +183,8 @@ fn seeds() -> List<Int> { List.filled_by(200, seed => seed) + hard_seeds }
 
 test "the safest line is within a point of the model's, and none is found where it has none" {
   set_time_limit(120s)
-  for seed in seeds() {
-    loaded = arch_of(random_study(seed))
+  for plan in seeds().map(random_study) + List.filled_by(200, random_filled) {
+    loaded = arch_of(plan)
     outcome = search(loaded, centred, :safest)
     expect (outcome is :found(_)) == (thrust_range(loaded, 1.0) is not none)
 
@@ -183,8 +196,8 @@ test "the safest line is within a point of the model's, and none is found where 
 
 test "the extreme thrusts are as far out as the model's at 97% of the limits, and not past 100%" {
   set_time_limit(120s)
-  for seed in 0..200 {
-    loaded = arch_of(random_study(seed))
+  for plan in List.filled_by(200, random_study) + List.filled_by(200, random_filled) {
+    loaded = arch_of(plan)
     inner = thrust_range(loaded, 0.97) else continue
     outer = thrust_range(loaded, 1.0) else panic("more room holds more lines")
     least = search(loaded, centred, :least_thrust).trial()

@@ -1,13 +1,14 @@
 import ../geometry/ring { Rung }
 import ../geometry/vec { Vec }
 import ../study/analysis { analyse }
-import ../study/assorted { massive, random_study }
+import ../study/assorted { massive, random_filled, random_study }
 import ../study/masonry { hook_at }
 import ../study/pieces { stones_left }
 import ../study/pins { Pin, Pins, max_across, min_across }
 import ../study/reading { Reading }
-import ../study/slices { measure }
-import ../study/study { Load, max_load_kilonewtons, max_loads, max_stones }
+import ../study/slices { fill_by_slices, load_by_slices, measure }
+import ../study/standing { outer_at }
+import ../study/study { Fill, Load, max_load_kilonewtons, max_loads, max_stones }
 
 fn start(plan: Study) -> Showing { Showing(analyse(plan) else panic("the shape is sound")) }
 
@@ -17,10 +18,16 @@ test "a line that's found holds every drawn stone still, by pushing on its two f
   seed: u32,
   goal: Goal,
 ) {
-  shown = start(random_study(seed)).searched(goal)
+  shown = start(each(random_study(seed), random_filled(seed))).searched(goal)
   if shown.report is not some(:found(_)) { return }
 
   (plan, built, readings) = (shown.analysis.study, shown.analysis.masonry, shown.analysis.readings)
+  outlines = built.stones.map(stone => stone.outline)
+  var from_above = plan.loads.filter(load => load.mounting == :on_top).map(load => {
+    load_by_slices(plan, outlines, load, outer_at(built.ring, load.place).x)
+  })
+
+  if plan.fill.is_on { from_above.push(fill_by_slices(plan, outlines)) }
   for at, stone in built.stones {
     (outline, half) = (stone.outline, stone.outline.size / 2)
     left = push_on(readings[at], outline[0], outline[outline.size - 1], plan.friction)
@@ -31,10 +38,18 @@ test "a line that's found holds every drawn stone still, by pushing on its two f
     var weights: List<(F64, F64)> = [
       (area * F64(plan.material.kilonewtons_per_cubic_metre) * 1000.0, centre),
     ]
-    for load in plan.loads {
+    for load in plan.loads.filter(it => it.mounting == :hung) {
       if min(load.place * plan.stone_count / 1000, plan.stone_count - 1) == at {
         weights.push((F64(load.kilonewtons) * 1000.0, hook_at(built.ring, load.place).x))
       }
+    }
+
+    // A share can be a newton and a half out, and be far from the stone's centre.
+    var doubt = 0.0, turning_doubt = 0.0
+    for shares in from_above {
+      weights.push(shares[at])
+      doubt += 1.6
+      turning_doubt += 1.6 * (shares[at].1 - stone.centre.x).abs()
     }
 
     var force = left.force - right.force
@@ -46,8 +61,9 @@ test "a line that's found holds every drawn stone still, by pushing on its two f
     }
 
     // Weights are rounded to a newton, and their places to a millimetre.
-    expect force.length() <= 0.501
-    expect turning.abs() <= 0.501 * (F64(weights.size) + (left.force.y - right.force.y))
+    expect force.length() <= 0.501 + doubt
+    expect turning.abs()
+      <= 0.501 * (F64(weights.size) + (left.force.y - right.force.y)) + turning_doubt
   }
 }
 
@@ -88,13 +104,30 @@ test "the heaviest arch is judged and searched without overflow, with its pins a
   expect stones_left(shown.searched(:safest).analysis).is_empty()
 }
 
+test "so is that arch under the heaviest fill, with the heaviest loads on top" {
+  load = Load { place: each(0, 250, 500), kilonewtons: max_load_kilonewtons, mounting: :on_top }
+  shown = start(Study {
+    shape: massive,
+    stone_count: max_stones,
+    material: :granite,
+    friction: 100,
+    fill: Fill { is_on: true, depth_centimetres: 150, kilonewtons_per_cubic_metre: 27 },
+    loads: List.filled(max_loads, load),
+    pins: [0, 500, 1000].map(place => Pin { place, across: max_across }),
+  })
+
+  expect shown.analysis.masonry.arch.total_weight() > 2_200_000
+  expect not shown.analysis.trial.is_accepted() and shown.analysis.path().size > max_stones
+  expect Goal.all.all(goal => shown.searched(goal).report is some(:found(_)))
+}
+
 test "wherever the pins are on any ring, the drawn line is finite and their forces pass through them" (
   seed: u32,
   a: Pin,
   b: Pin,
   c: Pin,
 ) {
-  shown = start(Study { ..random_study(seed), pins: [a, b, c] }).analysis
+  shown = start(Study { ..each(random_study(seed), random_filled(seed)), pins: [a, b, c] }).analysis
   if shown.trial.verdict is none { return }
 
   expect shown.path().all(point => point.length().is_finite())

@@ -1,7 +1,7 @@
 import ../search/search { Goal }
 import ../search/showing { Showing }
 import ./analysis { analyse }
-import ./assorted { random_study }
+import ./assorted { random_filled, random_study }
 import ./pins { Pin }
 import ./presets { Preset }
 import ./slices { is_within }
@@ -29,7 +29,7 @@ test "wherever the pins are on any ring, a piece is solid just when it's within 
   b: Pin,
   c: Pin,
 ) {
-  shown = analysed(Study { ..random_study(seed), pins: [a, b, c] })
+  shown = analysed(Study { ..each(random_study(seed), random_filled(seed)), pins: [a, b, c] })
   pieces = pieces_of(shown)
   expect pieces.all(piece => is_dashed_rightly(shown, piece))
 
