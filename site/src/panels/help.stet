@@ -39,6 +39,23 @@ pub view Help(on.close) {
       "neighbouring joints has one hinge. The others in the run are marked as touching, if the "
       "line is inside them and within 2% of the face."
     </p>
+    <h3>"Fill, and loads on top"</h3>
+    <p>
+      "Fill lies under a level surface, and directly above the top of the ring. There’s none under "
+      "an overhang or beyond the ring. Its depth is measured up from the ring’s highest point, so "
+      "below zero only the haunches are filled. Each vertical strip rests on the uppermost stone "
+      "beneath it, and a stone’s share acts at that share’s own centre."
+    </p>
+    <p>
+      "Fill only presses straight down here, and its sideways pressure is left out. It has no "
+      "strength and isn’t stone, so a line that passes a joint’s outer corner still escapes."
+    </p>
+    <p>
+      "A load on top stands on the fill or the ring, whichever is higher. It spreads evenly over a "
+      "width equal to the depth of fill beneath it, and near an end of the ring both sides narrow "
+      "equally. Each stone takes the part directly above it. With no width, the whole load goes to "
+      "the uppermost stone beneath it, or exactly at a joint to the one on the right."
+    </p>
     <h3>"Things to try"</h3>
     <ul>
       <li>
@@ -65,16 +82,17 @@ pub view Help(on.close) {
     </p>
     <h3>"What’s assumed"</h3>
     <p>
-      "The arch is one metre deep, its stones never crush and its abutments never move. Only the "
-      "joints are checked, so a line may leave the stone between two of them. If one that fits "
-      "does so by more than 10 cm, the verdict says where. Near the friction limit, a line shows "
-      "that a balance is possible, and not that the stones will settle into it. This is for "
-      "learning, and isn’t an assessment of a building."
+      "The arch and its fill are one metre from front to back. The stones never crush and the "
+      "abutments never move. Only the joints are checked, so a line may leave the stone between "
+      "two of them. If one that fits does so by more than 10 cm, the verdict says where. Near the "
+      "friction limit, a line shows that a balance is possible, and not that the stones will "
+      "settle into it. This is for learning, and isn’t an assessment of a building."
     </p>
     <h3>"Keys"</h3>
     <p>
       "Tab to a point, a handle or a weight, and move it with the arrows. Shift makes finer steps. "
       "Up and Down move a point across its joint, and make a weight heavier or lighter. "
+      "They also raise and lower the fill’s surface, by its knob at the side of the drawing. "
       "The slider under the force polygon picks out a joint’s force and its ray."
     </p>
     <shortcuts.Sheet commands={toolbar.commands}/>

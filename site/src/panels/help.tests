@@ -19,6 +19,13 @@ test "the dashed piece is in the key, and the help explains it" {
   expect tab.has_text(css(".help"), "more than 3° from the rays of both joints, it’s dashed")
 }
 
+test "the help explains the fill and the loads on top, and says what's left out" {
+  tab = open_tab("/")
+  tab.click("How it works")
+  expect tab.has_text(css(".help"), "its sideways pressure is left out")
+  expect tab.has_text(css(".help"), "over a width equal to the depth of fill beneath it")
+}
+
 test "the experiments that the help suggests come out as it implies" {
   set_time_limit(120s)
   (shape, centimetres, expected) = each(

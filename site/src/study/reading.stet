@@ -122,7 +122,7 @@ pub fn most_used(readings: [Reading], used: fn(Bearing) -> F64) -> F64? {
   most
 }
 
-// Where the force turns in each stone: on the vertical through that stone's weight and loads.
+// Where the force turns in each stone: on the vertical through that stone and all it carries.
 // From one corner to the next, it's parallel to a ray of the force polygon.
 pub fn corners(judged: Verdict) -> List<Vec> {
   if judged.line.reaction.rightward == 0 { return [] }
