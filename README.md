@@ -48,22 +48,38 @@ it's listed under "Your other studies".
 
 The statics is done in whole millimetres and newtons, with exact fractions. The curves and the
 stones are worked out in floating point, and then rounded. The proofs are about calls that return.
-That nothing overflows or panics is only tested, up to an arch that nearly fills the sheet. No
-proof covers what a view draws, so tests read the page back.
+That nothing overflows or panics is only tested, up to an arch that nearly fills the sheet, under
+the heaviest fill and loads. No proof covers what a view draws, so tests read the page back.
 
 Below, an *assorted ring* is any of the eight shapes, from a sixth of its size up, at any thickness
-and with some handles dragged. It has 3 to 41 stones, and any material, friction and loads.
+and with some handles dragged. It has 3 to 41 stones, and any material, friction and hung
+loads. A *filled ring* is one of those under any fill, with most of its loads on top.
 
 **Every stone's weight is counted exactly once.**
-- Proved: the statics is given each stone and each load once. From one joint to the next, the force
-  changes by that stone's weight and the loads that hang from it, and by nothing else. The total is
-  the sum of them all.
+- Proved: the statics is given each stone once. From one joint to the next, the force changes by
+  that stone's weight, its share of the fill and its parts of the loads, and by nothing else. The
+  total is the sum of them all.
 - Proved: each stone's outline starts at the cut where the one before it ends, and its weight acts
-  at the centre that was found for that outline. Each load acts at its hook, and hangs from the
-  stone whose share of the arch has the load's place.
+  at the centre that was found for that outline. Each hung load acts whole at its hook, and hangs
+  from the stone whose share of the arch has the load's place.
 - Only tested: finding an outline's weight and centre, that the stones fill the ring with no gap or
   overlap, and that a hook is on the underside of its stone. Those are checked on assorted rings,
   by measuring in slices, and against formulas for round, pointed and lopsided ones.
+
+**All the fill and every load are counted exactly once.**
+- Proved: the stones' shares of the fill add up to the weight that was found for the whole, and each
+  load's parts add up to that load, both to the newton. The statics is given each share and each
+  part once.
+- Proved: a weight is divided in proportion to how much of it was measured over each stone, to less
+  than a newton. No share is negative, and a stone with none over it gets none.
+- Only tested: the measuring, which is the top of the ring, the fill's weight, a load's spread,
+  which stone each part is over and where it acts. Those are checked on filled rings by measuring in
+  slices, and against the ticket's cases and a slope that's worked out by hand.
+
+**With no fill and no load on top, every answer is as it was before there was fill.**
+- Proved: the statics is then given no fill, and just one weight for each load, as above.
+- Only tested: the answers themselves, by the older tests. In one run over 5,000 assorted rings and
+  as many lintels, all three searches gave the same pins and figures as the older code.
 
 **A line is accepted only if it stays inside every joint and within the friction limit.**
 - Proved: a line is accepted exactly when, at every joint, it presses, passes between the corners
@@ -71,7 +87,7 @@ and with some handles dragged. It has 3 to 41 stones, and any material, friction
   bed beyond the stone. The joints that are judged are the ends of the stones' outlines, rounded to
   a millimetre.
 - Proved: the stones, the line and the verdict are always those that the page's present study gives,
-  with its shape, stones, material, friction, loads and points.
+  with its shape, stones, material, friction, fill, loads and points.
 - Proved: the line passes exactly through its three points, and there's no line just when they're
   in a straight row. Each point is as far across its joint as the study says, to a millimetre. That
   joint is the nearest to the point's place, unless the three would be crowded or out of order.
@@ -79,13 +95,14 @@ and with some handles dragged. It has 3 to 41 stones, and any material, friction
   the marks are drawn from, a joint escapes exactly when the line doesn't press inside it, and
   slides exactly when it's pressed and needs more friction than there is.
 - Only tested: turning a drag or a key into a new study, finding the hinges, the figures' values,
-  the other wording, and all that's drawn, including the force polygon. On assorted rings, a line
-  that's found is checked to hold each stone still, going by the outlines and not by the judge.
+  the other wording, and all that's drawn, including the force polygon. On assorted and filled
+  rings, a line that's found is checked to hold each stone still, going by the outlines and not by
+  the judge.
 
 **Every solid piece of the line is within 3° of the ray of one of its stone's joints.**
-- Only tested: every piece is measured on assorted rings, wherever the points are, and some lines
-  are read back from the page and compared with the drawn polygon. The drawing then rounds each end
-  to a millimetre, which can turn a very short piece further.
+- Only tested: every piece is measured on assorted and filled rings, wherever the points are, and
+  some lines are read back from the page and compared with the drawn polygon. The drawing then
+  rounds each end to a millimetre, which can turn a very short piece further.
 
 **A line that doesn't exist has no figures.**
 - Proved: with no line, there's no thrust, support, thickness used or friction used. A line always
@@ -106,8 +123,8 @@ and with some handles dragged. It has 3 to 41 stones, and any material, friction
 - Proved: the headline is "No line found" exactly when the report is of a failed search, and the
   page's advice is then that this doesn't show that the arch must fall.
 - Only tested: that the search finds good lines, or any at all. It's compared with a separate linear
-  program on assorted rings, with a grid of lines, and with the known least thickness of a
-  semicircle, which is 10.75% of its radius.
+  program on assorted and filled rings, with a grid of lines, and with the known least thickness of
+  a semicircle, which is 10.75% of its radius.
 
 **A study isn't lost to a link or to another tab.**
 - Proved: saving a study keeps every other one, apart from the one that it's said to be an edit of.
@@ -120,8 +137,8 @@ A line's points are rounded to a millimetre, so the search can miss one that onl
 figures are measured, and none is proved.
 
 - **It's tested to find a line whenever one uses at most 98% of the thickness and of the friction,**
-  whatever its thrust, on assorted rings and thin lintels. That includes the rings made as thin, and
-  both made as slippery, as that allows.
+  whatever its thrust, on assorted and filled rings and thin lintels. That includes the rings made
+  as thin, and all of them made as slippery, as that allows.
 - Longer runs do find misses. There were none in 457,000 such studies of assorted rings, three in
   530,000 of lintels, and three in 767,000 of rings at under half that size. The roomiest line that
   was missed used 95%, and one needed more thrust than the highest ceiling. Another run missed a
@@ -132,6 +149,8 @@ figures are measured, and none is proved.
   that uses 97%, unless the search has stopped at its ceiling. Over 160,000 rings, the safest was at
   worst two points out, and a few extremes fell further short. On 2 of 15,000 rings, the least
   thrust was over 2% above that of a more careful line that the search could have tried.
+- The same is tested on 200 filled rings. A longer run missed no line in 110,000 studies of them,
+  and the safest was at worst 1.7 points out.
 - At its ceiling, the most thrust is tested to be as safe as any line with that thrust, to within a
   percentage point and a millimetre. Longer runs find exceptions here too. Of 98,000 such lines in
   lintels under 26 cm deep, 80 were over two points out. In five of them no safer pins were found
@@ -161,7 +180,7 @@ figures are measured, and none is proved.
 
 ## Decisions where the brief is silent
 
-- The arch is one metre deep. Its stones don't crush, and its abutments don't move. This isn't an
+- The arch is one metre from front to back. Its stones don't crush, and its abutments don't move. This isn't an
   assessment of a building.
 - A ring has to be at least 5 cm thick and 10 cm long.
 - Each of the three points is on a joint of its own, or on its extension, so it's always clear which
@@ -181,6 +200,18 @@ figures are measured, and none is proved.
 - The search puts A, B and C on the springings and the crown, unless rounding them there would spoil
   the line. It then moves them to other joints.
 - A load that's exactly at a joint hangs from the stone on its right, if there is one.
+- The fill's two sliders show only while it's on. A link is refused if its depth isn't a multiple of
+  5 cm, or if a setting is out of range while the fill is off.
+- The sheet grows taller when the fill or a load on top needs it. It makes room for the deepest fill
+  at once, so the arch doesn't move while the surface or a load does.
+- The surface can be dragged by its knob at the side of the sheet, or anywhere along it that isn't
+  on the stones or near something else that can be dragged. Up and Down move it by 5 cm. If it's
+  below the ground, its knob stays at the ground.
+- A load on top is drawn on a post, so that it clears the handles. If its place is under an
+  overhang, it stands on the stone above. Where part of its spread is over bare stone, that stone
+  still takes it.
+- Where there isn't room for every joint's number, the springings keep theirs first, and then the
+  even joints.
 - Each tab has its own study, and the page opens or reloads on the latest from any tab. The others
   are kept until they're discarded. One can't be discarded while another tab has it open. Undo's
   steps end at a reload, so an edit or "Start over" can't be taken back after one.
@@ -188,9 +219,9 @@ figures are measured, and none is proved.
 
 ## The code
 
-In site/src, `statics/` has the exact rules, `geometry/` the curves, `study/` what a person chooses
-and what follows from it, and `search/` the optimiser, with the value that keeps its report beside
-its line. None of those has vars or views.
+In site/src, `statics/` has the exact rules, `geometry/` the curves and the top of the ring,
+`study/` what a person chooses and what follows from it, and `search/` the optimiser, with the value
+that keeps its report beside its line. None of those has vars or views.
 `bench.stet` has the page's state, `kept.stet` what's in the browser's storage, and `drawing/` and
 `panels/` show them.
 
