@@ -180,8 +180,8 @@ figures are measured, and none is proved.
 
 ## Decisions where the brief is silent
 
-- The arch is one metre from front to back. Its stones don't crush, and its abutments don't move. This isn't an
-  assessment of a building.
+- The arch is one metre from front to back. Its stones don't crush, and its abutments don't move.
+  This isn't an assessment of a building.
 - A ring has to be at least 5 cm thick and 10 cm long.
 - Each of the three points is on a joint of its own, or on its extension, so it's always clear which
   stones are to each side. A point slides across a joint, and steps from one joint to the next.
