@@ -19,6 +19,7 @@ whose pages are experimental, and has only been tried in Chromium.
   would open a hinge or touches a face, and draws its force polygon. Point at a joint, or use the
   slider under the polygon, to see its force and its ray.
 - **Search** for the safest line, or for the least or the most thrust, once or at every change.
+- **Ask how much it can carry,** with a load's "Greatest load" button.
 
 The arrow keys move the points, the handles, the loads and the surface too. Edits can be undone, the
 study is kept in the browser, and "Copy link" shares it. If a link or another tab takes its place,
@@ -43,6 +44,20 @@ it's listed under "Your other studies".
   polygon, the searches and their ceiling all take in all three.
 - Older saves and links open with no fill, and their loads hung. A link with a setting out of range
   is refused.
+
+## The greatest load
+
+- **"Greatest load"** sets a load to the heaviest weight, in whole kilonewtons from 1 to 150, at
+  which a line is found. That may be more or less than it weighs now. The load keeps its place and
+  stays hung or on top. The stones, the fill and the other loads all count, just as they are.
+- The page then shows the safest line for that weight, as "Find the safest line" would. The verdict
+  adds a sentence that names the load and gives its limit. At 150 kN, it says that the slider ends
+  there. If no weight will do, the load keeps the weight that it had, and the sentence says so.
+- The sentence goes at the next edit or search. It isn't saved or put in a link, but the weight is.
+- The button changes nothing in the study but that load's weight and the three points, and one Undo
+  takes both back.
+- "Search again at every change" moves only the points, and never changes a weight. After the
+  button, it looks for the safest line.
 
 ## The rules
 
