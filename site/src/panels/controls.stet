@@ -166,7 +166,7 @@ pub view LoadControls() {
           amount={load.kilonewtons}
           low={1}
           high={max_load_kilonewtons}
-          on.slide={set_load(index, value)}
+          on.slide={bench.preview(@plan.with_weight(index, value))}
         />
         <button
           class="ghost icon small"
@@ -190,12 +190,6 @@ pub view LoadControls() {
       </div>
     }
   </section>
-}
-
-fn set_load(index: Int, kilonewtons: Int) {
-  var changed = copy @plan
-  changed.loads[index].kilonewtons = kilonewtons
-  bench.preview(changed)
 }
 
 fn set_mounting(index: Int, mounting: Mounting) {

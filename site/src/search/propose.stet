@@ -75,7 +75,13 @@ pub fn propose(loaded: Arch, aim: Aim, ceiling: Int) -> Pins? {
 
 // What to try if the usual ceiling gave no line. There's nothing if no line fits under the highest.
 pub fn further_ceilings(loaded: Arch) -> List<Int> {
+  if best_case(loaded) <= 1.0 { higher_ceilings } else { [] }
+}
+
+// How much of its limits the safest line uses, under the highest ceiling and before it has pins.
+pub fn best_case(loaded: Arch) -> F64 {
   joints = demands_of(loaded)
-  line = best_line(joints, :least_used, higher_ceilings[higher_ceilings.size - 1]) else return []
-  if tightest(joints, line).used <= 1.0 { higher_ceilings } else { [] }
+  line = best_line(joints, :least_used, higher_ceilings[higher_ceilings.size - 1])
+    else return F64.infinity()
+  tightest(joints, line).used
 }

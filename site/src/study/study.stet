@@ -71,6 +71,12 @@ pub fn Study.without_load(self, index: Int) -> Study {
   Study { ..self, loads: @loads[..index] + @loads[index + 1..] }
 }
 
+pub fn Study.with_weight(self, index: Int, kilonewtons: LoadSize) -> Study {
+  var loads = copy @loads
+  loads[index].kilonewtons = kilonewtons
+  Study { ..self, loads }
+}
+
 // The surface moves by whole steps, and stops at the ends of its range.
 pub fn Study.with_surface_raised(self, steps: Int) -> Study {
   depth = (@fill.depth_centimetres + steps * depth_step).clamp(min_depth, max_depth)
