@@ -136,6 +136,13 @@ pub fn search_for(wanted: Goal) {
   commit()
 }
 
+pub fn find_greatest_load(index: Int) {
+  @goal = :safest
+  begin(:command)
+  @shown = @shown.with_greatest_load(index)
+  commit()
+}
+
 pub fn set_keeps_searching(is_on: Bool) {
   @keeps_searching = is_on
   if is_on { search_for(@goal) }

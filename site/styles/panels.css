@@ -4,6 +4,7 @@
 .banner > svg { flex: none; width: 26px; height: 26px; color: var(--tone) }
 .banner h2 { margin: 0 0 2px; font-size: 1.3rem; line-height: 26px; color: var(--tone) }
 .banner p { margin: 0 }
+.banner .load-limit { font-weight: 600 }
 .banner .meaning { color: var(--pencil) }
 
 .figures { display: grid; grid-template-columns: repeat(6, auto); gap: 10px; margin: 0; padding: 12px 18px }
@@ -30,8 +31,9 @@
 .slider span { grid-area: 1 / 1 }
 .slider input { grid-column: 1 / -1; width: 100% }
 .load { display: grid; grid-template-columns: 1fr auto; gap: 4px 8px; align-items: center }
-.mounting { display: flex; grid-column: 1 / -1; gap: 10px; align-items: center }
+.mounting { display: flex; flex-wrap: wrap; grid-column: 1 / -1; gap: 4px 10px; align-items: center; justify-content: space-between }
 .mounting select { flex: none; width: auto }
+.mounting .hint { flex-basis: 100% }
 .other { display: grid; grid-template-columns: auto 1fr auto auto; gap: 6px; align-items: center; font-size: 0.86rem; color: var(--pencil) }
 
 .goals { display: grid; grid-template-columns: 1fr 1fr; gap: 6px }

@@ -183,6 +183,13 @@ pub view LoadControls() {
           >
             for mounting in Mounting.all { <option value={mounting.name}>{mounting.label}</option> }
           </select>
+          <button
+            class="small"
+            aria-label="Greatest load for load {index + 1}"
+            on.click={bench.find_greatest_load(index)}
+          >
+            "Greatest load"
+          </button>
           if bench.current.masonry.loads.get(index)?.footing is some(footing) {
             <span class="hint">{words.spread(footing.width)}</span>
           }

@@ -11,6 +11,7 @@ pub view Banner() {
     />
     <div>
       <h2>{words.headline(bench.shown)}</h2>
+      if words.load_limit(bench.shown) is some(sentence) { <p class="load-limit">{sentence}</p> }
       <p>
         if bench.report is some(report) {
           <span class="origin">"{words.origin(report, bench.goal)} "</span>

@@ -4,6 +4,7 @@ import ../search/showing { Showing }
 import ../study/analysis { Analysis }
 import ../study/pieces { stones_left }
 import ../study/reading { Reading }
+import ../study/study { max_load_kilonewtons }
 
 pub fn kilonewtons(newtons: F64) -> Text {
   if newtons.abs() < 50.0 { return "0.0 kN" }  // Otherwise a tiny pull would read as "-0.0".
@@ -67,6 +68,24 @@ pub fn origin(report: Outcome, goal: Goal) -> Text {
     :least_thrust => "This line has the least thrust found."
     :most_thrust => "This line has the most thrust found."
   }
+}
+
+// What came of asking for a load's greatest weight. It doesn't say that more would bring the arch
+// down, since a search that fails hasn't shown that.
+pub fn load_limit(shown: Showing) -> Text? {
+  index = try shown.tested_load
+  (load, weight) = ("load {index + 1}", shown.analysis.study.loads[index].kilonewtons)
+  if not shown.analysis.trial.is_accepted() {
+    tried = "any weight from 1 to {max_load_kilonewtons} kN"
+    return "No line was found with {load} at {tried}, so it stays at {weight} kN."
+  }
+
+  carried = "The arch can carry {load} at {weight} kN"
+  if weight == max_load_kilonewtons {
+    return "{carried}, and the slider ends there, so no heavier weight was tried."
+  }
+
+  "{carried}, which is the greatest weight for which a line was found."
 }
 
 // What the line does at the joints, and between them.

@@ -1,0 +1,173 @@
+// The greatest load, as it's asked for and read on the page. The figures are the owner's.
+import test_tabs { BrowserTab, css, open_tab }
+import ./steps { drawn_line, figure, headline, is_about }
+
+with test_tabs
+
+const first = "Greatest load for load 1"
+const second = "Greatest load for load 2"
+
+fn sentence(tab: BrowserTab) -> Text { tab.texts(css(".banner .load-limit")).join("") }
+
+fn carries(load: Int, kilonewtons: Int) -> Text {
+  "The arch can carry load {load} at {kilonewtons} kN, "
+    + "which is the greatest weight for which a line was found."
+}
+
+fn has_thrust(tab: BrowserTab, kilonewtons: F64) -> Bool {
+  is_about(figure(tab, "Thrust"), kilonewtons, within: 0.5)
+}
+
+test "the opening arch carries 38 kN, however often it's asked" {
+  tab = open_tab("/")
+  expect sentence(tab) == "" and tab.texts(css(".mounting button")) == ["Greatest load"]
+  for _ in 0..2 {
+    tab.click(first)
+    expect tab.value("Load 1") == "38" and headline(tab) == "This line fits"
+    expect figure(tab, "Total weight") == 174.9 and has_thrust(tab, 40.3)
+    expect sentence(tab) == carries(1, 38) and tab.is_visible("This is the safest line found.")
+  }
+
+  tab.click("Undo")
+  expect tab.value("Load 1") == "20" and tab.is_disabled("Undo")
+}
+
+test "one Undo takes it back, and Redo, a reload and a link have the weight but no sentence" {
+  set_time_limit(120s)
+  tab = open_tab("/")
+  before = drawn_line(tab)
+  tab.click(first)
+  after = drawn_line(tab)
+  tab.click("Undo")
+  expect tab.value("Load 1") == "20" and figure(tab, "Thrust") == 30.4
+  expect drawn_line(tab) == before and sentence(tab) == ""
+
+  tab.click("Redo")
+  expect tab.value("Load 1") == "38" and headline(tab) == "This line fits"
+  expect drawn_line(tab) == after and sentence(tab) == ""
+
+  tab.click("Undo")
+  tab.click(first)
+  tab.click("Copy link")
+  expect sentence(tab) == carries(1, 38)
+  link = tab.copied() else panic("nothing was copied")
+  friend = open_tab("/?{link.cut('?').1 else ""}", browser: "friend")
+  tab.reload()
+  for other in [tab, friend] {
+    expect other.value("Load 1") == "38" and headline(other) == "This line fits"
+    expect drawn_line(other) == after and sentence(other) == ""
+  }
+}
+
+test "a load on top of the fill stays there, and its limit depends on the stones" {
+  set_time_limit(120s)
+  tab = open_tab("/")
+  tab.type("Position of load 1", "On top")
+  tab.click("Fill over the arch")
+  tab.click(first)
+  expect tab.value("Load 1") == "101" and tab.value("Position of load 1") == "on_top"
+  expect figure(tab, "Total weight") == 376.9 and has_thrust(tab, 75.9)
+
+  tab.type("Number of stones", "41")
+  tab.click(first)
+  expect tab.value("Load 1") == "96" and sentence(tab) == carries(1, 96)
+}
+
+test "on the catenary the load goes down" {
+  tab = open_tab("/")
+  tab.click("Catenary")
+  tab.click(first)
+  expect tab.value("Load 1") == "10" and headline(tab) == "This line fits"
+  expect figure(tab, "Thickness used") == 94.0 and figure(tab, "Total weight") == 70.6
+}
+
+test "each load has its own limit, with the other as it is" {
+  tab = open_tab("/")
+  tab.click("Hang a load")
+  tab.click(second)
+  expect (tab.value("Load 1"), tab.value("Load 2")) == ("20", "91")
+  expect figure(tab, "Total weight") == 247.9 and sentence(tab) == carries(2, 91)
+
+  tab.click("Undo")
+  tab.click(first)
+  expect (tab.value("Load 1"), tab.value("Load 2")) == ("54", "10")
+  expect figure(tab, "Total weight") == 200.9 and sentence(tab) == carries(1, 54)
+}
+
+test "friction can set the limit" {
+  tab = open_tab("/")
+  tab.type("Friction coefficient", "35")
+  tab.click(first)
+  expect tab.value("Load 1") == "7" and figure(tab, "Total weight") == 143.9
+}
+
+test "if the arch carries 150 kN, the sentence says that the slider ends there" {
+  tab = open_tab("/")
+  tab.click("Segmental")
+  tab.click(first)
+  expect tab.value("Load 1") == "150" and figure(tab, "Total weight") == 235.4
+  expect headline(tab) == "This line fits"
+  expect sentence(tab)
+    == "The arch can carry load 1 at 150 kN, and the slider ends there, so no heavier weight was tried."
+}
+
+test "a search that follows each change goes on to the safest line, and leaves the weight alone" {
+  tab = open_tab("/")
+  tab.click("Search again at every change")
+  tab.click("Least thrust")
+  tab.click(first)
+  expect tab.value("Load 1") == "38" and sentence(tab) == carries(1, 38)
+
+  tab.type("Material", "Granite, 27 kN/m³")
+  expect tab.value("Load 1") == "38" and sentence(tab) == ""
+  expect figure(tab, "Total weight") == 206.0 and tab.is_visible("This is the safest line found.")
+}
+
+test "if no weight will do, the load keeps its own, and the arch isn't condemned" {
+  tab = open_tab("/")
+  weight = each("20", "150")
+  tab.click("Horseshoe")
+  tab.type("Load 1", weight)
+  tab.click(first)
+  expect tab.value("Load 1") == weight and headline(tab) == "No line found"
+  expect sentence(tab)
+    == "No line was found with load 1 at any weight from 1 to 150 kN, so it stays at {weight} kN."
+  expect tab.has_text(css(".meaning"), "doesn’t show that the arch must fall")
+}
+
+test "the sentence goes at the next edit or search, even a search that moves nothing" {
+  set_time_limit(120s)
+  tab = open_tab("/")
+  tab.click(first)
+  expect sentence(tab) == carries(1, 38)
+  match each("button", "slider", "point") {
+    "button" => tab.click(each("Find the safest line", "Most thrust", "Remove load 1"))
+    "slider" => tab.type("Load 1", "37")
+    else => tab.press_in("Point B", "up")
+  }
+
+  expect sentence(tab) == ""
+}
+
+test "the button works from the keyboard, and keeps the focus" {
+  tab = open_tab("/")
+  tab.press_in("Position of load 1", "tab")
+  tab.press(each("enter", "space"))
+  expect tab.value("Load 1") == "38" and tab.is_focused(first)
+  tab.press("ctrl+z")
+  expect tab.value("Load 1") == "20"
+}
+
+test "the button fits its panel at any width, and works by a tap" {
+  set_time_limit(120s)
+  tab = test_tabs.open_blank_tab()
+  tab.add_touch_screen()
+  tab.visit("/")
+  tab.resize(each(340, 800, 1280), 800)
+  tab.type("Position of load 1", "On top")
+  tab.click("Fill over the arch")
+  tab.tap(first)
+  expect tab.value("Load 1") == "101" and sentence(tab) == carries(1, 101)
+  expect not tab.overflows_horizontally(css(".load"))
+    and not tab.overflows_horizontally(css("html"))
+}
