@@ -1,6 +1,6 @@
 // The greatest load, as it's asked for and read on the page. The figures are the owner's.
 import test_tabs { BrowserTab, css, open_tab }
-import ./steps { drawn_line, figure, headline, is_about }
+import ./steps { drawing, drawn_line, figure, headline, is_about }
 
 with test_tabs
 
@@ -170,4 +170,15 @@ test "the button fits its panel at any width, and works by a tap" {
   expect tab.value("Load 1") == "101" and sentence(tab) == carries(1, 101)
   expect not tab.overflows_horizontally(css(".load"))
     and not tab.overflows_horizontally(css("html"))
+}
+
+test "on a phone the sentence comes into view, clear of the drawing" {
+  set_time_limit(120s)
+  tab = open_tab("/")
+  (width, height) = each((390, 800), (700, 360))
+  tab.resize(width, height)
+  if each(true, false) { tab.click("Fill over the arch") }
+  tab.click(first)
+  (box, sheet) = (tab.bounding_box(css(".load-limit")), tab.bounding_box(drawing()))
+  expect max(sheet.y + sheet.height, 0.0) <= box.y and box.y + box.height <= F64(height)
 }

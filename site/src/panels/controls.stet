@@ -6,6 +6,7 @@ import ../drawing/sheet
 import ../geometry/curve { follow }
 import ../geometry/ring { Shape }
 import ../geometry/vec { nearest_int }
+import ../screen
 import ../study/presets { Preset }
 import ../study/study {
   Fill, Material, Mounting, Study, depth_step, max_depth, max_fill_weight, max_load_kilonewtons,
@@ -186,7 +187,7 @@ pub view LoadControls() {
           <button
             class="small"
             aria-label="Greatest load for load {index + 1}"
-            on.click={bench.find_greatest_load(index)}
+            on.click={find_greatest_load(index)}
           >
             "Greatest load"
           </button>
@@ -197,6 +198,12 @@ pub view LoadControls() {
       </div>
     }
   </section>
+}
+
+// On a phone the verdict is far above the loads, and it has the answer.
+fn find_greatest_load(index: Int) {
+  bench.find_greatest_load(index)
+  if screen.is_narrow { Window.scroll_into_view("verdict") }
 }
 
 fn set_mounting(index: Int, mounting: Mounting) {

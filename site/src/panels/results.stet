@@ -5,7 +5,7 @@ import ../study/figures { figures_of }
 import ./words
 
 pub view Banner() {
-  <div class="banner" role="status">
+  <div id="verdict" class="banner" role="status">
     <Icon
       name={if bench.current.trial.is_accepted() { icons.circle_check } else { icons.circle_alert }}
     />
