@@ -56,6 +56,20 @@ pub view Help(on.close) {
       "equally. Each stone takes the part directly above it. With no width, the whole load goes to "
       "the uppermost stone beneath it, or exactly at a joint to the one on the right."
     </p>
+    <h3>"The greatest load"</h3>
+    <p>
+      "A load’s “Greatest load” button sets it to the heaviest weight at which a line is found, in "
+      "whole kilonewtons from 1 to 150, and shows the safest line for that weight. It may be more "
+      "or less than the load weighs now. The load stays where it is, and the stones, the fill and "
+      "the other loads all count. If no weight will do, it keeps the one that it had. One Undo "
+      "takes back the weight and the points."
+    </p>
+    <p>
+      "The verdict gives the limit until your next edit or search. It has no margin of safety, and "
+      "doesn’t show that more would bring the arch down, since the search can miss a line that only "
+      "just fits. Nor is every lighter weight safe, as one load may be balancing another. “Search "
+      "again at every change” moves only the points, so press the button again after a change."
+    </p>
     <h3>"Things to try"</h3>
     <ul>
       <li>

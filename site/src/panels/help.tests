@@ -26,6 +26,13 @@ test "the help explains the fill and the loads on top, and says what's left out"
   expect tab.has_text(css(".help"), "over a width equal to the depth of fill beneath it")
 }
 
+test "the help explains the greatest load, and what it doesn't show" {
+  tab = open_tab("/")
+  tab.click("How it works")
+  expect tab.has_text(css(".help"), "sets it to the heaviest weight at which a line is found")
+  expect tab.has_text(css(".help"), "doesn’t show that more would bring the arch down")
+}
+
 test "the experiments that the help suggests come out as it implies" {
   set_time_limit(120s)
   (shape, centimetres, expected) = each(
