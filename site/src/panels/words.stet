@@ -73,6 +73,8 @@ pub fn origin(report: Outcome, goal: Goal) -> Text {
 // What came of asking for a load's greatest weight. It doesn't say that more would bring the arch
 // down, since a search that fails hasn't shown that.
 pub fn load_limit(shown: Showing) -> Text? {
+  claim (result is none) == (shown.tested_load is none)
+
   index = try shown.tested_load
   (load, weight) = ("load {index + 1}", shown.analysis.study.loads[index].kilonewtons)
   if not shown.analysis.trial.is_accepted() {

@@ -12,12 +12,39 @@ import ./search { search }
 // The study with that weight, and with pins from which the search for the safest line finds one.
 // This is none if no line is found at any weight.
 pub fn greatest_load(plan: Study, index: Int) -> Study? {
+  require 0 <= index < plan.loads.size
+
+  spec had = plan.loads[index].kilonewtons
+  spec limit = if result is some(best) { best.loads[index].kilonewtons } else { 0 }
+  claim if result is some(best) {
+    best == Study { ..plan.with_weight(index, limit), pins: best.pins }
+      and finds_line(arch_with(plan, index, limit), best.pins)
+  }
+
+  claim if finds_line(arch_with(plan, index, had), plan.pins) { limit >= had }
+  claim every heavier in limit + 1..=max_load_kilonewtons {
+    not fits(arch_with(plan, index, heavier), plan.pins)
+  }
+
+  claim if result is some(best) {
+    every heavier in limit + 1..=max_load_kilonewtons {
+      not fits(
+        arch_with(plan, index, heavier),
+        safest_pins(arch_with(plan, index, limit), best.pins),
+      )
+    }
+  }
+
   arches = List.filled_by(max_load_kilonewtons, at => arch_with(plan, index, at + 1))
   var at = try last_with_line(arches, plan.pins, plan.loads[index].kilonewtons - 1)
 
   // The pins that are found may fit a heavier weight too, at which the search just missed a line.
   var pins = plan.pins
+  spec first = at
   loop {
+    invariant first <= at < arches.size
+    invariant (at == first and pins == plan.pins) or fits(arches[at], pins)
+
     found = safest_pins(arches[at], copy pins)
     further = arches[at + 1..].find_last_where(loaded => fits(loaded, found)) else break
     (at, pins) = (at + 1 + further, found)
@@ -28,10 +55,15 @@ pub fn greatest_load(plan: Study, index: Int) -> Study? {
 
 // A search that fails is slow, so it's only made where it has a chance, and on the present arch.
 fn last_with_line(arches: [Arch], pins: Pins, present: Int) -> Int? {
+  claim if result is some(at) { 0 <= at < arches.size and finds_line(arches[at], pins) }
+  claim every later in (result else -1) + 1..arches.size {
+    not fits(arches[later], pins) and (later != present or not finds_line(arches[later], pins))
+  }
+
   var misses = 0
   for at, loaded in reverse arches {
     has_chance = best_case(loaded) <= allowance_after(misses)
-    if fits(loaded, pins) or ((has_chance or at == present) and finds_line(loaded, pins)) {
+    if (has_chance or at == present or fits(loaded, pins)) and finds_line(loaded, pins) {
       return at
     }
 
@@ -46,12 +78,18 @@ fn last_with_line(arches: [Arch], pins: Pins, present: Int) -> Int? {
 // for a little more room, up to the 2% with which the search is reliable.
 fn allowance_after(misses: Int) -> F64 { 1.0 - 0.002 * F64((misses - 10).clamp(0, 10)) }
 
-fn arch_with(plan: Study, index: Int, kilonewtons: LoadSize) -> Arch {
+pub fn arch_with(plan: Study, index: Int, kilonewtons: LoadSize) -> Arch {
+  claim build(plan.with_weight(index, kilonewtons))?.arch == result
+
   build(plan.with_weight(index, kilonewtons))?.arch else panic("the shape can't be built")
 }
 
-fn fits(loaded: Arch, pins: Pins) -> Bool { try_pins(loaded, pins).is_accepted() }
+pub fn fits(loaded: Arch, pins: Pins) -> Bool {
+  claim result == (try_pins(loaded, pins).verdict is some(judged) and judged.is_accepted)
 
-fn finds_line(loaded: Arch, pins: Pins) -> Bool { search(loaded, pins, :safest) is :found(_) }
+  try_pins(loaded, pins).is_accepted()
+}
 
-fn safest_pins(loaded: Arch, pins: Pins) -> Pins { search(loaded, pins, :safest).trial().pins }
+pub fn finds_line(loaded: Arch, pins: Pins) -> Bool { search(loaded, pins, :safest) is :found(_) }
+
+pub fn safest_pins(loaded: Arch, pins: Pins) -> Pins { search(loaded, pins, :safest).trial().pins }

@@ -1,8 +1,9 @@
 // What the page shows: an analysis, and the report of the search that chose its line, if one did.
 // They're one value so that no handler can leave a report beside a line that it isn't about.
 import ../study/analysis { Analysis, analyse }
-import ../study/study { Study }
-import ./greatest { greatest_load }
+import ../study/pins { Pins }
+import ../study/study { Study, max_load_kilonewtons }
+import ./greatest { arch_with, finds_line, fits, greatest_load, safest_pins }
 import ./search { Goal, Outcome, search }
 
 // `tested_load` is the load whose greatest weight the search was for, if it was for that.
@@ -13,9 +14,12 @@ pub type Showing {
 }
   claim if @report is some(:found(trial)) { trial == @analysis.trial and trial.is_accepted() }
   claim if @report is some(:no_line(trial)) { trial == @analysis.trial and not trial.is_accepted() }
+  claim if @tested_load is some(index) {
+    0 <= index < @analysis.study.loads.size and @report is not none
+  }
 
 pub fn Showing.new(shown: Analysis) -> Showing {
-  claim identical(result.analysis, shown) and result.report is none
+  claim identical(result.analysis, shown) and result.report is none and result.tested_load is none
 
   Showing { analysis: shown, report: none }
 }
@@ -25,6 +29,7 @@ pub fn Showing.searched(self, goal: Goal) -> Showing {
   claim result.analysis.study == Study { ..@analysis.study, pins: result.analysis.study.pins }
   claim result.report == search(@analysis.masonry.arch, @analysis.study.pins, goal)
   claim if @analysis.trial.is_accepted() { result.report is some(:found(_)) }
+  claim result.tested_load is none
 
   outcome = search(@analysis.masonry.arch, @analysis.study.pins, goal)
   Showing { analysis: @analysis.with_pins(outcome.trial().pins), report: outcome }
@@ -32,7 +37,48 @@ pub fn Showing.searched(self, goal: Goal) -> Showing {
 
 // If no weight will do, the load keeps its own, and this is the search's nearest miss with that.
 pub fn Showing.with_greatest_load(self, index: Int) -> Showing {
+  require 0 <= index < @analysis.study.loads.size
+
+  spec before = @analysis.study
+  spec after = result.analysis.study
+  spec had = before.loads[index].kilonewtons
+  spec has = after.loads[index].kilonewtons
+  spec is_carried = result.analysis.trial.is_accepted()
+
+  // Nothing changes but that load's weight and the pins, and the weight only if a line then fits.
+  claim after == Study { ..before.with_weight(index, has), pins: after.pins }
+  claim is_carried or has == had
+  claim result.tested_load == index
+  claim any pins: Pins {
+    result.report == search(result.analysis.masonry.arch, pins, :safest)
+  }
+
+  // The harms to rule out are a limit that's less than a search would have found already, and one
+  // that moving the slider disproves, with the points as they were or as they are now.
+  claim if finds_line(@analysis.masonry.arch, before.pins) { is_carried and has >= had }
+
+  claim every other in (if is_carried { has + 1 } else { 1 })..=max_load_kilonewtons {
+    not fits(arch_with(before, index, other), before.pins)
+  }
+
+  claim if is_carried {
+    every other in has + 1..=max_load_kilonewtons {
+      not fits(arch_with(before, index, other), after.pins)
+    }
+  }
+
   plan = greatest_load(@analysis.study, index) else @analysis.study
   start = Showing(analyse(plan) else panic("a load's weight doesn't change the shape"))
-  Showing { ..start.searched(:safest), tested_load: index }
+  spec weight = plan.loads[index].kilonewtons
+  prove before.with_weight(index, had) == before
+  prove arch_with(before, index, had) == @analysis.masonry.arch
+  prove plan == Study { ..before.with_weight(index, weight), pins: plan.pins }
+  prove arch_with(before, index, weight) == start.analysis.masonry.arch
+  shown = start.searched(:safest)
+  prove shown.analysis.study.loads[index].kilonewtons == weight
+  prove shown.analysis.trial.is_accepted()
+    == finds_line(arch_with(before, index, weight), plan.pins)
+  prove shown.analysis.study.pins == safest_pins(arch_with(before, index, weight), plan.pins)
+  prove shown.analysis.trial.is_accepted() == (greatest_load(before, index) is not none)
+  Showing { ..shown, tested_load: index }
 }

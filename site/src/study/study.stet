@@ -72,6 +72,11 @@ pub fn Study.without_load(self, index: Int) -> Study {
 }
 
 pub fn Study.with_weight(self, index: Int, kilonewtons: LoadSize) -> Study {
+  claim result == Study { ..self, loads: result.loads } and result.loads.size == @loads.size
+  claim every at, load in @loads {
+    result.loads[at] == if at == index { Load { ..load, kilonewtons } } else { load }
+  }
+
   var loads = copy @loads
   loads[index].kilonewtons = kilonewtons
   Study { ..self, loads }
