@@ -1,7 +1,9 @@
-import ../study/assorted { random_filled, random_lintel, random_study }
+import ../study/analysis { analyse }
+import ../study/assorted { massive, random_filled, random_lintel, random_study }
 import ../study/presets { Preset, opening }
-import ../study/study { Load }
+import ../study/study { Fill, Load }
 import ./model { thrust_range }
+import ./showing { Showing }
 
 fn limit(plan: Study, index: Int = 0) -> Int? {
   (try greatest_load(plan, index)).loads[index].kilonewtons
@@ -101,4 +103,26 @@ test "where the search misses every line, it soon asks for more room than the ar
   expect model_weights(plan).size == 150 and limit(plan) is none
   expect weights_where(plan, 0, loaded => best_case(loaded) <= allowance_after(12)).is_empty()
   expect allowance_after(0) == 1.0 and allowance_after(150) == 0.98
+}
+
+test "asking a second time changes nothing" {
+  set_time_limit(120s)
+  hard = [barely_fitting(random_filled(1648), 237.0), barely_fitting(random_study(1188), 198.0)]
+  plan = each(List.filled_by(30, seed => with_a_load(random_filled(seed))) + hard)
+  once = Showing(analyse(plan) else panic("the shape is sound")).with_greatest_load(0)
+  expect once.with_greatest_load(0).analysis.study == once.analysis.study
+}
+
+test "the heaviest arch carries the slider's end, under the heaviest fill and loads" {
+  load = Load { place: each(0, 250, 500), kilonewtons: 150, mounting: each(:hung, :on_top) }
+  plan = Study {
+    shape: massive,
+    stone_count: 41,
+    material: :granite,
+    friction: 100,
+    fill: Fill { is_on: true, depth_centimetres: 150, kilonewtons_per_cubic_metre: 27 },
+    loads: List.filled(5, load) + [Load { ..load, kilonewtons: 1 }],
+  }
+
+  expect limit(plan, index: 5) == 150
 }
