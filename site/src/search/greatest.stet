@@ -3,7 +3,8 @@
 // A load can steady an arch as well as upset it, so a weight with no line says nothing about a
 // heavier one. The weights are gone through one by one, from the heaviest down.
 import ../statics/arch { Arch }
-import ../study/masonry { build }
+import ../study/analysis { Analysis }
+import ../study/masonry { build, is_as_if_rebuilt }
 import ../study/pins { Pins, try_pins }
 import ../study/study { LoadSize, Study, max_load_kilonewtons }
 import ./propose { best_case }
@@ -11,31 +12,32 @@ import ./search { search }
 
 // The study with that weight, and with pins from which the search for the safest line finds one.
 // This is none if no line is found at any weight.
-pub fn greatest_load(plan: Study, index: Int) -> Study? {
-  require 0 <= index < plan.loads.size
+pub fn greatest_load(start: Analysis, index: Int) -> Study? {
+  require 0 <= index < start.study.loads.size
 
-  spec had = plan.loads[index].kilonewtons
+  spec had = start.study.loads[index].kilonewtons
   spec limit = if result is some(best) { best.loads[index].kilonewtons } else { 0 }
   claim if result is some(best) {
-    best == Study { ..plan.with_weight(index, limit), pins: best.pins }
-      and finds_line(arch_with(plan, index, limit), best.pins)
+    best == Study { ..start.study.with_weight(index, limit), pins: best.pins }
+      and finds_line(arch_with(start, index, limit), best.pins)
   }
 
-  claim if finds_line(arch_with(plan, index, had), plan.pins) { limit >= had }
+  claim if finds_line(arch_with(start, index, had), start.study.pins) { limit >= had }
   claim every heavier in limit + 1..=max_load_kilonewtons {
-    not fits(arch_with(plan, index, heavier), plan.pins)
+    not fits(arch_with(start, index, heavier), start.study.pins)
   }
 
   claim if result is some(best) {
     every heavier in limit + 1..=max_load_kilonewtons {
       not fits(
-        arch_with(plan, index, heavier),
-        safest_pins(arch_with(plan, index, limit), best.pins),
+        arch_with(start, index, heavier),
+        safest_pins(arch_with(start, index, limit), best.pins),
       )
     }
   }
 
-  arches = List.filled_by(max_load_kilonewtons, at => arch_with(plan, index, at + 1))
+  plan = start.study
+  arches = List.filled_by(max_load_kilonewtons, at => arch_with(start, index, at + 1))
   var at = try last_with_line(arches, plan.pins, plan.loads[index].kilonewtons - 1)
 
   // The pins that are found may fit a heavier weight too, at which the search just missed a line.
@@ -78,10 +80,14 @@ fn last_with_line(arches: [Arch], pins: Pins, present: Int) -> Int? {
 // for a little more room, up to the 2% with which the search is reliable.
 fn allowance_after(misses: Int) -> F64 { 1.0 - 0.002 * F64((misses - 10).clamp(0, 10)) }
 
-pub fn arch_with(plan: Study, index: Int, kilonewtons: LoadSize) -> Arch {
-  claim build(plan.with_weight(index, kilonewtons))?.arch == result
+pub fn arch_with(start: Analysis, index: Int, kilonewtons: LoadSize) -> Arch {
+  claim if build(start.study.with_weight(index, kilonewtons)) returns built {
+    built?.arch == result
+  }
 
-  build(plan.with_weight(index, kilonewtons))?.arch else panic("the shape can't be built")
+  weighed = start.study.with_weight(index, kilonewtons)
+  proof is_as_if_rebuilt(start.study, start.masonry, weighed)
+  start.masonry.arch_under(weighed.loads)
 }
 
 pub fn fits(loaded: Arch, pins: Pins) -> Bool {

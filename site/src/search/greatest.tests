@@ -5,8 +5,10 @@ import ../study/study { Fill, Load }
 import ./model { thrust_range }
 import ./showing { Showing }
 
+fn analysed(plan: Study) -> Analysis { analyse(plan) else panic("the shape is sound") }
+
 fn limit(plan: Study, index: Int = 0) -> Int? {
-  (try greatest_load(plan, index)).loads[index].kilonewtons
+  (try greatest_load(analysed(plan), index)).loads[index].kilonewtons
 }
 
 fn with_a_load(plan: Study) -> Study {
@@ -72,7 +74,8 @@ test "the model has a line at the greatest load, and none that uses 98% at a hea
   found = limit(plan, index: index)
   expect (found else 0) >= (model_weights(plan, index: index, allowance: 0.98).last() else 0)
   if found is some(kilonewtons) {
-    expect thrust_range(arch_with(plan, index, kilonewtons), 1.0) is not none
+    expect thrust_range(analysed(plan.with_weight(index, kilonewtons)).masonry.arch, 1.0)
+      is not none
   }
 }
 
@@ -94,7 +97,7 @@ fn barely_fitting(loose: Study, thickness: F64) -> Study {
 
 test "a line that's found at one weight is tried at the heavier ones that the search missed" {
   plan = barely_fitting(random_filled(1648), 237.0)
-  expect not finds_line(arch_with(plan, 0, 150), plan.pins)
+  expect not finds_line(arch_with(analysed(plan), 0, 150), plan.pins)
   expect limit(plan) == 150
 }
 
@@ -109,7 +112,7 @@ test "asking a second time changes nothing" {
   set_time_limit(120s)
   hard = [barely_fitting(random_filled(1648), 237.0), barely_fitting(random_study(1188), 198.0)]
   plan = each(List.filled_by(30, seed => with_a_load(random_filled(seed))) + hard)
-  once = Showing(analyse(plan) else panic("the shape is sound")).with_greatest_load(0)
+  once = Showing(analysed(plan)).with_greatest_load(0)
   expect once.with_greatest_load(0).analysis.study == once.analysis.study
 }
 

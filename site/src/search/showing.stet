@@ -1,6 +1,7 @@
 // What the page shows: an analysis, and the report of the search that chose its line, if one did.
 // They're one value so that no handler can leave a report beside a line that it isn't about.
 import ../study/analysis { Analysis, analyse }
+import ../study/masonry { is_as_if_rebuilt }
 import ../study/pins { Pins }
 import ../study/study { Study, max_load_kilonewtons }
 import ./greatest { arch_with, finds_line, fits, greatest_load, safest_pins }
@@ -58,27 +59,28 @@ pub fn Showing.with_greatest_load(self, index: Int) -> Showing {
   claim if finds_line(@analysis.masonry.arch, before.pins) { is_carried and has >= had }
 
   claim every other in (if is_carried { has + 1 } else { 1 })..=max_load_kilonewtons {
-    not fits(arch_with(before, index, other), before.pins)
+    not fits(arch_with(@analysis, index, other), before.pins)
   }
 
   claim if is_carried {
     every other in has + 1..=max_load_kilonewtons {
-      not fits(arch_with(before, index, other), after.pins)
+      not fits(arch_with(@analysis, index, other), after.pins)
     }
   }
 
-  plan = greatest_load(@analysis.study, index) else @analysis.study
+  plan = greatest_load(@analysis, index) else @analysis.study
   start = Showing(analyse(plan) else panic("a load's weight doesn't change the shape"))
   spec weight = plan.loads[index].kilonewtons
   prove before.with_weight(index, had) == before
-  prove arch_with(before, index, had) == @analysis.masonry.arch
+  prove arch_with(@analysis, index, had) == @analysis.masonry.arch
   prove plan == Study { ..before.with_weight(index, weight), pins: plan.pins }
-  prove arch_with(before, index, weight) == start.analysis.masonry.arch
+  proof is_as_if_rebuilt(before, @analysis.masonry, plan)
+  prove arch_with(@analysis, index, weight) == start.analysis.masonry.arch
   shown = start.searched(:safest)
   prove shown.analysis.study.loads[index].kilonewtons == weight
   prove shown.analysis.trial.is_accepted()
-    == finds_line(arch_with(before, index, weight), plan.pins)
-  prove shown.analysis.study.pins == safest_pins(arch_with(before, index, weight), plan.pins)
-  prove shown.analysis.trial.is_accepted() == (greatest_load(before, index) is not none)
+    == finds_line(arch_with(@analysis, index, weight), plan.pins)
+  prove shown.analysis.study.pins == safest_pins(arch_with(@analysis, index, weight), plan.pins)
+  prove shown.analysis.trial.is_accepted() == (greatest_load(@analysis, index) is not none)
   Showing { ..shown, tested_load: index }
 }

@@ -96,7 +96,7 @@ pub fn build(study: Study) -> Masonry? {
     List.filled_by(count, at => weigh(band.outline_between(cuts[at], cuts[at + 1]), study.material))
   top = Skyline.over(stones.map(stone => stone.outline))
   laid = lay_fill(study.fill, top, count)
-  loads = study.loads.map(load => placed(load, band, top, laid?.surface, count))
+  loads = all_placed(study.loads, band, top, laid?.surface, count)
   proof parts_add_up(loads, study.loads)
   loaded = Arch {
     joints: cuts.map(cut => joint_at(band, cut)),
@@ -137,6 +137,21 @@ spec fn is_in_stone(place: Place, stone: Int, stone_count: Int) -> Bool {
   stone * whole <= place * stone_count < (stone + 1) * whole
 }
 
+// The same stones and fill under other loads, which is much quicker than building them again.
+pub fn Masonry.arch_under(self, chosen: [Load]) -> Arch {
+  loads = all_placed(chosen, @ring, @top, @fill?.surface, @stones.size)
+  Arch { ..@arch, loads: loads.flat_map(load => load.parts) }
+}
+
+// That gives just the arch that building the other study would.
+pub proof fn is_as_if_rebuilt(plan: Study, built: Masonry, other: Study) {
+  require identical(build(plan), some(built))
+    and other == Study { ..plan, loads: other.loads, pins: other.pins }
+  claim if build(other) returns rebuilt {
+    if built.arch_under(other.loads) returns loaded { rebuilt?.arch == loaded }
+  }
+}
+
 pub fn Masonry.bed(self, joint: Int) -> Rung {
   Rung { inner: Vec.at(@arch.joints[joint].inner), outer: Vec.at(@arch.joints[joint].outer) }
 }
@@ -157,6 +172,16 @@ pub fn hook_at(band: Ring, place: Place) -> Vec { band.rung_at(F64(place) / F64(
 fn joint_at(band: Ring, cut: F64) -> Joint {
   rung = band.rung_at(cut)
   Joint { inner: rung.inner.rounded(), outer: rung.outer.rounded() }
+}
+
+fn all_placed(
+  loads: [Load],
+  band: Ring,
+  top: Skyline,
+  surface: F64?,
+  stone_count: Size,
+) -> List<PlacedLoad> {
+  loads.map(load => placed(load, band, top, surface, stone_count))
 }
 
 fn placed(load: Load, band: Ring, top: Skyline, surface: F64?, stone_count: Size) -> PlacedLoad {
