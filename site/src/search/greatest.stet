@@ -27,31 +27,34 @@ pub fn greatest_load(start: Analysis, index: Int) -> Study? {
     not fits(arch_with(start, index, heavier), start.study.pins)
   }
 
-  claim if result is some(best) {
-    every heavier in limit + 1..=max_load_kilonewtons {
-      not fits(
-        arch_with(start, index, heavier),
-        safest_pins(arch_with(start, index, limit), best.pins),
-      )
-    }
+  spec shown = if result is some(best) { best } else { start.study }
+  spec weight = if limit > 0 { limit } else { had }
+  claim every heavier in limit + 1..=max_load_kilonewtons {
+    not fits(
+      arch_with(start, index, heavier),
+      safest_pins(arch_with(start, index, weight), shown.pins),
+    )
   }
 
   plan = start.study
   arches = List.filled_by(max_load_kilonewtons, at => arch_with(start, index, at + 1))
-  var at = try last_with_line(arches, plan.pins, plan.loads[index].kilonewtons - 1)
+  present = plan.loads[index].kilonewtons - 1
+  var at = last_with_line(arches, plan.pins, present) else -1
 
-  // The pins that are found may fit a heavier weight too, at which the search just missed a line.
+  // The pins that would be shown may fit a heavier weight, at which the search just missed a line.
+  // If it missed them all, those are the pins of its nearest miss.
   var pins = plan.pins
   spec first = at
   loop {
     invariant first <= at < arches.size
-    invariant (at == first and pins == plan.pins) or fits(arches[at], pins)
+    invariant (at == first and pins == plan.pins) or (at >= 0 and fits(arches[at], pins))
 
-    found = safest_pins(arches[at], copy pins)
+    found = safest_pins(arches[if at < 0 { present } else { at }], copy pins)
     further = arches[at + 1..].find_last_where(loaded => fits(loaded, found)) else break
     (at, pins) = (at + 1 + further, found)
   }
 
+  if at < 0 { return none }
   Study { ..plan.with_weight(index, at + 1), pins }
 }
 

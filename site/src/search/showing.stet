@@ -57,26 +57,25 @@ pub fn Showing.with_greatest_load(self, index: Int) -> Showing {
   // The harms to rule out are a limit that's less than a search would have found already, and one
   // that moving the slider disproves, with the points as they were or as they are now.
   claim if finds_line(@analysis.masonry.arch, before.pins) { is_carried and has >= had }
-
   claim every other in (if is_carried { has + 1 } else { 1 })..=max_load_kilonewtons {
     not fits(arch_with(@analysis, index, other), before.pins)
-  }
-
-  claim if is_carried {
-    every other in has + 1..=max_load_kilonewtons {
-      not fits(arch_with(@analysis, index, other), after.pins)
-    }
+      and not fits(arch_with(@analysis, index, other), after.pins)
   }
 
   plan = greatest_load(@analysis, index) else @analysis.study
   start = Showing(analyse(plan) else panic("a load's weight doesn't change the shape"))
+
+  // The arch on the page is the one that was tried at its weight, before and after.
   spec weight = plan.loads[index].kilonewtons
   prove before.with_weight(index, had) == before
   prove arch_with(@analysis, index, had) == @analysis.masonry.arch
   prove plan == Study { ..before.with_weight(index, weight), pins: plan.pins }
   proof is_as_if_rebuilt(before, @analysis.masonry, plan)
   prove arch_with(@analysis, index, weight) == start.analysis.masonry.arch
+
+  // So this search is one that greatest_load has already made.
   shown = start.searched(:safest)
+  prove shown.report == search(shown.analysis.masonry.arch, plan.pins, :safest)
   prove shown.analysis.study.loads[index].kilonewtons == weight
   prove shown.analysis.trial.is_accepted()
     == finds_line(arch_with(@analysis, index, weight), plan.pins)
