@@ -141,6 +141,19 @@ loads. A *filled ring* is one of those under any fill, with most of its loads on
   program on assorted and filled rings, with a grid of lines, and with the known least thickness of
   a semicircle, which is 10.75% of its radius.
 
+**"Greatest load" changes only that load's weight and the three points, and gives its limit.**
+- Proved: nothing else in the study changes. The weight changes only if the line that's then shown
+  is accepted, and that line comes from the search for the safest.
+- Proved: if "Find the safest line" would find a line as things are, the button finds one too, and
+  doesn't make the load lighter.
+- Proved: at no heavier weight up to 150 kN is there an accepted line through the points, either as
+  they were or as they're left. If no weight will do, that holds at every weight.
+- Proved: there's a sentence just when the page shows the button's answer, and a search or a new
+  study clears it.
+- Only tested: that no *other* line fits a heavier weight. On assorted and filled rings and lintels,
+  a separate linear program has a line at the answer, and none that uses 98% or less at any heavier
+  weight. Also only tested are Undo, the wording, and that a second press changes nothing.
+
 **A study isn't lost to a link or to another tab.**
 - Proved: saving a study keeps every other one, apart from the one that it's said to be an edit of.
 - Only tested: that the page names the right one, through links, Undo, Redo and two tabs.
@@ -170,6 +183,13 @@ figures are measured, and none is proved.
   percentage point and a millimetre. Longer runs find exceptions here too. Of 98,000 such lines in
   lintels under 26 cm deep, 80 were over two points out. In five of them no safer pins were found
   that kept the thrust, and the line was 13 to 80 points out.
+- The greatest load was the linear program's on all but three of 2,000 assorted and filled rings,
+  and those were 1 kN short. It can be further out if the arch only just fits over a range of
+  weights, as when the load is on a springing and the trouble is elsewhere. After ten misses it
+  skips the weights with least room, to save time. Of 1,354 rings made as thin or as slippery as they
+  could be, three got no weight though a line fits at 150 kN.
+- With 41 stones, fill and six loads, the first press takes 0.1 to 0.3 s in Chromium, and up to
+  0.7 s at a quarter of the speed. The worst of those barely fitting rings take 0.6 s and 1.6 s.
 
 ## The owner's decisions
 
@@ -192,6 +212,16 @@ figures are measured, and none is proved.
 - **Where joint numbers would overlap, fewer are shown.**
 - **A point may stay off the sheet.** Undo, the keys or "Centre the points" brings it back.
 - **Undo ends at a reload, and a browser that's killed can lose its last saves.**
+- The fill's two sliders show only while it's on. A link is refused if its depth isn't a multiple of
+  5 cm, or if a setting is out of range while the fill is off.
+- The sheet grows taller when the fill or a load on top needs it. It makes room for the deepest fill
+  at once, so the arch doesn't move while the surface or a load does.
+- The surface can be dragged by its knob at the side of the sheet, or anywhere along it that isn't
+  on the stones or near something else that can be dragged. Up and Down move it by 5 cm. If it's
+  below the ground, its knob stays at the ground.
+- A load on top is drawn on a post, so that it clears the handles. If its place is under an
+  overhang, it stands on the stone above. Where part of its spread is over bare stone, that stone
+  still takes it.
 
 ## Decisions where the brief is silent
 
@@ -215,16 +245,12 @@ figures are measured, and none is proved.
 - The search puts A, B and C on the springings and the crown, unless rounding them there would spoil
   the line. It then moves them to other joints.
 - A load that's exactly at a joint hangs from the stone on its right, if there is one.
-- The fill's two sliders show only while it's on. A link is refused if its depth isn't a multiple of
-  5 cm, or if a setting is out of range while the fill is off.
-- The sheet grows taller when the fill or a load on top needs it. It makes room for the deepest fill
-  at once, so the arch doesn't move while the surface or a load does.
-- The surface can be dragged by its knob at the side of the sheet, or anywhere along it that isn't
-  on the stones or near something else that can be dragged. Up and Down move it by 5 cm. If it's
-  below the ground, its knob stays at the ground.
-- A load on top is drawn on a post, so that it clears the handles. If its place is under an
-  overhang, it stands on the stone above. Where part of its spread is over bare stone, that stone
-  still takes it.
+- A load's limit is worded as the greatest weight for which a line was found, and never as the one
+  that brings the arch down. Lighter weights aren't promised, since one load may balance another.
+- If no weight will do, the points move to the search's nearest miss, as after any failed search.
+- Undo takes back the button's weight and points. As after "Find the safest line", it doesn't change
+  which line "Search again at every change" looks for.
+- On a phone, the button scrolls the verdict into view.
 - Where there isn't room for every joint's number, the springings keep theirs first, and then the
   even joints.
 - Each tab has its own study, and the page opens or reloads on the latest from any tab. The others
@@ -235,8 +261,8 @@ figures are measured, and none is proved.
 ## The code
 
 In site/src, `statics/` has the exact rules, `geometry/` the curves and the top of the ring,
-`study/` what a person chooses and what follows from it, and `search/` the optimiser, with the value
-that keeps its report beside its line. None of those has vars or views.
+`study/` what a person chooses and what follows from it, and `search/` the optimiser and the greatest
+load, with the value that keeps a report beside its line. None of those has vars or views.
 `bench.stet` has the page's state, `kept.stet` what's in the browser's storage, and `drawing/` and
 `panels/` show them.
 
