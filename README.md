@@ -189,7 +189,7 @@ figures are measured, and none is proved.
   skips the weights with least room, to save time. Of 1,354 rings made as thin or as slippery as they
   could be, three got no weight though a line fits at 150 kN.
 - With 41 stones, fill and six loads, the first press takes 0.1 to 0.3 s in Chromium, and up to
-  0.7 s at a quarter of the speed. The worst of those barely fitting rings take 0.6 s and 1.6 s.
+  0.7 s at a quarter of the speed. The worst of those barely fitting rings take 0.6 s and 1.7 s.
 
 ## The owner's decisions
 
