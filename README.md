@@ -85,11 +85,11 @@ loads. A *filled ring* is one of those under any fill, with most of its loads on
 - Proved: the stones' shares of the fill add up to the weight that was found for the whole, and each
   load's parts add up to that load, both to the newton. The statics is given each share and each
   part once.
-- Proved: a weight is divided in proportion to how much of it was measured over each stone, to less
-  than a newton. No share is negative, and a stone with none over it gets none.
-- Only tested: the measuring, which is the top of the ring, the fill's weight, a load's spread,
-  which stone each part is over and where it acts. Those are checked on filled rings by measuring in
-  slices, and against the ticket's cases and a slope that's worked out by hand.
+- Proved: no share is negative. Given how much of a weight is over each stone, it's divided in that
+  proportion, to less than a newton.
+- Only tested: that each stone gets what's really over it, acting in the right place. That takes in
+  the top of the ring, the fill's weight and a load's spread. They're checked on filled rings by
+  measuring in slices, and against the owner's cases and a slope that's worked out by hand.
 
 **With no fill and no load on top, every answer is as it was before there was fill.**
 - Proved: the statics is then given no fill, and just one weight for each load, as above.
@@ -141,22 +141,28 @@ loads. A *filled ring* is one of those under any fill, with most of its loads on
   program on assorted and filled rings, with a grid of lines, and with the known least thickness of
   a semicircle, which is 10.75% of its radius.
 
-**"Greatest load" changes only that load's weight and the three points, and gives its limit.**
+**"Greatest load" changes only that load's weight and the three points.**
 - Proved: nothing else in the study changes. The weight changes only if the line that's then shown
   is accepted, and that line comes from the search for the safest.
+- Only tested: that each button acts on its own load, Undo, and that a second press changes nothing.
+
+**"Greatest load" gives the heaviest weight at which a line is found.**
 - Proved: if "Find the safest line" would find a line as things are, the button finds one too, and
   doesn't make the load lighter.
-- Proved: at no heavier weight up to 150 kN is there an accepted line through the points, either as
-  they were or as they're left. If no weight will do, that holds at every weight.
-- Proved: there's a sentence just when the page shows the button's answer, and a search or a new
-  study clears it.
-- Only tested: that no *other* line fits a heavier weight. On assorted and filled rings and lintels,
-  a separate linear program has a line at the answer, and none that uses 98% or less at any heavier
-  weight. Also only tested are Undo, the wording, and that a second press changes nothing.
+- Proved: if you leave the three points where the button puts them, or where they were before, no
+  heavier weight on the slider gives a line that fits. If the button finds no weight, those points
+  don't fit at any.
+- Not proved, and not always true: that no heavier weight fits with the points somewhere else.
+  **The answer can be too low,** even below a weight at which "Find the safest line" succeeds.
+- Only tested: that it misses no weight at which a line uses at most 98% of the thickness and of the
+  friction. That's checked against a separate linear program, on assorted and filled rings and
+  lintels.
+- Proved: the verdict has a sentence about the limit just when the page shows the button's answer.
+  What it says, including the load and the weight that it names, is only tested.
 
 **A study isn't lost to a link or to another tab.**
-- Proved: saving a study keeps every other one, apart from the one that it's said to be an edit of.
-- Only tested: that the page names the right one, through links, Undo, Redo and two tabs.
+- Proved: a save replaces at most one kept study, the one that the page says was edited.
+- Only tested: that the page picks the right one, through links, Undo, Redo and two tabs.
 - Neither: a browser that's killed can lose its last minute of saves.
 
 ### How near the search comes
@@ -187,7 +193,8 @@ figures are measured, and none is proved.
   and those were 1 kN short. It can be further out if the arch only just fits over a range of
   weights, as when the load is on a springing and the trouble is elsewhere. After ten misses it
   skips the weights with least room, to save time. Of 1,354 rings made as thin or as slippery as they
-  could be, three got no weight though a line fits at 150 kN.
+  could be, three got no weight though a line fits at 150 kN. REVIEWS.md has an arch that gets
+  20 kN, though "Find the safest line" succeeds at 132.
 - With 41 stones, fill and six loads, the first press takes 0.1 to 0.3 s in Chromium, and up to
   0.7 s at a quarter of the speed. The worst of those barely fitting rings take 0.6 s and 1.7 s.
 
