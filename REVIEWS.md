@@ -79,3 +79,73 @@ Each is a gap that README.md or the help names, and could mislead a student.
   a damaged link, two tabs, getting a replaced study back, and a phone's width. No study was lost.
 - A dozen sessions of 80 random steps, with no panic. One stopped when a click missed just after the
   End key had scrolled the page. With a pause there, the click landed.
+
+## 2027-01-08, a second look (f14b090)
+
+Three more bugs, all seen in the built page in Chromium. The code is the same as in the review
+above, so its two bugs still stand. The phones here are Chromium's emulation, with touch events.
+
+### 1. A study is lost to another tab if its own tab is asleep
+
+In one tab, choose Pointed and 27 stones. Leave that tab open, and let the browser put it to sleep,
+as it may any background tab. To do that at once, discard it in chrome://discards. Open the page in
+a second tab, press "Start over", and choose Flat. Go back to the first tab.
+
+- Right answer: the pointed arch is still there, or is under "Your other studies". README.md says
+  "A study isn't lost to a link or to another tab", and that each tab's study is kept until it's
+  discarded from that list. If the first tab is awake, the same steps do keep it.
+- The first tab shows Flat with 15 stones. There are no other studies, Undo is disabled, and the
+  browser's storage has only the flat arch. Nothing warns her. Only Undo in the second tab could
+  still bring it back, until that's closed or reloaded.
+
+It's lost too if the first tab is frozen, or has gone on to another page, and is closed after the
+second tab's edit. If it wakes, or she goes Back, before it's closed, the study is kept.
+
+### 2. On a small phone held sideways, the page won't scroll past the drawing
+
+Open the page on a touch screen of 667 × 375, 740 × 360 or 640 × 360, and swipe up to reach the
+verdict and the controls.
+
+- Right answer: she can scroll to them, as she can at 844 × 390 or with the phone upright. README.md
+  and the ticket both have the page working on a phone.
+- The drawing reaches from edge to edge, is taller than the screen, and doesn't scroll under a
+  finger. Only the heading does, and swipes from there stopped after about 100 pixels, with the
+  verdict still over 100 below the screen. No search button or slider could be reached.
+- A swipe that starts on the arch reshapes it. At 667 × 375, one of 50 pixels from just above the
+  crown took the total weight from 156.9 to 179.1 kN.
+- Once the drawing fills the screen, as it does 150 pixels down at 667 × 375, no swipe moves the
+  page either way, and a reload comes back to the same place.
+
+Turning the phone upright gets her out. A hard flick on a real phone may too.
+
+### 3. On a short phone, the greatest load's answer lands behind the drawing
+
+On an upright touch screen of 375 × 553, choose Pointed, switch the fill on, put load 1 on top, and
+press "Greatest load".
+
+- Right answer: the verdict comes into view, as README.md says, with the sentence that names the
+  load and its limit.
+- The drawing covers the headline and "The arch can carry load 1 at 99 kN". What she can read starts
+  "which is the greatest weight for which a line was found". She has to scroll back for the rest.
+
+The ticket's case 3 does the same at that size and at 360 × 560. Both are fine at 390 × 664.
+
+### For the owner to decide
+
+- **Should "Start over" keep the study that it replaces?** README.md says that it can't be taken
+  back after a reload. But it's the only way to begin a new study, it doesn't ask first, and a
+  browser can reload a sleeping tab by itself. A link keeps the study that it replaces.
+
+### What was tried
+
+- 60,000 studies made by up to 120 drags of up to 2 m each way, far wilder than the assorted rings,
+  with the rules built as a command. None panicked. The search missed no line that uses 98% or less,
+  and found none that the linear program rules out. On the 17,042 that have a line, the safest was
+  within three points of the best. Short of the ceiling, the least and the most thrust came within
+  3% and 0.2 kN of any line that uses 95%. A second "Most thrust" changed nothing.
+- The three searches on six symmetrical shapes with 4, 15 and 40 stones. The two supports agreed to
+  0.3 kN.
+- Back and Forward round a link, a held key with a second tab open, and storage that's blocked.
+- Sorting the table by each column both ways, Undo and Redo by key from sliders, a select and a
+  button that has just been disabled, removing a load ahead of one that's on top, releasing a drag
+  outside the drawing, and dark mode at a tablet's width. All were right.
