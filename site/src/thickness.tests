@@ -1,7 +1,9 @@
-// Runs of changes to the thickness. The figures are the owner's.
+// Runs of changes to the thickness. The weights are the owner's.
+import random { Rng }
 import test_tabs { BrowserTab, open_tab }
 import ./geometry/vec { Vec }
 import ./steps { figure, headline, points_of }
+import ./study/presets { Preset }
 
 with test_tabs
 
@@ -54,4 +56,62 @@ test "one slide takes the pointed arch to 40 cm" {
   tab.click("Pointed")
   tab.type("Thickness", "40")
   expect figure(tab, "Total weight") == 109.3
+}
+
+// Every other shape has a handle moved first, and so is no longer one that a button gives.
+fn open_shaped(preset: Preset, browser: Str) -> BrowserTab {
+  tab = open_tab("/", browser: browser)
+  tab.type("Thickness", "35")
+  tab.click(preset.label)
+  if Int(preset) % 2 == 1 {
+    tab.type("Thickness", "45")
+    tab.press_in("Handle 3 of the outer curve", "up")
+  }
+
+  tab
+}
+
+fn change_thickness(tab: BrowserTab, edit rng: Rng) {
+  match rng.below(3) {
+    0 => tab.press_in("Thickness", if rng.below(2) == 0 { "home" } else { "end" })
+    1 => {
+      tab.point_at("Thickness", tab.bounding_box("Thickness").width * rng.float(), 8.0)
+      tab.pointer_down()
+      tab.pointer_up()
+    }
+    else => {
+      key = if rng.below(2) == 0 { "left" } else { "right" }
+      for _ in 0..6 { tab.press_in("Thickness", key) }
+    }
+  }
+}
+
+fn leave_the_shape_alone(tab: BrowserTab, edit rng: Rng) {
+  match rng.below(7) {
+    0 => tab.click("Find the safest line")
+    1 => tab.click("Fill over the arch")
+    2 => tab.press_in("Number of stones", "right")
+    3 => tab.press_in("Point B", "up")
+    4 => tab.press_in("Handle 4 of the inner curve", "left")  // Mirroring holds the crown still.
+    5 => tab.reload()
+    else => {
+      tab.click(if tab.attribute("Flat", "aria-pressed") == "true" { "Basket" } else { "Flat" })
+      tab.click("Undo")
+    }
+  }
+}
+
+test "any run of changes to the thickness gives the ring that one slide does" {
+  set_time_limit(120s)
+  preset = each(Preset.all)
+  var rng = random.new(Int(preset))
+  tab = open_shaped(preset, "run")
+  for _ in 0..10 {
+    change_thickness(tab, edit rng)
+    leave_the_shape_alone(tab, edit rng)
+  }
+
+  direct = open_shaped(preset, "slide")
+  for other in [tab, direct] { other.type("Thickness", "70") }
+  expect tab.value("Thickness") == "70" and handles(tab) == handles(direct)
 }

@@ -10,7 +10,7 @@ import ../screen
 import ../study/presets { Preset }
 import ../study/study {
   Fill, Material, Mounting, Study, depth_step, max_depth, max_fill_weight, max_load_kilonewtons,
-  max_loads, max_stones, min_depth, min_fill_weight, min_stones,
+  max_loads, max_stones, max_thickness, min_depth, min_fill_weight, min_stones, min_thickness,
 }
 import ./words
 
@@ -28,8 +28,8 @@ pub view ShapeControls() {
       label="Thickness"
       shown="{centimetres} cm"
       amount={centimetres}
-      low={10}
-      high={120}
+      low={min_thickness}
+      high={max_thickness}
       on.slide={set_thickness(value)}
     />
     <label>
@@ -67,7 +67,7 @@ pub view Thumbnail(shape: Shape) {
 
 // This scales the shape as it was when the slide began, so that rounding doesn't build up.
 fn set_thickness(centimetres: Int) {
-  shape = bench.committed.shape.with_thickness(F64(centimetres * 10))
+  shape = bench.committed.with_thickness(centimetres).shape
   bench.preview(Study { ..@plan, shape })
 }
 

@@ -1,7 +1,7 @@
 // All that a person chooses. Everything else on the page is worked out from a Study.
 import json { Json }
 import ../geometry/curve { Curve, crown, handle_count }
-import ../geometry/ring { Face, Shape, max_height, max_reach }
+import ../geometry/ring { Face, Ring, Shape, max_height, max_reach }
 import ../statics/arch { Friction, Point }
 import ./pins { Pin, Pins, Place, joints_of }
 
@@ -10,6 +10,11 @@ pub const max_stones = 41
 pub const max_loads = 6
 pub const max_load_kilonewtons = 150
 
+// The ends of the thickness slider, in centimetres.
+pub const min_thickness = 10
+pub const max_thickness = 120
+
+pub type Thickness = Int where min_thickness <= it <= max_thickness
 pub type StoneCount = Int where min_stones <= it <= max_stones
 pub type LoadSize = Int where 1 <= it <= max_load_kilonewtons
 
@@ -80,6 +85,28 @@ pub fn Study.with_weight(self, index: Int, kilonewtons: LoadSize) -> Study {
   var loads = copy @loads
   loads[index].kilonewtons = kilonewtons
   Study { ..self, loads }
+}
+
+pub fn Study.with_thickness(self, centimetres: Thickness) -> Study {
+  Study { ..self, shape: @shape.with_thickness(F64(centimetres * 10)) }
+}
+
+// A change of thickness leaves no trace in the ring that the next one gives, whatever else is
+// edited between them. So a run of any length gives just what its last step would have alone.
+pub proof fn is_like_one_slide(plan: Study, first: Thickness, edited: Study, last: Thickness) {
+  require Ring.from_shape(plan.shape) is not none
+  require edited
+    == Study {
+      ..plan.with_thickness(first),
+      stone_count: edited.stone_count,
+      material: edited.material,
+      friction: edited.friction,
+      fill: edited.fill,
+      loads: edited.loads,
+      pins: edited.pins,
+    }
+
+  claim edited.with_thickness(last).shape == plan.with_thickness(last).shape
 }
 
 // The surface moves by whole steps, and stops at the ends of its range.
