@@ -160,6 +160,13 @@ loads. A *filled ring* is one of those under any fill, with most of its loads on
 - Proved: the verdict has a sentence about the limit just when the page shows the button's answer.
   What it says, including the load and the weight that it names, is only tested.
 
+**The thickness slider only puts more or less stone round the centre line.**
+- Proved: a change of thickness leaves no trace in the ring that the next one gives, whatever is
+  done between them to the stones, material, friction, fill, loads or points. So any run of changes
+  gives exactly the ring that one slide would.
+- Only tested: what one slide gives, and that a run outlasts Undo and a reload. A study keeps the
+  shape that its run began with. Choosing a shape or moving a handle begins a new run.
+
 **A study isn't lost to a link or to another tab.**
 - Proved: a save replaces at most one kept study, the one that the page says was edited.
 - Only tested: that the page picks the right one, through links, Undo, Redo and two tabs.

@@ -1,6 +1,7 @@
 import test_tabs { BrowserTab, css, open_tab }
 import ./steps { figure, headline, main_forces }
 import ./study/presets { Preset, opening }
+import ./study/study { Scaling }
 
 with test_tabs
 
@@ -174,6 +175,14 @@ test "a link is refused if a setting of the fill is out of range, even while it'
   tab.visit("/?study={codec.base64_url(text)}")
   expect shows(tab, :flat) == is_sound
   expect tab.is_visible("That link doesn’t hold an arch that can be built.") != is_sound
+}
+
+test "a link can't make the thickness slider give another shape, or break it" {
+  var from = Preset.flat.shape()
+  if each(true, false) { from.outer = from.inner }
+  tab = open_tab(link_to(Study { ..opening, scaling: Scaling { from, centimetres: 60 } }))
+  tab.type("Thickness", "30")
+  expect figure(tab, "Total weight") == 88.4
 }
 
 fn damaged_studies() -> List<Text> {

@@ -75,7 +75,9 @@ fn change_thickness(tab: BrowserTab, edit rng: Rng) {
   match rng.below(3) {
     0 => tab.press_in("Thickness", if rng.below(2) == 0 { "home" } else { "end" })
     1 => {
-      tab.point_at("Thickness", tab.bounding_box("Thickness").width * rng.float(), 8.0)
+      // The slider's ends are rounded, so the pointer keeps a little inside them.
+      track = tab.bounding_box("Thickness").width - 8.0
+      tab.point_at("Thickness", 4.0 + track * rng.float(), 8.0)
       tab.pointer_down()
       tab.pointer_up()
     }

@@ -30,7 +30,7 @@ pub view ShapeControls() {
       amount={centimetres}
       low={min_thickness}
       high={max_thickness}
-      on.slide={set_thickness(value)}
+      on.slide={bench.preview(@plan.with_thickness(value))}
     />
     <label>
       <input
@@ -50,7 +50,7 @@ view PresetButton(preset: Preset) {
   <button
     class="plain"
     aria-pressed={@plan.shape == @shape}
-    on.click={bench.change(Study { ..@plan, shape: @shape, pins: preset.pins() })}
+    on.click={bench.change(Study { ..@plan, shape: @shape, scaling: none, pins: preset.pins() })}
   >
     <Thumbnail shape={@shape}/>
     {preset.label}
@@ -63,12 +63,6 @@ pub view Thumbnail(shape: Shape) {
   <svg class="thumbnail" viewBox="-420 -460 840 480" aria-hidden="true">
     <polygon points={@outline}/>
   </svg>
-}
-
-// This scales the shape as it was when the slide began, so that rounding doesn't build up.
-fn set_thickness(centimetres: Int) {
-  shape = bench.committed.with_thickness(centimetres).shape
-  bench.preview(Study { ..@plan, shape })
 }
 
 pub view StoneControls() {

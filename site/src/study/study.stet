@@ -51,8 +51,14 @@ pub data Fill {
   kilonewtons_per_cubic_metre: FillWeight = 18,
 }
 
+// What the thickness slider last did: the shape that it started from, and where it was left.
+pub data Scaling { from: Shape, centimetres: Thickness }
+
+fn Scaling.shape(self) -> Shape { @from.with_thickness(F64(@centimetres * 10)) }
+
 pub data Study {
   shape: Shape,
+  scaling: Scaling? = none,
   stone_count: StoneCount = 15,
   material: Material = :sandstone,
   friction: Friction = 60,
@@ -87,26 +93,36 @@ pub fn Study.with_weight(self, index: Int, kilonewtons: LoadSize) -> Study {
   Study { ..self, loads }
 }
 
+// Every change in a run scales the shape that the run began with, so rounding doesn't build up.
 pub fn Study.with_thickness(self, centimetres: Thickness) -> Study {
-  Study { ..self, shape: @shape.with_thickness(F64(centimetres * 10)) }
+  scaling = Scaling { from: @unscaled_shape(), centimetres }
+  shape = scaling.shape()
+  Study { ..self, shape, scaling: if shape == scaling.from { none } else { scaling } }
+}
+
+// A run is over once the shape has been changed in another way. A link may hold any scaling at all.
+fn Study.unscaled_shape(self) -> Shape {
+  last = @scaling else return @shape
+  if Ring.from_shape(last.from) is not none and last.shape() == @shape { last.from } else { @shape }
 }
 
 // A change of thickness leaves no trace in the ring that the next one gives, whatever else is
 // edited between them. So a run of any length gives just what its last step would have alone.
 pub proof fn is_like_one_slide(plan: Study, first: Thickness, edited: Study, last: Thickness) {
   require Ring.from_shape(plan.shape) is not none
-  require edited
-    == Study {
-      ..plan.with_thickness(first),
-      stone_count: edited.stone_count,
-      material: edited.material,
-      friction: edited.friction,
-      fill: edited.fill,
-      loads: edited.loads,
-      pins: edited.pins,
-    }
+  require edited == Study {
+    ..plan.with_thickness(first),
+    stone_count: edited.stone_count,
+    material: edited.material,
+    friction: edited.friction,
+    fill: edited.fill,
+    loads: edited.loads,
+    pins: edited.pins,
+  }
 
-  claim edited.with_thickness(last).shape == plan.with_thickness(last).shape
+  claim if edited.with_thickness(last) returns run {
+    if plan.with_thickness(last) returns slide { run.shape == slide.shape }
+  }
 }
 
 // The surface moves by whole steps, and stops at the ends of its range.
