@@ -65,6 +65,22 @@ test "an edit in a tab that was left open doesn't erase what was made in another
   expect shows(forgotten, :pointed)
 }
 
+test "a study outlasts its tab, when the next one starts over" {
+  tab = open_tab("/")
+  tab.click("Pointed")
+  tab.type("Number of stones", "27")
+  tab.close()
+
+  later = open_tab("/")
+  later.click("Start over")
+  later.click("Flat")
+  later.reload()
+  expect shows(later, :flat) and figure(later, "Total weight") == 106.3
+  expect later.texts(css(".other span")) == ["27 stones, 1 load"]
+  later.click("Open study 1")
+  expect shows(later, :pointed) and figure(later, "Total weight") == 145.4
+}
+
 test "a link, and any undoing and redoing of it, leaves both studies kept" {
   set_time_limit(120s)
   tab = open_tab("/")
