@@ -168,9 +168,13 @@ loads. A *filled ring* is one of those under any fill, with most of its loads on
   shape that its run began with. Choosing a shape or moving a handle begins a new run.
 
 **A study isn't lost to a link or to another tab.**
-- Proved: a save replaces at most one kept study, the one that the page says was edited.
-- Only tested: that the page picks the right one, through links, Undo, Redo and two tabs.
-- Neither: a browser that's killed can lose its last minute of saves.
+- Proved: a save never removes what another tab saved, even if both saved the same study. That
+  doesn't depend on the other tab, which may be awake, asleep or closed. Of its own tab's studies, a
+  save replaces at most the one that the page says was edited.
+- Only tested: that each tab has a name of its own, and that the page picks the right study, through
+  links, Undo, Redo and several tabs.
+- Neither: a browser that's killed can lose its last minute of saves, and of two saves within a few
+  milliseconds of each other, one may be lost if its tab then sleeps.
 
 ### How near the search comes
 
@@ -226,6 +230,9 @@ figures are measured, and none is proved.
 - **Where joint numbers would overlap, fewer are shown.**
 - **A point may stay off the sheet.** Undo, the keys or "Centre the points" brings it back.
 - **Undo ends at a reload, and a browser that's killed can lose its last saves.**
+- **An edit never replaces a study that another tab made, even a closed one.** So a new visit leaves
+  the last one's study in the list. A run of edits in one tab leaves just one.
+- **"Start over" replaces her own study,** and only Undo brings it back.
 - The fill's two sliders show only while it's on. A link is refused if its depth isn't a multiple of
   5 cm, or if a setting is out of range while the fill is off.
 - The sheet grows taller when the fill or a load on top needs it. It makes room for the deepest fill
@@ -270,6 +277,9 @@ figures are measured, and none is proved.
 - Each tab has its own study, and the page opens or reloads on the latest from any tab. The others
   are kept until they're discarded. One can't be discarded while another tab has it open. Undo's
   steps end at a reload, so an edit or "Start over" can't be taken back after one.
+- A reload counts as a new visit, since the page can't tell it from a duplicated tab.
+- A tab that has saved nothing has no study of its own. If it's asleep, the tab that made the one
+  that it shows can still edit that away.
 - Moving a slider with a second finger ends a drag where it has got to.
 
 ## The code
