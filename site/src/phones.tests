@@ -1,16 +1,28 @@
 // The page on small touch screens.
+import codec
+import json
 import test_tabs { BrowserTab, css, open_blank_tab }
 import ./steps { drawing, figure }
+import ./study/assorted { massive }
+import ./study/presets { opening }
+import ./study/study { Fill, Load, Study }
 
 with test_tabs
 
 data Phone { tab: BrowserTab, width: F64, height: F64 }
 
-fn open_phone(size: (Int, Int)) -> Phone {
+// No study has a taller drawing.
+const tallest = Study {
+  shape: massive,
+  fill: Fill { is_on: true },
+  loads: [Load { place: 370, kilonewtons: 20, mounting: :on_top }],
+}
+
+fn open_phone(size: (Int, Int), plan: Study? = none) -> Phone {
   tab = open_blank_tab()
   tab.add_touch_screen()
   tab.resize(size.0, size.1)
-  tab.visit("/")
+  tab.visit(plan.map(it => "/?study={codec.base64_url(json.encode(it))}") else "/")
   Phone { tab, width: F64(size.0), height: F64(size.1) }
 }
 
@@ -49,4 +61,37 @@ test "held sideways, a thumb swipes down the whole page and back, and edits noth
   tab.finger_move(drawing(), 36.0, -350.0)
   tab.finger_up()
   expect tab.attribute("Point B", "transform") != before
+}
+
+// The drawing doesn't scroll under a finger, so it mustn't ever fill the screen.
+test "on any screen, the drawing leaves a thumb's width beside it, or above and below it" {
+  set_time_limit(120s)
+  tab = open_phone((320, 320), plan: each(opening, tallest)).tab
+  for width in 320..=960 by 55 {
+    for height in 320..=800 by 60 {
+      tab.resize(width, height)
+      sheet = tab.bounding_box(drawing())
+      beside = max(sheet.x, F64(width) - sheet.x - sheet.width)
+      expect max(beside, F64(height) - sheet.height) >= 44.0
+    }
+  }
+}
+
+test "held sideways, a finger still drags a point, a handle, the stones, a load and the surface" {
+  set_time_limit(120s)
+  tab = open_phone((640, 360)).tab
+  tab.click("Fill over the arch")
+  for (label, x, y) in [
+    ("Point C", 330.0, 0.0),
+    ("Hanging load 1", -119.0, -180.0),
+    ("Surface of the fill", 440.0, -390.0),
+    ("Handle 6 of the inner curve", 304.0, -128.0),  // This is on the stones beside it.
+    ("Handle 4 of the outer curve", 0.0, -387.0),
+  ] {
+    before = tab.attribute(label, "transform")
+    tab.finger_down(drawing(), x, y)
+    tab.finger_move(drawing(), x - 15.0, y - 25.0)
+    tab.finger_up()
+    expect tab.attribute(label, "transform") != before
+  }
 }
