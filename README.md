@@ -261,6 +261,8 @@ figures are measured, and none is proved.
 - Where joints are too close for a pair of slide arrows, their shafts lie on the joint and their
   barbs shrink. It's tested that no two marks overlap on the eight shapes as they start, with any
   number of stones. On a much smaller or tighter ring they still can.
+- A finger on the drawing or a slider edits it. So on a small phone that's held sideways, the page
+  has a bare margin down each side, where a swipe only scrolls. The drawing is made smaller for that.
 - On a phone, the table has the clearance, friction and state first, and scrolls sideways to the
   weight and the force.
 - The search puts A, B and C on the springings and the crown, unless rounding them there would spoil

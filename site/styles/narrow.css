@@ -39,3 +39,10 @@
   html:has(.elevation.tall) { scroll-padding-top: 96vw }
   .elevation { position: sticky; top: 0; z-index: 5 }
 }
+
+/* A finger edits the drawing and the sliders. Held sideways, where the drawing could fill the
+   screen, the page has a bare margin to swipe down each side, and the usual sheet fits its height. */
+@media (max-width: 760px) and (min-aspect-ratio: 9 / 10) {
+  .page { --between-margins: min(100vw - 2 * 56px, 140svh); max-width: max(340px, var(--between-margins)) }
+  .elevation { max-width: var(--between-margins); margin-inline: auto }
+}
