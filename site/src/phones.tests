@@ -2,7 +2,7 @@
 import codec
 import json
 import test_tabs { BrowserTab, css, open_blank_tab }
-import ./steps { drawing, figure }
+import ./steps { drawing, figure, headline }
 import ./study/assorted { massive }
 import ./study/presets { opening }
 import ./study/study { Fill, Load, Study }
@@ -94,4 +94,24 @@ test "held sideways, a finger still drags a point, a handle, the stones, a load 
     tab.finger_up()
     expect tab.attribute(label, "transform") != before
   }
+}
+
+// Whether the headline and the sentence with the limit are all on the screen, below the drawing.
+fn shows_answer(tab: BrowserTab, height: Int) -> Bool {
+  sheet = tab.bounding_box(drawing())
+  tab.bounding_boxes(css(".banner :is(h2, .load-limit)")).all(box => {
+    max(sheet.y + sheet.height, 0.0) <= box.y and box.y + box.height <= F64(height)
+  })
+}
+
+test "on a short phone, the greatest load's headline and sentence are in view" {
+  set_time_limit(120s)
+  size = each((375, 553), (360, 560), (390, 664), (667, 375))
+  tab = open_phone(size).tab
+  tab.tap("Pointed")
+  tab.tap("Fill over the arch")
+  tab.type("Position of load 1", "On top")
+  tab.tap("Greatest load for load 1")
+  expect headline(tab) == "This line fits" and tab.has_text(css(".load-limit"), "load 1 at 99 kN")
+  expect shows_answer(tab, size.1)
 }
