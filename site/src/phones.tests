@@ -4,7 +4,7 @@ import json
 import test_tabs { BrowserTab, css, open_blank_tab }
 import ./steps { drawing, figure, headline }
 import ./study/assorted { massive }
-import ./study/presets { opening }
+import ./study/presets { Preset, opening }
 import ./study/study { Fill, Load, Study }
 
 with test_tabs
@@ -114,4 +114,27 @@ test "on a short phone, the greatest load's headline and sentence are in view" {
   tab.tap("Greatest load for load 1")
   expect headline(tab) == "This line fits" and tab.has_text(css(".load-limit"), "load 1 at 99 kN")
   expect shows_answer(tab, size.1)
+}
+
+// What a browser leaves of some phones' screens, upright and sideways.
+const screens = [
+  (320, 454), (360, 480), (375, 553), (414, 628), (430, 740), (400, 480), (568, 270), (740, 304),
+  (844, 340), (932, 430),
+]
+
+// These give each of the three sentences, under drawings of three heights.
+const answered = [
+  opening,
+  tallest,
+  Study { ..tallest, shape: Preset.horseshoe.shape(), friction: 5 },
+]
+
+test "on any phone, every answer about the greatest load starts in view" {
+  set_time_limit(120s)
+  tab = open_phone(screens[0], plan: each(answered)).tab
+  for (width, height) in screens {
+    tab.resize(width, height)
+    tab.tap("Greatest load for load 1")
+    expect tab.is_visible(css(".load-limit")) and shows_answer(tab, height)
+  }
 }
