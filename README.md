@@ -273,7 +273,7 @@ figures are measured, and none is proved.
 - If no weight will do, the points move to the search's nearest miss, as after any failed search.
 - Undo takes back the button's weight and points. As after "Find the safest line", it doesn't change
   which line "Search again at every change" looks for.
-- On a phone, the button scrolls the verdict into view.
+- On a phone, either way up, the button scrolls the verdict's headline and its limit into view.
 - Where there isn't room for every joint's number, the springings keep theirs first, and then the
   even joints.
 - Each tab has its own study, and the page opens or reloads on the latest from any tab. The others

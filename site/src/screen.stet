@@ -11,3 +11,6 @@ task follow_width {
     @is_narrow = Window.matches_media(phone)
   }
 }
+
+// A large phone that's held sideways has a tablet's layout, but far less of it in view.
+pub fn is_short() -> Bool { Window.matches_media("(max-height: 500px)") }

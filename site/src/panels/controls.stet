@@ -194,10 +194,10 @@ pub view LoadControls() {
   </section>
 }
 
-// On a phone the verdict is far above the loads, and it has the answer.
+// On a phone the verdict is far above the loads. It may not all fit, and it starts with the answer.
 fn find_greatest_load(index: Int) {
   bench.find_greatest_load(index)
-  if screen.is_narrow { Window.scroll_into_view("verdict") }
+  if screen.is_narrow or screen.is_short() { Window.scroll_to("verdict") }
 }
 
 fn set_mounting(index: Int, mounting: Mounting) {
