@@ -1,6 +1,6 @@
 // The greatest load, as it's asked for and read on the page. The figures are the owner's.
 import test_tabs { BrowserTab, css, open_tab }
-import ./steps { drawing, drawn_line, figure, headline, is_about }
+import ./steps { amount, drawing, drawn_line, figure, headline, is_about }
 
 with test_tabs
 
@@ -181,4 +181,49 @@ test "on a phone the sentence comes into view, clear of the drawing" {
   tab.click(first)
   (box, sheet) = (tab.bounding_box(css(".load-limit")), tab.bounding_box(drawing()))
   expect max(sheet.y + sheet.height, 0.0) <= box.y and box.y + box.height <= F64(height)
+}
+
+test "a load at the end of a slippery arch gets at least the 132 kN that a search finds" {
+  set_time_limit(120s)
+  tab = open_tab("/")
+  tab.type("Number of stones", "25")
+  tab.type("Friction coefficient", "32")
+  tab.click("Fill over the arch")
+  tab.type("Depth at the crown", "140")
+  for _ in 0..3 { tab.click("Hang a load") }
+  tab.type("Position of load 1", "On top")
+  for _ in 0..19 { tab.press_in("Load 1 on top", "left") }
+  tab.click(first)
+  (weight, line) = (tab.value("Load 1"), drawn_line(tab))
+  expect amount(weight) >= 132.0 and headline(tab) == "This line fits"
+
+  tab.click(first)
+  expect tab.value("Load 1") == weight and drawn_line(tab) == line
+  tab.click("Undo")
+  expect tab.value("Load 1") == "20"
+}
+
+test "a weight is found where the search succeeds at only a few" {
+  set_time_limit(120s)
+  tab = open_tab("/")
+  tab.click("Segmental")
+  tab.type("Number of stones", "13")
+  tab.type("Friction coefficient", "12")
+  for _ in 0..4 { tab.click("Hang a load") }
+  for _ in 0..32 { tab.press_in("Hanging load 1", "right") }
+  tab.click(first)
+  expect 23.0 <= amount(tab.value("Load 1")) <= 37.0 and headline(tab) == "This line fits"
+}
+
+test "a thin pointed arch carries 120 kN, though its line has no room to spare" {
+  set_time_limit(120s)
+  tab = open_tab("/")
+  tab.click("Pointed")
+  tab.type("Thickness", "21")
+  tab.click("Fill over the arch")
+  for _ in 0..4 { tab.click("Hang a load") }
+  for _ in 0..13 { tab.press_in("Hanging load 1", "left") }
+  tab.click(first)
+  expect tab.value("Load 1") == "120" and headline(tab) == "This line fits"
+  expect figure(tab, "Total weight") == 353.9
 }
