@@ -108,6 +108,31 @@ test "where the search misses every line, it soon asks for more room than the ar
   expect allowance_after(0) == 1.0 and allowance_after(150) == 0.98
 }
 
+// The ring at the least friction that leaves it a line, with its first load on a springing.
+fn barely_gripping(loose: Study) -> Study {
+  var plan = with_a_load(loose)
+  plan.loads[0].place = 0
+  loaded = analysed(plan).masonry.arch
+  short = List
+    .filled_by(95, at => 5 + at)
+    .partition_point(it => thrust_range(Arch { ..loaded, friction: it }, 1.0) is none)
+  Study { ..plan, friction: 5 + short }
+}
+
+// Each search starts from the points that the one before it left, as it would on the page.
+test "someone who goes up and down the slider, searching at each weight, never beats the button" {
+  set_time_limit(120s)
+  plan = barely_gripping(random_filled(each(300..312)))
+  var shown = Showing(analysed(plan)), heaviest: Int? = none
+  for step in 0..300 {
+    weight = min(step + 1, 300 - step)
+    shown = Showing(analysed(shown.analysis.study.with_weight(0, weight))).searched(:safest)
+    if shown.report is some(:found(_)) { heaviest = max(heaviest else 0, weight) }
+  }
+
+  expect (limit(plan) else 0) >= (heaviest else 0)
+}
+
 test "asking a second time changes nothing" {
   set_time_limit(120s)
   hard = [barely_fitting(random_filled(1648), 237.0), barely_fitting(random_study(1188), 198.0)]

@@ -4,7 +4,7 @@ import ../study/analysis { Analysis, analyse }
 import ../study/masonry { is_as_if_rebuilt }
 import ../study/pins { Pins }
 import ../study/study { Study, max_load_kilonewtons }
-import ./greatest { arch_with, finds_line, fits, greatest_load, safest_pins }
+import ./greatest { arch_with, finds_line, greatest_load, safest_pins }
 import ./search { Goal, Outcome, search }
 
 // `tested_load` is the load whose greatest weight the search was for, if it was for that.
@@ -55,11 +55,12 @@ pub fn Showing.with_greatest_load(self, index: Int) -> Showing {
   }
 
   // The harms to rule out are a limit that's less than a search would have found already, and one
-  // that moving the slider disproves, with the points as they were or as they are now.
+  // that moving the slider and searching disproves, from the points as they were or as they are
+  // now.
   claim if finds_line(@analysis.masonry.arch, before.pins) { is_carried and has >= had }
   claim every other in (if is_carried { has + 1 } else { 1 })..=max_load_kilonewtons {
-    not fits(arch_with(@analysis, index, other), before.pins)
-      and not fits(arch_with(@analysis, index, other), after.pins)
+    not finds_line(arch_with(@analysis, index, other), before.pins)
+      and not finds_line(arch_with(@analysis, index, other), after.pins)
   }
 
   plan = greatest_load(@analysis, index) else @analysis.study
