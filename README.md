@@ -50,6 +50,8 @@ it's listed under "Your other studies".
 - **"Greatest load"** sets a load to the heaviest weight, in whole kilonewtons from 1 to 150, at
   which a line is found. That may be more or less than it weighs now. The load keeps its place and
   stays hung or on top. The stones, the fill and the other loads all count, just as they are.
+- The points that a search finds at one weight are tried at the others too. So the button can reach
+  a weight at which a single search would fail.
 - The page then shows the safest line for that weight, as "Find the safest line" would. The verdict
   adds a sentence that names the load and gives its limit. At 150 kN, it says that the slider ends
   there. If no weight will do, the load keeps the weight that it had, and the sentence says so.
@@ -149,11 +151,11 @@ loads. A *filled ring* is one of those under any fill, with most of its loads on
 **"Greatest load" gives the heaviest weight at which a line is found.**
 - Proved: if "Find the safest line" would find a line as things are, the button finds one too, and
   doesn't make the load lighter.
-- Proved: if you leave the three points where the button puts them, or where they were before, no
-  heavier weight on the slider gives a line that fits. If the button finds no weight, those points
-  don't fit at any.
-- Not proved, and not always true: that no heavier weight fits with the points somewhere else.
-  **The answer can be too low,** even below a weight at which "Find the safest line" succeeds.
+- Proved: at every heavier weight on the slider, "Find the safest line" fails, whether the three
+  points are where the button puts them or where they were before. It doesn't help to search at
+  other weights first, in any order. If the button finds no weight, all 150 fail in that way.
+- Not proved, and not always true: that no line fits a heavier weight. **The limit may be short
+  where no search finds the line,** and points that are moved by hand may then do better.
 - Only tested: that it misses no weight at which a line uses at most 98% of the thickness and of the
   friction. That's checked against a separate linear program, on assorted and filled rings and
   lintels.
@@ -200,14 +202,13 @@ figures are measured, and none is proved.
   percentage point and a millimetre. Longer runs find exceptions here too. Of 98,000 such lines in
   lintels under 26 cm deep, 80 were over two points out. In five of them no safer pins were found
   that kept the thrust, and the line was 13 to 80 points out.
-- The greatest load was the linear program's on all but three of 2,000 assorted and filled rings,
-  and those were 1 kN short. It can be further out if the arch only just fits over a range of
-  weights, as when the load is on a springing and the trouble is elsewhere. After ten misses it
-  skips the weights with least room, to save time. Of 1,354 rings made as thin or as slippery as they
-  could be, three got no weight though a line fits at 150 kN. REVIEWS.md has an arch that gets
-  20 kN, though "Find the safest line" succeeds at 132.
-- With 41 stones, fill and six loads, the first press takes 0.1 to 0.3 s in Chromium, and up to
-  0.7 s at a quarter of the speed. The worst of those barely fitting rings take 0.6 s and 1.7 s.
+- The greatest load can be well short of the linear program's if the arch only just fits over a
+  range of weights, as when the load is on a springing and the trouble is elsewhere. One such arch
+  gets 132 kN, and another no weight at all, though each has a line at 150 kN.
+- "Greatest load" makes a search at each of the 150 weights. In Chromium, the eight shapes take 0.1
+  to 0.2 s as they start, and up to 0.4 s with 41 stones, fill and six loads. The slowest of 500
+  assorted and filled rings and lintels of 41 stones took 0.9 s. **An arch that only just fits can
+  take a few seconds:** of 1,000 such, seven took over a second, and the slowest 4.3 s.
 
 ## The owner's decisions
 
@@ -233,6 +234,10 @@ figures are measured, and none is proved.
 - **An edit never replaces a study that another tab made, even a closed one.** So a new visit leaves
   the last one's study in the list. A run of edits in one tab leaves just one.
 - **"Start over" replaces her own study,** and only Undo brings it back.
+- **The greatest load may be short where no search finds the line.** Its sentence needn't mention
+  lighter weights, or that the line leaves the stone.
+- **Undo doesn't restore the search's goal.** After "Greatest load" or a search, it doesn't change
+  which line "Search again at every change" looks for.
 - The fill's two sliders show only while it's on. A link is refused if its depth isn't a multiple of
   5 cm, or if a setting is out of range while the fill is off.
 - The sheet grows taller when the fill or a load on top needs it. It makes room for the deepest fill
@@ -271,8 +276,6 @@ figures are measured, and none is proved.
 - A load's limit is worded as the greatest weight for which a line was found, and never as the one
   that brings the arch down. Lighter weights aren't promised, since one load may balance another.
 - If no weight will do, the points move to the search's nearest miss, as after any failed search.
-- Undo takes back the button's weight and points. As after "Find the safest line", it doesn't change
-  which line "Search again at every change" looks for.
 - On a phone, either way up, the button scrolls the verdict's headline and its limit into view.
 - Where there isn't room for every joint's number, the springings keep theirs first, and then the
   even joints.

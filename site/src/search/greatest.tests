@@ -101,11 +101,11 @@ test "a line that's found at one weight is tried at the heavier ones that the se
   expect limit(plan) == 150
 }
 
-test "where the search misses every line, it soon asks for more room than the arch has" {
+test "where the search misses every line, no weight is found" {
+  set_time_limit(120s)
   plan = barely_fitting(random_study(1188), 198.0)
   expect model_weights(plan).size == 150 and limit(plan) is none
-  expect weights_where(plan, 0, loaded => best_case(loaded) <= allowance_after(12)).is_empty()
-  expect allowance_after(0) == 1.0 and allowance_after(150) == 0.98
+  expect weights_where(plan, 0, loaded => finds_line(loaded, plan.pins)).is_empty()
 }
 
 // The ring at the least friction that leaves it a line, with its first load on a springing.

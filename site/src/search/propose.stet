@@ -79,7 +79,7 @@ pub fn further_ceilings(loaded: Arch) -> List<Int> {
 }
 
 // How much of its limits the safest line uses, under the highest ceiling and before it has pins.
-pub fn best_case(loaded: Arch) -> F64 {
+fn best_case(loaded: Arch) -> F64 {
   joints = demands_of(loaded)
   line = best_line(joints, :least_used, higher_ceilings[higher_ceilings.size - 1])
     else return F64.infinity()

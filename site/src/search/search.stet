@@ -40,6 +40,14 @@ pub fn search(loaded: Arch, current: Pins, goal: Goal) -> Outcome {
   // The goal decides which line is found, and never whether one is.
   claim (result is :found(_)) == (try_pins(loaded, current).is_accepted() or finds_safest(loaded))
 
+  // Both sets of pins have been judged in full, so a quicker check of either has to agree.
+  claim try_pins(loaded, current) returns _ and try_pins(loaded, result.trial().pins) returns _
+
+  // The search for the safest line leaves the pins alone, or moves them to the arch's own.
+  claim if goal == :safest {
+    result.trial().pins == current or proposed_pins(loaded) == result.trial().pins
+  }
+
   var best = try_pins(loaded, current)
   safest = try_safest(loaded)
   if safest.trial is some(trial) and is_better(trial, best, goal) { best = trial }
@@ -96,7 +104,14 @@ fn times_weight(trial: Trial) -> F64 {
 spec fn finds_safest(loaded: Arch) -> Bool {
   require loaded.stones.size >= 2
 
-  try_safest(loaded).trial is some(trial) and trial.is_accepted()
+  proposed_pins(loaded) is some(pins) and try_pins(loaded, pins).is_accepted()
+}
+
+// The pins that the search for the safest line tries, wherever the present ones are.
+pub fn proposed_pins(loaded: Arch) -> Pins? {
+  require loaded.stones.size >= 2
+
+  try_safest(loaded).trial?.pins
 }
 
 // The safest line under the lowest ceiling that has one, or else the nearest miss under the usual.

@@ -4,7 +4,7 @@ import ../study/analysis { Analysis, analyse }
 import ../study/masonry { is_as_if_rebuilt }
 import ../study/pins { Pins }
 import ../study/study { Study, max_load_kilonewtons }
-import ./greatest { arch_with, finds_line, greatest_load, safest_pins }
+import ./greatest { arch_with, finds_line, greatest_load, is_within_reach, safest_pins }
 import ./search { Goal, Outcome, search }
 
 // `tested_load` is the load whose greatest weight the search was for, if it was for that.
@@ -61,6 +61,16 @@ pub fn Showing.with_greatest_load(self, index: Int) -> Showing {
   claim every other in (if is_carried { has + 1 } else { 1 })..=max_load_kilonewtons {
     not finds_line(arch_with(@analysis, index, other), before.pins)
       and not finds_line(arch_with(@analysis, index, other), after.pins)
+  }
+
+  // Nor does it help to search at other weights first, from either of those.
+  claim is_within_reach(@analysis, index, after.pins)
+  claim every other in (if is_carried { has + 1 } else { 1 })..=max_load_kilonewtons {
+    every pins: Pins {
+      if is_within_reach(@analysis, index, pins) {
+        not finds_line(arch_with(@analysis, index, other), pins)
+      }
+    }
   }
 
   plan = greatest_load(@analysis, index) else @analysis.study

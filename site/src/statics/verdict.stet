@@ -103,6 +103,18 @@ pub fn judge(arch: Arch, line: Line) -> Verdict {
   Verdict { arch, line, contacts, is_accepted }
 }
 
+// This stops at the first joint that's at fault, so it's much quicker on a line that doesn't fit.
+pub fn would_accept(arch: Arch, line: Line) -> Bool {
+  claim if judge(arch, line) returns judged { result == judged.is_accepted }
+
+  for at in 0..arch.joints.size {
+    contact = contact_at(arch, line, at)
+    if not (contact.is_inside() and contact.grips) { return false }
+  }
+
+  true
+}
+
 // The harm to rule out is an accepted line that crosses a joint's bed in thin air. If it passes
 // through the point that's `part / whole` of the way from the inner corner to the outer, then that
 // fraction is from 0 to 1.

@@ -2,7 +2,7 @@
 // never any doubt about which side of it a stone is on.
 import ../statics/arch { Arch, Point }
 import ../statics/thrust { Waypoint, are_in_a_row, line_through, passes }
-import ../statics/verdict { Verdict, judge }
+import ../statics/verdict { Verdict, judge, would_accept }
 
 // Positions are in thousandths.
 pub const whole = 1000
@@ -97,15 +97,30 @@ pub fn try_pins(arch: Arch, pins: Pins) -> Trial {
   claim every at, pin in pins { lies_across(arch, result.waypoints[at], pin.across) }
   claim if result.verdict is some(judged) { judged.arch == arch }
 
-  joints = joints_of(pins, arch.stones.size)
-  a = waypoint_at(arch, joints[0], pins[0].across)
-  b = waypoint_at(arch, joints[1], pins[1].across)
-  c = waypoint_at(arch, joints[2], pins[2].across)
+  (a, b, c) = waypoints_of(arch, pins)
   Trial {
     pins,
     waypoints: [a, b, c],
     verdict: line_through(arch, a, b, c).map(line => judge(arch, line)),
   }
+}
+
+// For trying many pins, most of which don't fit.
+pub fn fits(arch: Arch, pins: Pins) -> Bool {
+  require arch.stones.size >= 2
+  claim if try_pins(arch, pins) returns trial { result == trial.is_accepted() }
+
+  (a, b, c) = waypoints_of(arch, pins)
+  line_through(arch, a, b, c) is some(line) and would_accept(arch, line)
+}
+
+fn waypoints_of(arch: Arch, pins: Pins) -> (Waypoint, Waypoint, Waypoint) {
+  joints = joints_of(pins, arch.stones.size)
+  (
+    waypoint_at(arch, joints[0], pins[0].across),
+    waypoint_at(arch, joints[1], pins[1].across),
+    waypoint_at(arch, joints[2], pins[2].across),
+  )
 }
 
 pub fn Trial.is_accepted(self) -> Bool {
