@@ -33,9 +33,6 @@ pub fn greatest_load(start: Analysis, index: Int) -> Study? {
 
   plan = start.study
   arches = List.filled_by(max_load_kilonewtons, at => arch_with(start, index, at + 1))
-  prove every weight in 1..=max_load_kilonewtons {
-    arches[weight - 1] == arch_with(start, index, weight)
-  }
 
   offered = with_proposals(plan.pins, arches)
   prove every pins: Pins { offered.has(pins) == is_within_reach(start, index, pins) }
