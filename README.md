@@ -267,7 +267,7 @@ figures are measured, and none is proved.
   barbs shrink. It's tested that no two marks overlap on the eight shapes as they start, with any
   number of stones. On a much smaller or tighter ring they still can.
 - A finger on the drawing or a slider edits it. So on a small phone that's held sideways, the page
-  has a bare margin down each side, where a swipe only scrolls. The drawing is made smaller for that.
+  has a bare margin down each side, where a swipe only scrolls. The drawing is smaller for that.
 - On a phone, the table has the clearance, friction and state first, and scrolls sideways to the
   weight and the force.
 - The search puts A, B and C on the springings and the crown, unless rounding them there would spoil
@@ -290,8 +290,8 @@ figures are measured, and none is proved.
 ## The code
 
 In site/src, `statics/` has the exact rules, `geometry/` the curves and the top of the ring,
-`study/` what a person chooses and what follows from it, and `search/` the optimiser and the greatest
-load, with the value that keeps a report beside its line. None of those has vars or views.
+`study/` what a person chooses and what follows from it, and `search/` the optimiser and the
+greatest load, with the value that keeps a report beside its line. None of those has vars or views.
 `bench.stet` has the page's state, `kept.stet` what's in the browser's storage, and `drawing/` and
 `panels/` show them.
 
