@@ -206,9 +206,10 @@ figures are measured, and none is proved.
   range of weights, as when the load is on a springing and the trouble is elsewhere. One such arch
   gets 132 kN, and another no weight at all, though each has a line at 150 kN.
 - "Greatest load" makes a search at each of the 150 weights. In Chromium, the eight shapes take 0.1
-  to 0.2 s as they start, and up to 0.4 s with 41 stones, fill and six loads. The slowest of 500
-  assorted and filled rings and lintels of 41 stones took 0.9 s. **An arch that only just fits can
-  take a few seconds:** of 1,000 such, seven took over a second, and the slowest 4.3 s.
+  to 0.2 s as they start. With 41 stones, fill and six loads they take up to 0.4 s, or about 2 s at
+  a quarter of the speed. The slowest of 500 assorted and filled rings and lintels of 41 stones took
+  0.9 s. **An arch that only just fits can take a few seconds:** of 1,000 such, seven took over a
+  second, and the slowest 4.3 s.
 
 ## The owner's decisions
 
