@@ -152,10 +152,11 @@ loads. A *filled ring* is one of those under any fill, with most of its loads on
 - Proved: if "Find the safest line" would find a line as things are, the button finds one too, and
   doesn't make the load lighter.
 - Proved: at every heavier weight on the slider, "Find the safest line" fails, whether the three
-  points are where the button puts them or where they were before. It doesn't help to search at
+  points are where the button puts them or where they were before. It doesn't help to press it at
   other weights first, in any order. If the button finds no weight, all 150 fail in that way.
 - Not proved, and not always true: that no line fits a heavier weight. **The limit may be short
-  where no search finds the line,** and points that are moved by hand may then do better.
+  where no search finds the line,** and points that were moved by hand, or by a search for the
+  least or the most thrust, may then do better.
 - Only tested: that it misses no weight at which a line uses at most 98% of the thickness and of the
   friction. That's checked against a separate linear program, on assorted and filled rings and
   lintels.
