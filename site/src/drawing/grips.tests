@@ -1,22 +1,23 @@
 import ../geometry/ring { Shape }
 import ../study/analysis { analyse }
 import ../study/assorted { wedge }
+import ../study/built { analysed }
 import ../study/pins { Pin, joints_of }
 import ../study/presets { Preset, opening }
 import ../study/study { Fill, Load, StoneCount }
 
-fn start() -> Analysis { analyse(opening) else panic("it's sound") }
+const start = analysed(opening)
 
 test "a press takes the nearest grip, or the stones, or nothing" {
-  expect grip_at(start(), Vec(-3400.0, 50.0), 300.0) == Grip.pin(0)
-  expect grip_at(start(), Vec(-3700.0, 0.0), 300.0) == Grip.handle(:outer, 0)
-  expect grip_at(start(), Vec(2858.0, 1650.0), 300.0) == Grip.pair(5)
-  expect grip_at(start(), Vec(0.0, 500.0), 300.0) is none
+  expect grip_at(start, Vec(-3400.0, 50.0), 300.0) == Grip.pin(0)
+  expect grip_at(start, Vec(-3700.0, 0.0), 300.0) == Grip.handle(:outer, 0)
+  expect grip_at(start, Vec(2858.0, 1650.0), 300.0) == Grip.pair(5)
+  expect grip_at(start, Vec(0.0, 500.0), 300.0) is none
 }
 
 test "a pin snaps to a face, and stops short of its neighbour" {
-  expect dragged(start(), :pin(0), Vec(-290.0, 0.0), true).pins[0] == Pin { place: 0, across: 1000 }
-  expect joints_of(dragged(start(), :pin(0), Vec(5000.0, 3000.0), true).pins, 15) == [7, 8, 15]
+  expect dragged(start, :pin(0), Vec(-290.0, 0.0), true).pins[0] == Pin { place: 0, across: 1000 }
+  expect joints_of(dragged(start, :pin(0), Vec(5000.0, 3000.0), true).pins, 15) == [7, 8, 15]
 }
 
 test "moving one pin never moves another" (count: StoneCount, a: Pin, b: Pin, c: Pin, joint: i8) {
@@ -30,17 +31,16 @@ test "moving one pin never moves another" (count: StoneCount, a: Pin, b: Pin, c:
 }
 
 test "a mirrored drag moves the twin, keeps the crown in the middle and stays above the springing" {
-  feet = dragged(start(), :handle(:outer, 0), Vec(-200.0, -90.0), true).shape
+  feet = dragged(start, :handle(:outer, 0), Vec(-200.0, -90.0), true).shape
   expect [feet.outer[0], feet.outer[6]] == [Point { x: -3800, y: 0 }, Point { x: 3800, y: 0 }]
   expect feet.inner == opening.shape.inner
-  expect dragged(start(), :pair(3), Vec(70.0, 100.0), true).shape.inner[3]
-    == Point { x: 0, y: 3100 }
-  expect dragged(start(), :pair(0), Vec(-200.0, 0.0), false).shape.outer[6].x == 3600
+  expect dragged(start, :pair(3), Vec(70.0, 100.0), true).shape.inner[3] == Point { x: 0, y: 3100 }
+  expect dragged(start, :pair(0), Vec(-200.0, 0.0), false).shape.outer[6].x == 3600
 }
 
 test "a dragged load stays under the pointer" {
-  moved = analyse(dragged(start(), :load(0), Vec(3000.0, 0.0), true)) else panic("it's sound")
-  expect (root_of(moved, 0).x - root_of(start(), 0).x - 3000.0).abs() < 15.0
+  moved = analysed(dragged(start, :load(0), Vec(3000.0, 0.0), true))
+  expect (root_of(moved, 0).x - root_of(start, 0).x - 3000.0).abs() < 15.0
 }
 
 test "so does one on top, with or without fill, and it never slips under an overhang" {
@@ -50,9 +50,9 @@ test "so does one on top, with or without fill, and it never slips under an over
     loads: [Load { place: 500, kilonewtons: 20, mounting: :on_top }],
   }
 
-  from = analyse(plan) else panic("it's sound")
+  from = analysed(plan)
   for right in [-5000.0, -2000.0, 1000.0, 5000.0] {
-    moved = analyse(dragged(from, :load(0), Vec(right, 0.0), true)) else panic("it's sound")
+    moved = analysed(dragged(from, :load(0), Vec(right, 0.0), true))
     (top, outer) = (moved.masonry.top, outer_at(moved.masonry.ring, moved.study.loads[0].place))
     expect top.landing(outer.x).point.y.is_near(outer.y, 1e-3)
 
@@ -64,11 +64,11 @@ test "so does one on top, with or without fill, and it never slips under an over
 }
 
 fn filled(shape: Shape, depth_centimetres: Int) -> Analysis {
-  analyse(Study { shape, fill: Fill { is_on: true, depth_centimetres } }) else panic("it's sound")
+  analysed(Study { shape, fill: Fill { is_on: true, depth_centimetres } })
 }
 
 test "a press takes the surface anywhere along it, but not from a handle or the stones" {
-  expect grip_at(start(), Vec(4400.0, 3900.0), 300.0) is none
+  expect grip_at(start, Vec(4400.0, 3900.0), 300.0) is none
 
   deep = filled(opening.shape, 30)
   for x in [-3600.0, 1200.0, 4400.0] { expect grip_at(deep, Vec(x, 3950.0), 300.0) == Grip.surface }
@@ -98,13 +98,13 @@ test "however an arch is bent, its stones are solid and weigh the same as when i
   count: StoneCount,
   drags: List<(Face, Handle, i8, i8)>,
 ) {
-  var shown = analyse(Study { shape: preset.shape(), stone_count: count }) else panic("it's sound")
+  var shown = analysed(Study { shape: preset.shape(), stone_count: count })
   for (face, index, right, up) in drags {
     plan = dragged(shown, :handle(face, index), Vec(F64(right), F64(up)) * 6.0, false)
     shown = analyse(plan) else continue
   }
 
-  coarse = analyse(Study { ..shown.study, stone_count: 3 }) else panic("it's the same shape")
+  coarse = analysed(Study { ..shown.study, stone_count: 3 })
   expect shown.masonry.stones.all(stone => stone.newtons > 0)
   expect (shown.masonry.arch.total_weight() - coarse.masonry.arch.total_weight()).abs()
     <= (count + 3) / 2

@@ -1,4 +1,5 @@
-import ../study/masonry { Masonry, build }
+import ../study/built { masonry_of }
+import ../study/masonry { Masonry }
 import ../study/presets { Preset }
 import ../study/study { Study, max_stones, min_stones }
 import ./gaps { gap_between, widest_slip_stroke }
@@ -38,7 +39,7 @@ test "on each shape as it starts, no two slide marks overlap, whichever way the 
   shape = each(Preset.all).shape()
   (way, other_way) = (each(1.0, -1.0), each(1.0, -1.0))
   for stone_count in min_stones..=max_stones {
-    built = build(Study { shape, stone_count }) else panic("the shape is sound")
+    built = masonry_of(Study { shape, stone_count })
     for joint in 1..=stone_count {
       for other in 0..joint {
         gap = gap_between(slip_mark(built, joint, way), slip_mark(built, other, other_way))

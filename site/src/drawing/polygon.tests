@@ -1,4 +1,4 @@
-import ../study/analysis { analyse }
+import ../study/built { analysed }
 import ../study/pins { Pin }
 import ../study/presets { Preset }
 import ../study/reading { corners }
@@ -14,7 +14,7 @@ test "each ray is its joint's force to scale, is parallel to the line there, and
   c: Pin,
 ) {
   plan = Study { shape: preset.shape(), stone_count, fill, loads, pins: [a, b, c] }
-  shown = analyse(plan) else panic("presets are sound")
+  shown = analysed(plan)
   turns = corners(shown.trial.verdict else return)
   drawn = lay_out(shown.masonry.arch, shown.readings[0].force)
   for joint, division in drawn.divisions {

@@ -1,5 +1,5 @@
 import ../study/assorted { random_study }
-import ../study/masonry { build }
+import ../study/built { masonry_of }
 import ../study/slices { uppermost }
 
 fn block(left: F64, bottom: F64, right: F64, top: F64) -> List<Vec> {
@@ -29,8 +29,7 @@ test "a slope is cut where it passes a level, or the ends of a width" {
 }
 
 test "on any ring, the top has no gap or overlap, and is where a slice finds it" (seed: u32) {
-  stones = build(random_study(seed))?.stones else panic("the shape is sound")
-  outlines = stones.map(stone => stone.outline)
+  outlines = masonry_of(random_study(seed)).stones.map(stone => stone.outline)
   (top, corners) = (Skyline.over(outlines), outlines.flat_map(outline => outline))
   expect top.leftmost() == corners.map(it => it.x).min()
   expect top.rightmost() == corners.map(it => it.x).max()

@@ -1,11 +1,9 @@
-import ../study/analysis { analyse }
-import ../study/assorted { massive, random_filled, random_lintel, random_study }
+import ../study/assorted { heaviest_arch, random_filled, random_lintel, random_study }
+import ../study/built { analysed, arch_of }
 import ../study/presets { Preset, opening }
-import ../study/study { Fill, Load }
-import ./model { thrust_range }
+import ../study/study { Load }
+import ./model { most_slippery, thrust_range }
 import ./showing { Showing }
-
-fn analysed(plan: Study) -> Analysis { analyse(plan) else panic("the shape is sound") }
 
 fn limit(plan: Study, index: Int = 0) -> Int? {
   (try greatest_load(analysed(plan), index)).loads[index].kilonewtons
@@ -20,7 +18,7 @@ fn weights_where(plan: Study, index: Int, passes: fn(Arch) -> Bool) -> List<Int>
   List.filled_by(150, at => at + 1).filter(kilonewtons => {
     var weighed = copy plan
     weighed.loads[index].kilonewtons = kilonewtons
-    passes(build(weighed)?.arch else panic("the shape is sound"))
+    passes(arch_of(weighed))
   })
 }
 
@@ -74,8 +72,7 @@ test "the model has a line at the greatest load, and none that uses 98% at a hea
   found = limit(plan, index: index)
   expect (found else 0) >= (model_weights(plan, index: index, allowance: 0.98).last() else 0)
   if found is some(kilonewtons) {
-    expect thrust_range(analysed(plan.with_weight(index, kilonewtons)).masonry.arch, 1.0)
-      is not none
+    expect thrust_range(arch_of(plan.with_weight(index, kilonewtons)), 1.0) is not none
   }
 }
 
@@ -87,11 +84,15 @@ test "it's the weight that someone would reach by searching at every one" {
   expect limit(plan) == by_hand.last()
 }
 
-// These only just fit at every weight, since their first load is on a springing and the trouble is
-// elsewhere.
-fn barely_fitting(loose: Study, thickness: F64) -> Study {
+// A load on a springing hardly moves the line, so a tight arch stays tight at every weight.
+fn loaded_on_springing(loose: Study) -> Study {
   var plan = with_a_load(loose)
   plan.loads[0].place = 0
+  plan
+}
+
+fn barely_fitting(loose: Study, thickness: F64) -> Study {
+  plan = loaded_on_springing(loose)
   Study { ..plan, shape: plan.shape.with_thickness(thickness), stone_count: 41 }
 }
 
@@ -108,21 +109,10 @@ test "where the search misses every line, no weight is found" {
   expect weights_where(plan, 0, loaded => finds_line(loaded, plan.pins)).is_empty()
 }
 
-// The ring at the least friction that leaves it a line, with its first load on a springing.
-fn barely_gripping(loose: Study) -> Study {
-  var plan = with_a_load(loose)
-  plan.loads[0].place = 0
-  loaded = analysed(plan).masonry.arch
-  short = List
-    .filled_by(95, at => 5 + at)
-    .partition_point(it => thrust_range(Arch { ..loaded, friction: it }, 1.0) is none)
-  Study { ..plan, friction: 5 + short }
-}
-
 // Each search starts from the points that the one before it left, as it would on the page.
 test "someone who goes up and down the slider, searching at each weight, never beats the button" {
   set_time_limit(120s)
-  plan = barely_gripping(random_filled(each(300..312)))
+  plan = most_slippery(loaded_on_springing(random_filled(each(300..312))), 1.0)
   var shown = Showing(analysed(plan)), heaviest: Int? = none
   for step in 0..300 {
     weight = min(step + 1, 300 - step)
@@ -143,14 +133,5 @@ test "asking a second time changes nothing" {
 
 test "the heaviest arch carries the slider's end, under the heaviest fill and loads" {
   load = Load { place: each(0, 250, 500), kilonewtons: 150, mounting: each(:hung, :on_top) }
-  plan = Study {
-    shape: massive,
-    stone_count: 41,
-    material: :granite,
-    friction: 100,
-    fill: Fill { is_on: true, depth_centimetres: 150, kilonewtons_per_cubic_metre: 27 },
-    loads: List.filled(5, load) + [Load { ..load, kilonewtons: 1 }],
-  }
-
-  expect limit(plan, index: 5) == 150
+  expect limit(heaviest_arch(load).with_weight(5, 1), index: 5) == 150
 }

@@ -6,6 +6,8 @@
 // a large rectangle.
 import ../statics/arch { Arch }
 import ../statics/samples { gable }
+import ../study/built { arch_of }
+import ../study/study { Study }
 
 // Both are fractions of the whole weight.
 data Push { thrust: F64, lift: F64 }
@@ -103,6 +105,16 @@ pub fn least_used(loaded: Arch, max_thrust: F64 = 1e4, min_thrust: F64 = -1e3) -
   }
 
   high
+}
+
+// The study at the least friction that leaves it a line within `allowance`. If there's no such
+// friction, it has the slider's greatest.
+pub fn most_slippery(plan: Study, allowance: F64) -> Study {
+  loaded = arch_of(plan)
+  too_slippery = List
+    .filled_by(95, at => 5 + at)
+    .partition_point(it => thrust_range(Arch { ..loaded, friction: it }, allowance) is none)
+  Study { ..plan, friction: 5 + too_slippery }
 }
 
 test "the model gives the gable's thrusts as they're worked out by hand" {

@@ -5,9 +5,8 @@ import ../study/pins { Pin, centred }
 import ../study/study { Fill, Load, Loads, StoneCount, Study }
 import ../statics/arch { Friction }
 import ../study/assorted { heavy_footed, random_filled, random_lintel, random_study }
-import ./model { least_used, thrust_range }
-
-fn arch_of(plan: Study) -> Arch { build(plan)?.arch else panic("the shape is sound") }
+import ../study/built { arch_of }
+import ./model { least_used, most_slippery, thrust_range }
 
 fn found(loaded: Arch, goal: Goal) -> List<Reading>? {
   :found(trial) = search(loaded, centred, goal) else return none
@@ -146,20 +145,11 @@ fn thinnest(plan: Study) -> Study {
   best
 }
 
-fn most_slippery(plan: Study) -> Study {
-  loaded = arch_of(plan)
-  frictions: List<Friction> = List.filled_by(96, at => 5 + at)
-  at = frictions.partition_point(
-    it => thrust_range(Arch { ..loaded, friction: it }, comfortable) is none
-  )
-  Study { ..plan, friction: frictions[at] }
-}
-
 test "every goal finds a line if one uses 98% of its limits, however the ring is bent" (seed: u32) {
   plan = each(random_study(seed), random_filled(seed))
   if not is_comfortable(plan) { return }
 
-  for tight in [plan, thinnest(plan), most_slippery(plan)] {
+  for tight in [plan, thinnest(plan), most_slippery(plan, comfortable)] {
     loaded = arch_of(tight)
     expect Goal.all.all(goal => search(loaded, centred, goal) is :found(_))
   }
@@ -169,7 +159,7 @@ test "every goal finds a line if one uses 98% of its limits, however hard it pus
   plan = random_lintel(seed)
   if not is_comfortable(plan) { return }
 
-  for tight in [plan, most_slippery(plan)] {
+  for tight in [plan, most_slippery(plan, comfortable)] {
     loaded = arch_of(tight)
     expect Goal.all.all(goal => search(loaded, centred, goal) is :found(_))
   }

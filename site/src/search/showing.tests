@@ -1,16 +1,14 @@
 import ../geometry/ring { Rung }
 import ../geometry/vec { Vec }
-import ../study/analysis { analyse }
-import ../study/assorted { massive, random_filled, random_study }
+import ../study/assorted { heaviest_arch, random_filled, random_study }
+import ../study/built { analysed }
 import ../study/masonry { hook_at }
 import ../study/pieces { stones_left }
 import ../study/pins { Pin, Pins, max_across, min_across }
 import ../study/reading { Reading }
 import ../study/slices { fill_by_slices, load_by_slices, measure }
 import ../study/standing { outer_at }
-import ../study/study { Fill, Load, max_load_kilonewtons, max_loads, max_stones }
-
-fn start(plan: Study) -> Showing { Showing(analyse(plan) else panic("the shape is sound")) }
+import ../study/study { Fill, Load, max_load_kilonewtons, max_stones }
 
 // The harm to rule out is a line that's said to fit, when the stones on the screen couldn't stand
 // that way. So this goes by their outlines and the forces that are shown, and not by the judge.
@@ -18,7 +16,7 @@ test "a line that's found holds every drawn stone still, by pushing on its two f
   seed: u32,
   goal: Goal,
 ) {
-  shown = start(each(random_study(seed), random_filled(seed))).searched(goal)
+  shown = Showing(analysed(each(random_study(seed), random_filled(seed)))).searched(goal)
   if shown.report is not some(:found(_)) { return }
 
   (plan, built, readings) = (shown.analysis.study, shown.analysis.masonry, shown.analysis.readings)
@@ -82,21 +80,13 @@ fn push_on(joint: Reading, inner: Vec, outer: Vec, friction: Int) -> Push {
 }
 
 test "the heaviest arch is judged and searched without overflow, with its pins as far out as they go" {
-  loads =
-    List.filled(max_loads, Load { place: each(0, 500, 1000), kilonewtons: max_load_kilonewtons })
+  load = Load { place: each(0, 500, 1000), kilonewtons: max_load_kilonewtons }
   far: Pins = [
     Pin { place: 0, across: max_across },
     Pin { place: 500, across: each(min_across, max_across) },
     Pin { place: 1000, across: max_across },
   ]
-  shown = start(Study {
-    shape: massive,
-    stone_count: max_stones,
-    material: :granite,
-    friction: 100,
-    loads,
-    pins: far,
-  })
+  shown = Showing(analysed(Study { ..heaviest_arch(load), fill: Fill { is_on: false }, pins: far }))
 
   expect shown.analysis.masonry.arch.total_weight() > 1_700_000
   expect not shown.analysis.trial.is_accepted() and shown.analysis.path().size > max_stones
@@ -106,15 +96,8 @@ test "the heaviest arch is judged and searched without overflow, with its pins a
 
 test "so is that arch under the heaviest fill, with the heaviest loads on top" {
   load = Load { place: each(0, 250, 500), kilonewtons: max_load_kilonewtons, mounting: :on_top }
-  shown = start(Study {
-    shape: massive,
-    stone_count: max_stones,
-    material: :granite,
-    friction: 100,
-    fill: Fill { is_on: true, depth_centimetres: 150, kilonewtons_per_cubic_metre: 27 },
-    loads: List.filled(max_loads, load),
-    pins: [0, 500, 1000].map(place => Pin { place, across: max_across }),
-  })
+  far: Pins = [0, 500, 1000].map(place => Pin { place, across: max_across })
+  shown = Showing(analysed(Study { ..heaviest_arch(load), pins: far }))
 
   expect shown.analysis.masonry.arch.total_weight() > 2_200_000
   expect not shown.analysis.trial.is_accepted() and shown.analysis.path().size > max_stones
@@ -127,7 +110,7 @@ test "wherever the pins are on any ring, the drawn line is finite and their forc
   b: Pin,
   c: Pin,
 ) {
-  shown = start(Study { ..each(random_study(seed), random_filled(seed)), pins: [a, b, c] }).analysis
+  shown = analysed(Study { ..each(random_study(seed), random_filled(seed)), pins: [a, b, c] })
   if shown.trial.verdict is none { return }
 
   expect shown.path().all(point => point.length().is_finite())

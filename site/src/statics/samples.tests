@@ -1,5 +1,6 @@
 import ./arch { Arch, Friction, CarriedWeight, Joint, Point, Weight }
 import ./thrust { Line, Waypoint, line_through }
+import ./verdict { Verdict, judge }
 
 pub fn joint(inner: (Int, Int), outer: (Int, Int)) -> Joint {
   Joint { inner: Point { x: inner.0, y: inner.1 }, outer: Point { x: outer.0, y: outer.1 } }
@@ -22,6 +23,11 @@ pub fn gable(friction: Friction = 100, loads: List<CarriedWeight> = []) -> Arch 
 pub fn gable_line(arch: Arch, reach: Int, height: Int) -> Line {
   line_through(arch, waypoint(0, -reach, 0), waypoint(1, 0, height), waypoint(2, reach, 0))
     else panic("the points are in a row")
+}
+
+pub fn judge_gable(reach: Int, height: Int, friction: Int = 100) -> Verdict {
+  leaning = gable(friction: friction)
+  judge(leaning, gable_line(leaning, reach, height))
 }
 
 pub fn waypoint(at: Int, x: Int, y: Int) -> Waypoint {

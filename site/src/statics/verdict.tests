@@ -1,9 +1,4 @@
-import ./samples { gable, gable_line }
-
-fn judge_gable(reach: Int, height: Int, friction: Int = 100) -> Verdict {
-  leaning = gable(friction: friction)
-  judge(leaning, gable_line(leaning, reach, height))
-}
+import ./samples { judge_gable }
 
 test "a line may touch a face, but not pass it by a millimetre" {
   expect judge_gable(2000, 2500).is_accepted and not judge_gable(2000, 2501).is_accepted

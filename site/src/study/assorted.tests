@@ -46,6 +46,18 @@ pub const massive = Shape {
   ]),
 }
 
+// The heaviest stones under the heaviest fill, with as many copies of a load as there can be.
+pub fn heaviest_arch(load: Load) -> Study {
+  Study {
+    shape: massive,
+    stone_count: max_stones,
+    material: :granite,
+    friction: 100,
+    fill: Fill { is_on: true, depth_centimetres: 150, kilonewtons_per_cubic_metre: 27 },
+    loads: List.filled(max_loads, load),
+  }
+}
+
 pub fn curve_through(handles: [(Int, Int)]) -> Curve {
   handles.map(((x, y)) => arch.Point { x, y })
 }

@@ -1,11 +1,10 @@
 import ../geometry/vec { pi }
 import ./assorted { random_filled, wedge }
-import ./masonry { Masonry, build }
+import ./built { masonry_of }
+import ./masonry { Masonry }
 import ./presets { Preset }
 import ./slices { fill_by_slices }
 import ./study { Study }
-
-fn masonry_of(plan: Study) -> Masonry { build(plan) else panic("the shape is sound") }
 
 fn filled(preset: Preset, depth_centimetres: Int = 30) -> Masonry {
   masonry_of(Study { shape: preset.shape(), fill: Fill { is_on: true, depth_centimetres } })

@@ -3,11 +3,10 @@ import ../geometry/curve { follow }
 import ../geometry/ring { Shape }
 import ../geometry/vec { pi }
 import ./assorted { curve_through, random_study, wedge }
+import ./built { arch_of, masonry_of }
 import ./slices { is_within, measure, spans }
 
 fn semicircle() -> Study { Study { shape: circular(3000.0, 500.0, 90.0, 0.0) } }
-
-fn arch_of(plan: Study) -> Arch { build(plan)?.arch else panic("the shape is sound") }
 
 test "the stones weigh what the ring does, however many there are" {
   count = each(3..=41)
@@ -71,8 +70,6 @@ test "each half of a pointed ring has the weight and the centre of its two circl
     expect centre.is_near(side * (moment / area - 1.5) * 1000.0, 1.0)
   }
 }
-
-fn masonry_of(plan: Study) -> Masonry { build(plan) else panic("the shape is sound") }
 
 test "on any ring, each stone has the weight and the centre of what's drawn" (seed: u32) {
   plan = random_study(seed)

@@ -1,13 +1,11 @@
 import ../search/search { Goal }
 import ../search/showing { Showing }
-import ./analysis { analyse }
 import ./assorted { random_filled, random_study }
+import ./built { analysed }
 import ./pins { Pin }
 import ./presets { Preset }
 import ./slices { is_within }
 import ./study { Study }
-
-fn analysed(plan: Study) -> Analysis { analyse(plan) else panic("the shape is sound") }
 
 // This measures every piece, including those that end at a corner.
 fn is_dashed_rightly(shown: Analysis, piece: Piece) -> Bool {

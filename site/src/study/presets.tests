@@ -1,17 +1,18 @@
 import ../search/search { search }
+import ./built { arch_of }
 import ./masonry { build }
 import ./pins { centred, try_pins }
 
 test "every preset can be built, and all but the horseshoe hold a line" {
   preset = each(Preset.all)
-  built = build(Study { shape: preset.shape() }) else panic("it can't be built")
-  expect (search(built.arch, centred, :safest) is :found(_)) == (preset != :horseshoe)
+  loaded = arch_of(Study { shape: preset.shape() })
+  expect (search(loaded, centred, :safest) is :found(_)) == (preset != :horseshoe)
 }
 
 test "the opening puzzle isn't solved, and can be" {
-  built = build(opening) else panic("it can't be built")
-  expect not try_pins(built.arch, opening.pins).is_accepted()
-  expect search(built.arch, opening.pins, :safest) is :found(_)
+  loaded = arch_of(opening)
+  expect not try_pins(loaded, opening.pins).is_accepted()
+  expect search(loaded, opening.pins, :safest) is :found(_)
 }
 
 test "every preset can be made as thin and as thick as the slider goes" {

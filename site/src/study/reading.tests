@@ -1,10 +1,6 @@
 import ../statics/arch { CarriedWeight }
-import ../statics/samples { gable, gable_line }
+import ../statics/samples { gable, gable_line, judge_gable }
 import ../statics/verdict { judge }
-
-fn judge_gable(reach: Int, height: Int) -> Verdict {
-  judge(gable(), gable_line(gable(), reach, height))
-}
 
 test "a reading gives the force, where it bears and how much friction it needs" {
   foot = read_joints(judge_gable(2250, 2000))[0]

@@ -1,10 +1,9 @@
 import ./assorted { random_filled, wedge }
-import ./masonry { Masonry, build }
+import ./built { masonry_of }
+import ./masonry { Masonry }
 import ./presets { Preset, opening }
 import ./slices { load_by_slices }
 import ./study { Fill, Load, Study, max_stones, min_stones }
-
-fn masonry_of(plan: Study) -> Masonry { build(plan) else panic("the shape is sound") }
 
 fn with_load(plan: Study, place: Place) -> Masonry {
   masonry_of(Study { ..plan, loads: [Load { place, kilonewtons: 20, mounting: :on_top }] })
