@@ -1,6 +1,8 @@
 // The greatest load, as it's asked for and read on the page. The figures are the owner's.
 import test_tabs { BrowserTab, css, open_tab }
-import ./steps { amount, drawing, drawn_line, figure, headline, is_about }
+import ./steps {
+  amount, copied_link, drawing, drawn_line, figure, headline, is_about, open_touch_screen,
+}
 
 with test_tabs
 
@@ -48,10 +50,8 @@ test "one Undo takes it back, and Redo, a reload and a link have the weight but 
 
   tab.click("Undo")
   tab.click(first)
-  tab.click("Copy link")
+  friend = open_tab(copied_link(tab), browser: "friend")
   expect sentence(tab) == carries(1, 38)
-  link = tab.copied() else panic("nothing was copied")
-  friend = open_tab("/?{link.cut('?').1 else ""}", browser: "friend")
   tab.reload()
   for other in [tab, friend] {
     expect other.value("Load 1") == "38" and headline(other) == "This line fits"
@@ -160,10 +160,7 @@ test "the button works from the keyboard, and keeps the focus" {
 
 test "the button fits its panel at any width, and works by a tap" {
   set_time_limit(120s)
-  tab = test_tabs.open_blank_tab()
-  tab.add_touch_screen()
-  tab.visit("/")
-  tab.resize(each(340, 800, 1280), 800)
+  tab = open_touch_screen(size: (each(340, 800, 1280), 800))
   tab.type("Position of load 1", "On top")
   tab.click("Fill over the arch")
   tab.tap(first)

@@ -1,8 +1,8 @@
 // Loads on top, as they're set, moved and read on the page. The figures are the owner's.
 import test_tabs { BrowserTab, css, open_tab }
 import ./steps {
-  are_about, drag, figure, is_about, is_in_view, main_forces, number, points_of, stacked,
-  weight_so_far,
+  are_about, copied_link, drag, figure, is_about, is_in_view, main_forces, number, points_of,
+  stacked, weight_so_far,
 }
 
 with test_tabs
@@ -48,9 +48,7 @@ test "on a metre of fill it spreads over three stones, in a reload and a link to
   floor = [4, 5, 6].flat_map(it => points_of(tab, ".spread[data-stone='{it}'] polyline"))
   expect is_about(floor[0].x, -207.8) and is_about(floor[floor.size - 1].x, -78.2)
 
-  tab.click("Copy link")
-  link = tab.copied() else panic("nothing was copied")
-  friend = open_tab("/?{link.cut('?').1 else ""}", browser: "friend")
+  friend = open_tab(copied_link(tab), browser: "friend")
   tab.reload()
   for other in [tab, friend] {
     expect main_forces(other) == [386.6, 66.7, 197.6, 189.0]

@@ -1,8 +1,6 @@
 // The page on small touch screens.
-import codec
-import json
-import test_tabs { BrowserTab, css, open_blank_tab }
-import ./steps { drawing, figure, headline }
+import test_tabs { BrowserTab, css }
+import ./steps { drawing, figure, headline, link_to, open_touch_screen }
 import ./study/assorted { massive }
 import ./study/presets { Preset, opening }
 import ./study/study { Fill, Load, Study }
@@ -18,12 +16,8 @@ const tallest = Study {
   loads: [Load { place: 370, kilonewtons: 20, mounting: :on_top }],
 }
 
-fn open_phone(size: (Int, Int), plan: Study? = none) -> Phone {
-  tab = open_blank_tab()
-  tab.add_touch_screen()
-  tab.resize(size.0, size.1)
-  tab.visit(plan.map(it => "/?study={codec.base64_url(json.encode(it))}") else "/")
-  Phone { tab, width: F64(size.0), height: F64(size.1) }
+fn open_phone(size: (Int, Int)) -> Phone {
+  Phone { tab: open_touch_screen(size: size), width: F64(size.0), height: F64(size.1) }
 }
 
 fn Phone.scrolled(self) -> F64 { -@tab.bounding_box(css("html")).y }
@@ -66,7 +60,7 @@ test "held sideways, a thumb swipes down the whole page and back, and edits noth
 // The drawing doesn't scroll under a finger, so it mustn't ever fill the screen.
 test "on any screen, the drawing leaves a thumb's width beside it, or above and below it" {
   set_time_limit(120s)
-  tab = open_phone((320, 320), plan: each(opening, tallest)).tab
+  tab = open_touch_screen(address: link_to(each(opening, tallest)), size: (320, 320))
   for width in 320..=960 by 55 {
     for height in 320..=800 by 60 {
       tab.resize(width, height)
@@ -79,7 +73,7 @@ test "on any screen, the drawing leaves a thumb's width beside it, or above and 
 
 test "held sideways, a finger still drags a point, a handle, the stones, a load and the surface" {
   set_time_limit(120s)
-  tab = open_phone((640, 360)).tab
+  tab = open_touch_screen(size: (640, 360))
   tab.click("Fill over the arch")
   for (label, x, y) in [
     ("Point C", 330.0, 0.0),
@@ -107,7 +101,7 @@ fn shows_answer(tab: BrowserTab, height: Int) -> Bool {
 test "on a short phone, the greatest load's headline and sentence are in view" {
   set_time_limit(120s)
   size = each((375, 553), (360, 560), (390, 664), (667, 375))
-  tab = open_phone(size).tab
+  tab = open_touch_screen(size: size)
   tab.tap("Pointed")
   tab.tap("Fill over the arch")
   tab.type("Position of load 1", "On top")
@@ -131,7 +125,7 @@ const answered = [
 
 test "on any phone, every answer about the greatest load starts in view" {
   set_time_limit(120s)
-  tab = open_phone(screens[0], plan: each(answered)).tab
+  tab = open_touch_screen(address: link_to(each(answered)), size: screens[0])
   for (width, height) in screens {
     tab.resize(width, height)
     tab.tap("Greatest load for load 1")

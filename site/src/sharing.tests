@@ -1,5 +1,5 @@
 import test_tabs { BrowserTab, css, open_tab }
-import ./steps { figure, headline, main_forces }
+import ./steps { copied_link, figure, headline, link_holding, link_to, main_forces }
 import ./study/presets { Preset, opening }
 import ./study/study { Scaling }
 
@@ -22,20 +22,16 @@ test "a link opens the same study for a friend, once, and Undo brings back their
   tab = open_tab("/")
   tab.click("Pointed")
   tab.click("Least thrust")
-  tab.click("Copy link")
-  link = tab.copied() else panic("nothing was copied")
-  expect link.starts_with("http")
+  link = copied_link(tab)
 
   friend = open_tab("/", browser: "friend")
   friend.click("Remove load 1")
-  friend.visit("/?{link.cut('?').1 else ""}")
+  friend.visit(link)
   expect friend.texts(css(".figures dd")) == tab.texts(css(".figures dd"))
   friend.click("Undo")
   friend.reload()
   expect friend.is_visible("The arch carries only its own weight.")
 }
-
-fn link_to(plan: Study) -> Text { "/?study={codec.base64_url(json.encode(plan))}" }
 
 fn shows(tab: BrowserTab, preset: Preset) -> Bool {
   tab.attribute(preset.label, "aria-pressed") == "true"
@@ -161,11 +157,16 @@ const older_study =
 
 test "an older save or link opens with no fill, and its loads hung" {
   tab = open_tab("/")
-  if each(true, false) {
-    tab.visit("/?study={codec.base64_url(older_study)}")
-  } else {
-    tab.store(:local, "studies", "[{older_study}]")
-    tab.reload()
+  match each("link", "list of saves", "single save") {
+    "link" => tab.visit(link_holding(older_study))
+    "list of saves" => {
+      tab.store(:local, "studies", "[{older_study}]")
+      tab.reload()
+    }
+    else => {
+      tab.store(:local, "study", older_study)
+      tab.reload()
+    }
   }
 
   expect shows(tab, :pointed) and not tab.is_checked("Fill over the arch")
@@ -188,7 +189,7 @@ test "a link is refused if a setting of the fill is out of range, even while it'
   text = json.encode(Study { shape: Preset.flat.shape() })
     .replace(`"depth_centimetres":30`, "\"depth_centimetres\":{depth}")
     .replace(`_metre":18`, "_metre\":{weight}")
-  tab.visit("/?study={codec.base64_url(text)}")
+  tab.visit(link_holding(text))
   expect shows(tab, :flat) == is_sound
   expect tab.is_visible("That link doesn’t hold an arch that can be built.") != is_sound
 }
@@ -208,7 +209,7 @@ fn damaged_studies() -> List<Text> {
 }
 
 test "a damaged link is turned down" {
-  tab = open_tab("/?study={codec.base64_url(damaged_studies()[each(0..3)])}")
+  tab = open_tab(link_holding(damaged_studies()[each(0..3)]))
   expect tab.is_visible("That link doesn’t hold an arch that can be built.")
   expect figure(tab, "Thrust") == 30.4
 }

@@ -1,6 +1,41 @@
 // Helpers for the page tests.
-import test_tabs { BrowserTab, css }
+import codec
+import json
+import test_tabs { BrowserTab, css, open_blank_tab, open_tab }
 import ./geometry/vec { Vec }
+import ./study/shelf { Entry }
+import ./study/study { Study }
+
+// Opens the page on a study that an earlier visit saved.
+pub fn open_saved(plan: Study) -> BrowserTab {
+  tab = open_tab("/")
+  entries: List<Entry> = [Entry(plan, "an earlier tab")]
+  tab.store(:local, "studies", json.encode(entries))
+  tab.reload()
+  tab
+}
+
+// `size` is the screen's width and height, if that matters.
+pub fn open_touch_screen(address: Str = "/", size: (Int, Int)? = none) -> BrowserTab {
+  tab = open_blank_tab()
+  tab.add_touch_screen()
+  if size is some((width, height)) { tab.resize(width, height) }
+  tab.visit(address)
+  tab
+}
+
+pub fn link_to(plan: Study) -> Text { link_holding(json.encode(plan)) }
+
+// A link with any text in place of a study's.
+pub fn link_holding(text: Str) -> Text { "/?study={codec.base64_url(text)}" }
+
+// Presses "Copy link", and gives the link as an address that another tab can visit.
+pub fn copied_link(tab: BrowserTab) -> Text {
+  tab.click("Copy link")
+  link = tab.copied() else panic("nothing was copied")
+  if not link.starts_with("http") { panic("the link isn't a whole address") }
+  "/?{link.cut('?').1 else panic("the link holds no study")}"
+}
 
 pub fn headline(tab: BrowserTab) -> Text { tab.texts(css(".banner h2")).join("") }
 

@@ -1,6 +1,5 @@
-import json
 import test_tabs { BrowserTab, css, open_tab }
-import ../steps { drawing, is_in_view, point, points_of, pull }
+import ../steps { drawing, is_in_view, open_saved, point, points_of, pull }
 import ../study/assorted { massive, wedge }
 import ../study/study { Fill, Load, Study }
 
@@ -12,9 +11,7 @@ fn corners(tab: BrowserTab, selector: Str) -> List<(F64, F64)> {
 
 test "each stone's share is drawn where it's weighed, up to the surface" {
   fill = Fill { is_on: true, depth_centimetres: -30, kilonewtons_per_cubic_metre: 10 }
-  tab = open_tab("/")
-  tab.store(:local, "study", json.encode(Study { shape: wedge, stone_count: 3, fill }))
-  tab.reload()
+  tab = open_saved(Study { shape: wedge, stone_count: 3, fill })
   expect corners(tab, ".surface") == [(0.0, -160.0), (-300.0, -160.0)]
   expect tab.count(css(".share")) == 2
 
@@ -66,9 +63,7 @@ test "on a taller sheet a handle still follows the pointer, and the surface stay
 test "the heaviest loads on the highest and widest fill are in view" {
   loads = [0, 500, 1000].map(place => Load { place, kilonewtons: 150, mounting: :on_top })
   fill = Fill { is_on: each(true, false), depth_centimetres: 150 }
-  tab = open_tab("/")
-  tab.store(:local, "study", json.encode(Study { shape: massive, fill, loads }))
-  tab.reload()
+  tab = open_saved(Study { shape: massive, fill, loads })
   tab.resize(390, 800)
   expect tab.count(css(".post")) == 3 and is_in_view(tab, ".weight, .post, .surface, .level-knob")
 }

@@ -2,9 +2,8 @@
 //
 // Its stones weigh 17.6, 26.4 and 35.2 kN, at x = -1917, 56 and 2042, and 10 kN hangs at -1500.
 // Moments about C give 40.5 kN at A, and those about B then give a thrust of 119.7 kN.
-import json
-import test_tabs { BrowserTab, css, open_tab }
-import ../steps { figure, findings, headline, number }
+import test_tabs { BrowserTab, css }
+import ../steps { figure, findings, headline, number, open_saved }
 import ../study/assorted { wedge }
 import ../study/pins { Pin, whole }
 import ../study/study { Load, Study }
@@ -19,10 +18,7 @@ fn open_wedge() -> BrowserTab {
     pins: [Pin.on_joint(0, 3, 0), Pin.on_joint(1, 3, whole), Pin.on_joint(3, 3, 0)],
   }
 
-  tab = open_tab("/")
-  tab.store(:local, "study", json.encode(plan))
-  tab.reload()
-  tab
+  open_saved(plan)
 }
 
 // The two ends of a stone's underside, and then those of its top.

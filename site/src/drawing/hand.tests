@@ -1,6 +1,7 @@
-import test_tabs { BrowserTab, css, open_blank_tab, open_tab }
+import test_tabs { BrowserTab, css, open_tab }
 import ../steps {
-  amount, drag, drawn_line, drawing, figure, findings, headline, is_about, point, pull,
+  amount, drag, drawn_line, drawing, figure, findings, headline, is_about, open_touch_screen, point,
+  pull,
 }
 
 with test_tabs
@@ -38,15 +39,8 @@ test "Escape or Undo in the middle of a drag puts it back, and lets go" {
   expect place_of(tab, "Point C") == "translate(330 0)" and tab.is_disabled("Undo")
 }
 
-fn open_tablet() -> BrowserTab {
-  tab = open_blank_tab()
-  tab.add_touch_screen()
-  tab.visit("/")
-  tab
-}
-
 test "a second finger is ignored, and a touch that's canceled is put back" {
-  tab = open_tablet()
+  tab = open_touch_screen()
   tab.finger_down(drawing(), 330.0, 0.0)
   tab.finger_move(drawing(), 360.0, 0.0)
   tab.finger_down(drawing(), -330.0, 0.0, finger: 2)
@@ -112,7 +106,7 @@ test "an arrow key that would close the ring up says why it did nothing" {
 }
 
 test "a finger that's resting on a point doesn't take back what another does on a slider" {
-  tab = open_tablet()
+  tab = open_touch_screen()
   tab.finger_down(drawing(), 330.0, 0.0)
   tab.finger_move(drawing(), 360.0, 0.0)
   tab.finger_down("Number of stones", 80.0, 8.0, finger: 2)
@@ -135,7 +129,7 @@ const thumbs: List<(Text, F64)> = [
 test "when two fingers work at once, neither takes back what the other has done" {
   set_time_limit(120s)
   (slider, thumb) = thumbs[each(0..4)]
-  tab = open_tablet()
+  tab = open_touch_screen()
   width = tab.bounding_box(slider).width
   if each(true, false) {
     tab.finger_down(drawing(), 0.0, -387.0)
@@ -175,7 +169,7 @@ test "the surface is moved by a drag, which is one step to undo, and by the keys
 }
 
 test "a finger on the surface lets go when another switches the fill off" {
-  tab = open_tablet()
+  tab = open_touch_screen()
   tab.click("Fill over the arch")
   tab.finger_down(drawing(), 440.0, -390.0)
   tab.finger_move(drawing(), 440.0, -420.0)

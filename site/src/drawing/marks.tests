@@ -1,7 +1,6 @@
-import json
 import test_tabs { BrowserTab, css, open_tab }
 import ../geometry/vec { Vec }
-import ../steps { figure, is_about, number, points_of }
+import ../steps { figure, is_about, number, open_saved, points_of }
 import ../study/assorted { random_study }
 import ./gaps { gap_between, widest_slip_stroke }
 
@@ -48,9 +47,7 @@ fn doubt(along: Vec) -> F64 { min(0.142 / along.length(), 1.0).asin().to_degrees
 // Reading a whole line back is slow, so study/pieces.tests has the many rings.
 test "a drawn piece is solid just when it's within 3° of a drawn ray of its stone" {
   set_time_limit(120s)
-  tab = open_tab("/")
-  tab.store(:local, "study", json.encode(random_study(each(1, 2, 3))))
-  tab.reload()
+  tab = open_saved(random_study(each(1, 2, 3)))
   if each(false, true) { tab.click("Find the safest line") }
 
   rays = List.filled_by(tab.count(css(".ray")), joint => ray(tab, joint))

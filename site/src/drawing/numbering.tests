@@ -1,5 +1,5 @@
-import json
 import test_tabs { BrowserTab, css, open_tab }
+import ../steps { open_saved }
 import ../study/assorted { heavy_footed }
 
 with test_tabs
@@ -32,9 +32,7 @@ test "on a phone, a flat arch of 41 stones has fewer numbers, and a wider window
 
 test "no two joint numbers overlap on any shape with 41 stones, or on a small ring" {
   set_time_limit(120s)
-  tab = open_tab("/")
-  tab.store(:local, "study", json.encode(heavy_footed))
-  tab.reload()
+  tab = open_saved(heavy_footed)
   tab.resize(each(390, 1280), 800)
   tab.type("Number of stones", "41")
   expect not has_overlap(tab) and tab.count(numbers()) >= 8

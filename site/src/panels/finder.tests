@@ -1,6 +1,5 @@
-import json
 import test_tabs { css, open_tab }
-import ../steps { drag, drawn_line, figure, findings, headline, is_about }
+import ../steps { drag, drawn_line, figure, findings, headline, is_about, open_saved }
 import ../geometry/compass { flat }
 import ../study/assorted { heavy_footed }
 import ../study/study { Study }
@@ -95,9 +94,7 @@ test "a search's report goes when its line is undone, and doesn't come back with
 
 test "each goal finds a line beside a heavy load, and a reload shows that same line" {
   set_time_limit(120s)
-  tab = open_tab("/")
-  tab.store(:local, "study", json.encode(heavy_footed))
-  tab.reload()
+  tab = open_saved(heavy_footed)
   expect headline(tab) == "This line doesn’t fit" and tab.count(css(".elevation .stone")) == 25
 
   tab.click(each("Find the safest line", "Least thrust", "Most thrust"))
@@ -124,13 +121,7 @@ test "a line is found for a thin lintel, though it has to push with over ten tim
 }
 
 test "the safest line says where the search stopped, if it's pushing that hard" {
-  tab = open_tab("/")
-  tab.store(:local, "study", json.encode(Study {
-    shape: flat(2400.0, 100.0, 2000.0),
-    friction: 100,
-  }))
-
-  tab.reload()
+  tab = open_saved(Study { shape: flat(2400.0, 100.0, 2000.0), friction: 100 })
   tab.click("Find the safest line")
   expect tab.texts(css(".origin"))
     == ["The search stops at a thrust of 10 times the weight, and a safer line may need more."]
