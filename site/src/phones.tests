@@ -1,5 +1,5 @@
 // The page on small touch screens.
-import test_tabs { BrowserTab, css }
+import test_tabs { BrowserTab, css, open_tab }
 import ./steps { drawing, figure, headline, link_to, open_touch_screen }
 import ./study/assorted { massive }
 import ./study/presets { Preset, opening }
@@ -113,22 +113,25 @@ test "on a short phone, the greatest load's headline and sentence are in view" {
 // What a browser leaves of some phones' screens, upright and sideways.
 const screens = [
   (320, 454), (360, 480), (375, 553), (414, 628), (430, 740), (400, 480), (568, 270), (740, 304),
-  (844, 340), (932, 430),
+  (844, 340), (932, 430), (390, 800), (700, 360),
 ]
 
-// These give each of the three sentences, under drawings of three heights.
+// These give each of the three sentences, under drawings of several heights.
 const answered = [
   opening,
+  Study { ..opening, fill: Fill { is_on: true } },
   tallest,
   Study { ..tallest, shape: Preset.horseshoe.shape(), friction: 5 },
 ]
 
-test "on any phone, every answer about the greatest load starts in view" {
+test "on any small screen, every answer about the greatest load starts in view" {
   set_time_limit(120s)
-  tab = open_touch_screen(address: link_to(each(answered)), size: screens[0])
+  (link, has_touch) = (link_to(each(answered)), each(true, false))
+  tab = if has_touch { open_touch_screen(address: link, size: screens[0]) } else { open_tab(link) }
+  button = "Greatest load for load 1"
   for (width, height) in screens {
     tab.resize(width, height)
-    tab.tap("Greatest load for load 1")
+    if has_touch { tab.tap(button) } else { tab.click(button) }
     expect tab.is_visible(css(".load-limit")) and shows_answer(tab, height)
   }
 }

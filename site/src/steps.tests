@@ -3,6 +3,7 @@ import codec
 import json
 import test_tabs { BrowserTab, css, open_blank_tab, open_tab }
 import ./geometry/vec { Vec }
+import ./study/presets { Preset }
 import ./study/shelf { Entry }
 import ./study/study { Study }
 
@@ -38,6 +39,11 @@ pub fn copied_link(tab: BrowserTab) -> Text {
 }
 
 pub fn headline(tab: BrowserTab) -> Text { tab.texts(css(".banner h2")).join("") }
+
+// Whether the ring has a preset's shape.
+pub fn shows(tab: BrowserTab, preset: Preset) -> Bool {
+  tab.attribute(preset.label, "aria-pressed") == "true"
+}
 
 pub fn findings(tab: BrowserTab) -> Text { tab.texts(css(".findings")).join("") }
 

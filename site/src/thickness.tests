@@ -1,4 +1,4 @@
-// Runs of changes to the thickness. The weights are the owner's.
+// Runs of changes to the thickness.
 import random { Rng }
 import test_tabs { BrowserTab, open_tab }
 import ./geometry/vec { Vec }

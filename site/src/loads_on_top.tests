@@ -1,4 +1,4 @@
-// Loads on top, as they're set, moved and read on the page. The figures are the owner's.
+// Loads on top, as they're set, moved and read on the page.
 import test_tabs { BrowserTab, css, open_tab }
 import ./steps {
   are_about, copied_link, drag, figure, is_about, is_in_view, main_forces, number, points_of,

@@ -1,7 +1,7 @@
-// The greatest load, as it's asked for and read on the page. The figures are the owner's.
+// The greatest load, as it's asked for and read on the page. phones.tests has the small screens.
 import test_tabs { BrowserTab, css, open_tab }
 import ./steps {
-  amount, copied_link, drawing, drawn_line, figure, headline, is_about, open_touch_screen,
+  amount, copied_link, drawn_line, figure, headline, is_about, open_touch_screen,
 }
 
 with test_tabs
@@ -167,17 +167,6 @@ test "the button fits its panel at any width, and works by a tap" {
   expect tab.value("Load 1") == "101" and sentence(tab) == carries(1, 101)
   expect not tab.overflows_horizontally(css(".load"))
     and not tab.overflows_horizontally(css("html"))
-}
-
-test "on a phone the sentence comes into view, clear of the drawing" {
-  set_time_limit(120s)
-  tab = open_tab("/")
-  (width, height) = each((390, 800), (700, 360))
-  tab.resize(width, height)
-  if each(true, false) { tab.click("Fill over the arch") }
-  tab.click(first)
-  (box, sheet) = (tab.bounding_box(css(".load-limit")), tab.bounding_box(drawing()))
-  expect max(sheet.y + sheet.height, 0.0) <= box.y and box.y + box.height <= F64(height)
 }
 
 test "a load at the end of a slippery arch gets at least the 132 kN that a search finds" {

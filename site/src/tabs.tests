@@ -1,6 +1,7 @@
-// Several tabs that share the browser's storage. A study is known here by its number of stones.
+// Several tabs, and later visits, which all share the browser's storage.
 import random
 import test_tabs { BrowserTab, css, open_tab }
+import ./steps { figure, shows }
 
 with test_tabs
 
@@ -9,6 +10,7 @@ const stones = "Number of stones"
 // `has_saved` is false while the tab still shows the study that it opened on.
 data Visit { tab: BrowserTab, has_saved: Bool = false }
 
+// The other studies, each known by its number of stones.
 fn listed(tab: BrowserTab) -> List<Text> { tab.texts(css(".other span")).map(it => it.cut(' ').0) }
 
 // A closed tab can do nothing to save its study, so it stands for one that's asleep too. There are
@@ -84,4 +86,51 @@ test "a study that was discarded and brought back is still its own tab's" {
   for step in ["Discard study 1", "Bring it back", "Open study 1"] { tab.click(step) }
   tab.type(stones, "31")
   expect listed(tab) == ["30", "27"]
+}
+
+test "an edit in a tab that was left open doesn't erase what was made in another" {
+  forgotten = open_tab("/")
+  tab = open_tab("/")
+  tab.click("Pointed")
+  tab.close()
+
+  forgotten.click("Hang a load")
+  forgotten.reload()
+  forgotten.click("Open study 1")
+  expect shows(forgotten, :pointed)
+}
+
+test "a study outlasts its tab, when the next one starts over" {
+  tab = open_tab("/")
+  tab.click("Pointed")
+  tab.type("Number of stones", "27")
+  tab.close()
+
+  later = open_tab("/")
+  later.click("Start over")
+  later.click("Flat")
+  later.reload()
+  expect shows(later, :flat) and figure(later, "Total weight") == 106.3
+  expect later.texts(css(".other span")) == ["27 stones, 1 load"]
+  later.click("Open study 1")
+  expect shows(later, :pointed) and figure(later, "Total weight") == 145.4
+}
+
+test "two tabs that start from one study and take turns keep one study each" {
+  first = open_tab("/")
+  first.click("Pointed")
+  expect first.count(css(".other")) == 0
+
+  second = open_tab("/")
+  second.click("Flat")
+  expect second.texts(css(".other span")) == ["15 stones, 1 load"]
+  for _ in 0..2 {
+    first.click("Hang a load")
+    second.press_in("Number of stones", "right")
+  }
+
+  first.close()
+  second.reload()
+  expect shows(second, :flat) and second.value("Number of stones") == "17"
+  expect second.texts(css(".other span")) == ["15 stones, 3 loads"]
 }

@@ -1,4 +1,4 @@
-// The fill, as it's set and read on the page. The figures are the owner's.
+// The fill, as it's set and read on the page.
 import test_tabs { css, open_tab }
 import ./steps {
   are_about, figure, findings, headline, is_about, main_forces, stacked, weight_parts,
