@@ -82,7 +82,7 @@ test "the fill follows the shape, and keeps its depth" {
   expect weight_parts(tab)[1] == 0.0
 }
 
-test "the settings go in steps, are each an edit, and outlast the switch and a reload" {
+test "the fill's settings go in steps, are each an edit, and outlast the switch and a reload" {
   tab = open_tab("/")
   tab.click("Fill over the arch")
   tab.press_in("Depth at the crown", "right")

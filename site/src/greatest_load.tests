@@ -1,8 +1,6 @@
 // The greatest load, as it's asked for and read on the page. phones.tests has the small screens.
 import test_tabs { BrowserTab, css, open_tab }
-import ./steps {
-  amount, copied_link, drawn_line, figure, headline, is_about, open_touch_screen,
-}
+import ./steps { amount, copied_link, drawn_line, figure, headline, is_about, open_touch_screen }
 
 with test_tabs
 
@@ -20,7 +18,7 @@ fn has_thrust(tab: BrowserTab, kilonewtons: F64) -> Bool {
   is_about(figure(tab, "Thrust"), kilonewtons, within: 0.5)
 }
 
-test "the opening arch carries 38 kN, however often it's asked" {
+test "the opening arch's greatest load is 38 kN, however often it's asked for" {
   tab = open_tab("/")
   expect sentence(tab) == "" and tab.texts(css(".mounting button")) == ["Greatest load"]
   for _ in 0..2 {
@@ -34,7 +32,7 @@ test "the opening arch carries 38 kN, however often it's asked" {
   expect tab.value("Load 1") == "20" and tab.is_disabled("Undo")
 }
 
-test "one Undo takes it back, and Redo, a reload and a link have the weight but no sentence" {
+test "one Undo takes the greatest load back, and Redo, a reload and a link give no sentence" {
   set_time_limit(120s)
   tab = open_tab("/")
   before = drawn_line(tab)
@@ -73,7 +71,7 @@ test "a load on top of the fill stays there, and its limit depends on the stones
   expect tab.value("Load 1") == "96" and sentence(tab) == carries(1, 96)
 }
 
-test "on the catenary the load goes down" {
+test "on the catenary, the greatest load is less than the load weighed" {
   tab = open_tab("/")
   tab.click("Catenary")
   tab.click(first)
@@ -81,7 +79,7 @@ test "on the catenary the load goes down" {
   expect figure(tab, "Thickness used") == 94.0 and figure(tab, "Total weight") == 70.6
 }
 
-test "each load has its own limit, with the other as it is" {
+test "each load has its own greatest weight, with the other as it is" {
   tab = open_tab("/")
   tab.click("Hang a load")
   tab.click(second)
@@ -94,7 +92,7 @@ test "each load has its own limit, with the other as it is" {
   expect figure(tab, "Total weight") == 200.9 and sentence(tab) == carries(1, 54)
 }
 
-test "friction can set the limit" {
+test "friction can set the greatest load" {
   tab = open_tab("/")
   tab.type("Friction coefficient", "35")
   tab.click(first)
@@ -111,7 +109,7 @@ test "if the arch carries 150 kN, the sentence says that the slider ends there" 
     == "The arch can carry load 1 at 150 kN, and the slider ends there, so no heavier weight was tried."
 }
 
-test "a search that follows each change goes on to the safest line, and leaves the weight alone" {
+test "after the greatest load, each change gets the safest line, and keeps the weight" {
   tab = open_tab("/")
   tab.click("Search again at every change")
   tab.click("Least thrust")
@@ -135,7 +133,7 @@ test "if no weight will do, the load keeps its own, and the arch isn't condemned
   expect tab.has_text(css(".meaning"), "doesn’t show that the arch must fall")
 }
 
-test "the sentence goes at the next edit or search, even a search that moves nothing" {
+test "the greatest load's sentence goes at the next edit or search, even one that moves nothing" {
   set_time_limit(120s)
   tab = open_tab("/")
   tab.click(first)
@@ -149,7 +147,7 @@ test "the sentence goes at the next edit or search, even a search that moves not
   expect sentence(tab) == ""
 }
 
-test "the button works from the keyboard, and keeps the focus" {
+test "the greatest load's button works from the keyboard, and keeps the focus" {
   tab = open_tab("/")
   tab.press_in("Position of load 1", "tab")
   tab.press(each("enter", "space"))
@@ -158,7 +156,7 @@ test "the button works from the keyboard, and keeps the focus" {
   expect tab.value("Load 1") == "20"
 }
 
-test "the button fits its panel at any width, and works by a tap" {
+test "the greatest load's button fits its panel at any width, and works by a tap" {
   set_time_limit(120s)
   tab = open_touch_screen(size: (each(340, 800, 1280), 800))
   tab.type("Position of load 1", "On top")
@@ -189,7 +187,7 @@ test "a load at the end of a slippery arch gets at least the 132 kN that a searc
   expect tab.value("Load 1") == "20"
 }
 
-test "a weight is found where the search succeeds at only a few" {
+test "a greatest load is found where the search succeeds at only a few weights" {
   set_time_limit(120s)
   tab = open_tab("/")
   tab.click("Segmental")

@@ -35,7 +35,7 @@ test "with no fill, a load on top stands on one stone, and Undo hangs it again" 
   expect tab.count(css(".chain")) == 1 and not tab.is_visible("Doesn’t spread")
 }
 
-test "on a metre of fill it spreads over three stones, in a reload and a link too" {
+test "on a metre of fill, a load on top spreads over three stones, in a reload and a link too" {
   set_time_limit(120s)
   tab = open_with_load_on_top()
   tab.click("Fill over the arch")
@@ -61,7 +61,7 @@ test "on a metre of fill it spreads over three stones, in a reload and a link to
   expect tab.is_visible("1.00 m")
 }
 
-test "at the far left end it can't spread, and the first stone takes it all" {
+test "at the far left end, a load on top can't spread, and the first stone takes it all" {
   tab = open_with_load_on_top()
   tab.click("Fill over the arch")
   if each(true, false) {

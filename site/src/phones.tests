@@ -31,7 +31,7 @@ fn Phone.swipe(self, x: F64, from: F64, to: F64) -> Bool {
   @scrolled() != before
 }
 
-test "held sideways, a thumb swipes down the whole page and back, and edits nothing" {
+test "on a sideways phone, a thumb swipes down the whole page and back, and edits nothing" {
   set_time_limit(120s)
   phone = open_phone(each((667, 375), (740, 360), (640, 360)))
   (tab, has_fill) = (phone.tab, each(false, true))
@@ -71,7 +71,7 @@ test "on any screen, the drawing leaves a thumb's width beside it, or above and 
   }
 }
 
-test "held sideways, a finger still drags a point, a handle, the stones, a load and the surface" {
+test "on a sideways phone, a finger drags a point, a handle, the stones, a load and the surface" {
   set_time_limit(120s)
   tab = open_touch_screen(size: (640, 360))
   tab.click("Fill over the arch")

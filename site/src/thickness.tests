@@ -35,7 +35,7 @@ test "the keys take the pointed arch down to 10 cm and back, and it carries what
   expect tab.value("Load 1") is "39" | "40"
 }
 
-test "so they do the basket, with a search after every step" {
+test "the keys take the basket down to 10 cm and back, with a search after every step" {
   set_time_limit(120s)
   tab = open_tab("/")
   tab.click("Basket")

@@ -43,7 +43,7 @@ test "a dragged load stays under the pointer" {
   expect (root_of(moved, 0).x - root_of(start, 0).x - 3000.0).abs() < 15.0
 }
 
-test "so does one on top, with or without fill, and it never slips under an overhang" {
+test "a dragged load on top stays under the pointer, and never slips under an overhang" {
   plan = Study {
     shape: each(Preset.all).shape(),
     fill: Fill { is_on: each(true, false) },

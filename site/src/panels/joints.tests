@@ -117,7 +117,7 @@ test "on a phone, a joint's clearance, friction and state show beside its number
   expect cells_in_sight(tab, 0) == ["0", "0.0 kN", "72.8 kN", "300 mm", "181%", "inside, slides"]
 }
 
-test "on a phone, every row shows those four cells whole, however long their words are" {
+test "on a phone, every row shows its first four cells whole, however long their words are" {
   set_time_limit(120s)
   tab = open_tab("/")
   tab.resize(390, 800)

@@ -66,7 +66,7 @@ test "a line that fits says where it leaves the stone, and one that doesn't fit 
   expect findings(tab) == "It slides at joints 0–3."
 }
 
-test "the opening figures" {
+test "the opening arch's six figures are those that the formulas give" {
   tab = open_tab("/")
   expect is_about(figure(tab, "Total weight"), 156.848, within: 0.06)
   expect figure(tab, "Thrust") == 30.4

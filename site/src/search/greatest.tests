@@ -45,7 +45,7 @@ test "a load that balances another is found, though lighter and heavier weights 
   expect limit(plan, index: 1) == 118
 }
 
-test "the ends of the slider count, even if no other weight will do" {
+test "the greatest load can be at either end of the slider, when no other weight will do" {
   heavy = Study {
     ..opening,
     loads: [Load { place: 630, kilonewtons: 1 }, Load { place: 370, kilonewtons: 150 }],
@@ -76,7 +76,7 @@ test "the model has a line at the greatest load, and none that uses 98% at a hea
   }
 }
 
-test "it's the weight that someone would reach by searching at every one" {
+test "the greatest load is the weight that someone would reach by searching at every one" {
   set_time_limit(120s)
   seed = each(0..20)
   plan = with_a_load(each(random_study(seed), random_filled(seed)))
@@ -102,7 +102,7 @@ test "a line that's found at one weight is tried at the heavier ones that the se
   expect limit(plan) == 150
 }
 
-test "where the search misses every line, no weight is found" {
+test "where the search misses every line, no greatest load is found" {
   set_time_limit(120s)
   plan = barely_fitting(random_study(1188), 198.0)
   expect model_weights(plan).size == 150 and limit(plan) is none
@@ -110,7 +110,7 @@ test "where the search misses every line, no weight is found" {
 }
 
 // Each search starts from the points that the one before it left, as it would on the page.
-test "someone who goes up and down the slider, searching at each weight, never beats the button" {
+test "going up and down the slider, with a search at each weight, never beats the greatest load" {
   set_time_limit(120s)
   plan = most_slippery(loaded_on_springing(random_filled(each(300..312))), 1.0)
   var shown = Showing(analysed(plan)), heaviest: Int? = none
@@ -123,7 +123,7 @@ test "someone who goes up and down the slider, searching at each weight, never b
   expect (limit(plan) else 0) >= (heaviest else 0)
 }
 
-test "asking a second time changes nothing" {
+test "asking for the greatest load a second time changes nothing" {
   set_time_limit(120s)
   hard = [barely_fitting(random_filled(1648), 237.0), barely_fitting(random_study(1188), 198.0)]
   plan = each(List.filled_by(30, seed => with_a_load(random_filled(seed))) + hard)

@@ -24,13 +24,13 @@ test "a semicircle needs to be 10.75% of its radius thick, as Milankovitch found
   expect found(semicircle(319.0), :safest) is none
 }
 
-test "at that limit it has hinges at the crown, 54° to each side and the springings" {
+test "the thinnest semicircle has hinges at the crown, 54° to each side and the springings" {
   readings = found(semicircle(326.0), :safest) else panic("it stands")
   hinges = readings.filter_map(it => it.hinge.map(face => (it.joint, face)))
   expect hinges == [(0, :outer), (8, :inner), (20, :outer), (32, :inner), (40, :outer)]
 }
 
-test "and it needs a friction coefficient of 0.396" {
+test "the thinnest semicircle needs a friction coefficient of 0.396" {
   expect found(semicircle(326.0, friction: 40), :safest) is not none
   expect found(semicircle(326.0, friction: 39), :safest) is none
 }

@@ -94,7 +94,7 @@ test "the heaviest arch is judged and searched without overflow, with its pins a
   expect stones_left(shown.searched(:safest).analysis).is_empty()
 }
 
-test "so is that arch under the heaviest fill, with the heaviest loads on top" {
+test "the heaviest arch is judged and searched without overflow, under fill and loads on top" {
   load = Load { place: each(0, 250, 500), kilonewtons: max_load_kilonewtons, mounting: :on_top }
   far: Pins = [0, 500, 1000].map(place => Pin { place, across: max_across })
   shown = Showing(analysed(Study { ..heaviest_arch(load), pins: far }))

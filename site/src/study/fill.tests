@@ -14,7 +14,7 @@ fn kilonewtons(built: Masonry) -> List<Text> {
   built.arch.fill.map(share => (F64(share.newtons) / 1000.0).to_fixed(1))
 }
 
-test "the semicircle's fill is a rectangle less a half circle, shared as the ticket says" {
+test "the semicircle's fill is a rectangle less a half circle, shared by what's over each stone" {
   built = filled(:semicircle)
   expect F64(built.fill?.newtons else 0).is_near((7.2 * 3.9 - pi * 3.6 * 3.6 / 2.0) * 18e3, 100.0)
   expect kilonewtons(built)[..8] == ["4.8", "11.5", "14.1", "13.5", "10.8", "7.6", "5.1", "4.2"]
@@ -30,7 +30,7 @@ test "the horseshoe's end stones are under the overhang, and carry nothing" {
   built = filled(:horseshoe)
   expect built.arch.fill[0].newtons == 0 and built.arch.fill[14].newtons == 0
 
-  // The ticket has 3.8 kN, to within 0.1, and a true circle gives 3.725.
+  // Over a true circle, the stones next to them would each carry 3725 N.
   expect [1, 13].all(stone => 3700 <= built.arch.fill[stone].newtons <= 3760)
 }
 

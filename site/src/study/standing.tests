@@ -49,7 +49,7 @@ test "a load with no width that's exactly at a joint goes to the stone on the ri
   }
 }
 
-test "so does one on a crown that the surface just reaches" {
+test "a load on a crown joint that the surface just reaches goes to the stone on the right" {
   shape = each(Preset.semicircle, Preset.pointed, Preset.flat).shape()
   expect parts(with_load(under(Study { shape, stone_count: 14 }, 0), 500)) == [(7, 20_000, 0)]
 }
