@@ -79,6 +79,14 @@ test "on the catenary, the greatest load is less than the load weighed" {
   expect figure(tab, "Thickness used") == 94.0 and figure(tab, "Total weight") == 70.6
 }
 
+test "the rampant arch's greatest load is 94 kN" {
+  tab = open_tab("/")
+  tab.click("Rampant")
+  tab.click(first)
+  expect tab.value("Load 1") == "94" and headline(tab) == "This line fits"
+  expect figure(tab, "Total weight") == 186.5
+}
+
 test "each load has its own greatest weight, with the other as it is" {
   tab = open_tab("/")
   tab.click("Hang a load")

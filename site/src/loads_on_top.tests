@@ -1,8 +1,8 @@
 // Loads on top, as they're set, moved and read on the page.
 import test_tabs { BrowserTab, css, open_tab }
 import ./steps {
-  are_about, copied_link, drag, figure, is_about, is_in_view, main_forces, number, points_of,
-  stacked, weight_so_far,
+  are_about, copied_link, drag, figure, headline, is_about, is_in_view, main_forces, number,
+  points_of, stacked, weight_so_far,
 }
 
 with test_tabs
@@ -74,6 +74,16 @@ test "at the far left end, a load on top can't spread, and the first stone takes
   expect weight_so_far(tab, 1) == 34.0
   expect ["Total weight", "Left support", "Right support"].map(it => figure(tab, it))
     == [295.9, 158.9, 137.0]
+}
+
+test "a load stays on top when the one before it is removed" {
+  tab = open_tab("/")
+  tab.click("Hang a load")
+  tab.type("Position of load 2", "On top")
+  tab.click("Fill over the arch")
+  tab.click("Remove load 1")
+  expect tab.value("Position of load 1") == "on_top" and tab.is_visible("Spreads over 1.13 m")
+  expect headline(tab) == "This line fits" and main_forces(tab) == [285.9, 42.8, 139.5, 146.4]
 }
 
 test "the search follows a load that's put on top" {

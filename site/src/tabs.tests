@@ -134,3 +134,28 @@ test "two tabs that start from one study and take turns keep one study each" {
   expect shows(second, :flat) and second.value("Number of stones") == "17"
   expect second.texts(css(".other span")) == ["15 stones, 3 loads"]
 }
+
+test "a reload is a new visit, whose edits leave the last one's study in the list" {
+  tab = open_tab("/")
+  tab.click("Pointed")
+  tab.reload()
+  for count in ["27", "30"] { tab.type(stones, count) }
+  expect tab.texts(css(".other span")) == ["15 stones, 1 load"]
+}
+
+test "a study that another tab shows can't be edited away or discarded until that tab closes" {
+  set_time_limit(120s)
+  first = open_tab("/")
+  first.type(stones, "27")
+  second = open_tab("/")
+  first.type(stones, "30")
+  expect second.value(stones) == "27" and first.texts(css(".other span")) == ["27 stones, 1 load"]
+
+  first.click("Discard study 1")
+  expect listed(first) == ["27"]
+
+  second.close()
+  first.click("Discard study 1")
+  first.reload()
+  expect first.value(stones) == "30" and listed(first).is_empty()
+}

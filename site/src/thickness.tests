@@ -2,7 +2,7 @@
 import random { Rng }
 import test_tabs { BrowserTab, open_tab }
 import ./geometry/vec { Vec }
-import ./steps { figure, headline, points_of }
+import ./steps { copied_link, figure, headline, points_of }
 import ./study/presets { Preset }
 
 with test_tabs
@@ -56,6 +56,34 @@ test "one slide takes the pointed arch to 40 cm" {
   tab.click("Pointed")
   tab.type("Thickness", "40")
   expect figure(tab, "Total weight") == 109.3
+}
+
+test "a run of thickness changes goes on in another browser, through a link" {
+  set_time_limit(120s)
+  tab = open_tab("/")
+  tab.click("Pointed")
+  for _ in 0..46 { tab.press_in("Thickness", "left") }
+
+  friend = open_tab(copied_link(tab), browser: "friend")
+  expect figure(friend, "Total weight") == 42.2
+  for _ in 0..46 { friend.press_in("Thickness", "right") }
+  expect friend.value("Thickness") == "56"
+  expect (figure(friend, "Total weight"), figure(friend, "Thrust")) == (145.0, 19.4)
+}
+
+test "a crown that's thickened by its handle stays thicker at the next slide" {
+  set_time_limit(120s)
+  tab = open_tab("/")
+  tab.type("Thickness", "40")
+  is_moved = each(true, false)
+  if is_moved {
+    for _ in 0..10 { tab.press_in("Handle 4 of the outer curve", "up") }
+    expect tab.value("Thickness") == "43" and figure(tab, "Total weight") == 117.4
+  }
+
+  tab.type("Thickness", "70")
+  expect (figure(tab, "Total weight"), figure(tab, "Thrust"))
+    == if is_moved { (179.1, 36.2) } else { (179.6, 34.5) }
 }
 
 // Every other shape has a handle moved first, and so is no longer one that a button gives.

@@ -85,6 +85,25 @@ test "the arrow keys move points, loads and handles" {
   expect place_of(tab, "Handle 7 of the outer curve") == "translate(389 0)"
 }
 
+test "the keys stop a load at 1 kN, and those that do nothing leave nothing to undo" {
+  tab = open_tab("/")
+  tab.type("Position of load 1", "On top")
+  tab.type("Load 1", "2")
+  for _ in 0..3 { tab.press_in("Load 1 on top", "down") }
+  expect tab.value("Load 1") == "1" and figure(tab, "Total weight") == 137.9
+  tab.click("Undo")
+  expect tab.value("Load 1") == "2"
+}
+
+test "the keys stop a load at 150 kN, and those that do nothing leave nothing to undo" {
+  tab = open_tab("/")
+  tab.type("Load 1", "149")
+  for _ in 0..3 { tab.press_in("Hanging load 1", "up") }
+  expect tab.value("Load 1") == "150"
+  tab.click("Undo")
+  expect tab.value("Load 1") == "149"
+}
+
 test "a point that's moved outside turns red, and the line still goes through it" {
   tab = open_tab("/")
   expect tab.count(css(".pin.outside")) == 0

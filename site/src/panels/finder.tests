@@ -83,6 +83,16 @@ test "a search that follows each change lets go of a point that's dragged" {
   expect headline(tab) == "This line doesn’t fit"
 }
 
+test "centring the points or starting over switches off the search at every change" {
+  tab = open_tab("/")
+  button = each("Centre the points", "Start over")
+  if button == "Start over" { tab.click("Pointed") }
+  tab.click("Search again at every change")
+  tab.click(button)
+  expect not tab.is_checked("Search again at every change")
+  expect headline(tab) == "This line doesn’t fit" and figure(tab, "Thrust") == 30.4
+}
+
 test "a search's report goes when its line is undone, and doesn't come back with it" {
   tab = open_tab("/")
   tab.click("Most thrust")
