@@ -7,9 +7,9 @@
 import ../statics/arch { Arch }
 import ../study/analysis { Analysis }
 import ../study/masonry { build, is_as_if_rebuilt }
-import ../study/pins { Pins, fits }
+import ../study/pins { Pins, pins_fit }
 import ../study/study { LoadSize, Study, max_load_kilonewtons }
-import ./search { proposed_pins, search }
+import ./search { proposed_pins, search, search_succeeds }
 
 // The study with that weight, and with pins from which the search for the safest line finds one.
 // This is none if no line is found at any weight.
@@ -19,14 +19,14 @@ pub fn greatest_load(start: Analysis, index: Int) -> Study? {
   spec limit = if result is some(best) { best.loads[index].kilonewtons } else { 0 }
   claim if result is some(best) {
     best == Study { ..start.study.with_weight(index, limit), pins: best.pins }
-      and finds_line(arch_with(start, index, limit), best.pins)
+      and search_succeeds(arch_with(start, index, limit), best.pins)
   }
 
   claim if result is some(best) { is_within_reach(start, index, best.pins) }
   claim every heavier in limit + 1..=max_load_kilonewtons {
     every pins: Pins {
       if is_within_reach(start, index, pins) {
-        not finds_line(arch_with(start, index, heavier), pins)
+        not search_succeeds(arch_with(start, index, heavier), pins)
       }
     }
   }
@@ -80,11 +80,11 @@ fn last_with_line(arches: [Arch], current: Pins, offered: [Pins]) -> (Int, Pins)
   }
 
   claim if result is some((at, pins)) {
-    0 <= at < arches.size and offered.has(pins) and finds_line(arches[at], pins)
+    0 <= at < arches.size and offered.has(pins) and search_succeeds(arches[at], pins)
   }
 
   claim every later in (result?.0 else -1) + 1..arches.size {
-    every pins in offered { not finds_line(arches[later], pins) }
+    every pins in offered { not search_succeeds(arches[later], pins) }
   }
 
   for at, loaded in reverse arches {
@@ -98,13 +98,13 @@ fn last_with_line(arches: [Arch], current: Pins, offered: [Pins]) -> (Int, Pins)
 fn pins_for(loaded: Arch, current: Pins, offered: [Pins]) -> Pins? {
   proved require loaded.stones.size >= 2 and offered.has(current)
   proved require if proposed_pins(loaded) is some(own) { offered.has(own) }
-  claim if result is some(pins) { offered.has(pins) and finds_line(loaded, pins) }
+  claim if result is some(pins) { offered.has(pins) and search_succeeds(loaded, pins) }
   claim if result is none {
-    every pins in offered { not finds_line(loaded, pins) }
+    every pins in offered { not search_succeeds(loaded, pins) }
   }
 
-  fitting = try offered.first_where(pins => fits(loaded, pins))
-  [current, fitting].first_where(pins => finds_line(loaded, pins))
+  fitting = try offered.first_where(pins => pins_fit(loaded, pins))
+  [current, fitting].first_where(pins => search_succeeds(loaded, pins))
 }
 
 pub fn arch_with(start: Analysis, index: Int, kilonewtons: LoadSize) -> Arch {
@@ -117,7 +117,5 @@ pub fn arch_with(start: Analysis, index: Int, kilonewtons: LoadSize) -> Arch {
   proof is_as_if_rebuilt(start.study, start.masonry, weighed)
   start.masonry.arch_under(weighed.loads)
 }
-
-pub fn finds_line(loaded: Arch, pins: Pins) -> Bool { search(loaded, pins, :safest) is :found(_) }
 
 pub fn safest_pins(loaded: Arch, pins: Pins) -> Pins { search(loaded, pins, :safest).trial().pins }

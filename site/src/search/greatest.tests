@@ -98,7 +98,7 @@ fn barely_fitting(loose: Study, thickness: F64) -> Study {
 
 test "a line that's found at one weight is tried at the heavier ones that the search missed" {
   plan = barely_fitting(random_filled(1648), 237.0)
-  expect not finds_line(arch_with(analysed(plan), 0, 150), plan.pins)
+  expect not search_succeeds(arch_with(analysed(plan), 0, 150), plan.pins)
   expect limit(plan) == 150
 }
 
@@ -106,7 +106,7 @@ test "where the search misses every line, no greatest load is found" {
   set_time_limit(120s)
   plan = barely_fitting(random_study(1188), 198.0)
   expect model_weights(plan).size == 150 and limit(plan) is none
-  expect weights_where(plan, 0, loaded => finds_line(loaded, plan.pins)).is_empty()
+  expect weights_where(plan, 0, loaded => search_succeeds(loaded, plan.pins)).is_empty()
 }
 
 // Each search starts from the points that the one before it left, as it would on the page.

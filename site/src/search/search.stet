@@ -34,11 +34,9 @@ pub fn search(loaded: Arch, current: Pins, goal: Goal) -> Outcome {
   // The line can be worked out again from its pins, which are all that a study keeps.
   claim result.trial() == try_pins(loaded, result.trial().pins)
 
-  // Someone who already has a line that fits is never told that none was found.
-  claim if try_pins(loaded, current).is_accepted() { result is :found(_) }
-
-  // The goal decides which line is found, and never whether one is.
-  claim (result is :found(_)) == (try_pins(loaded, current).is_accepted() or finds_safest(loaded))
+  // Someone who already has a line that fits is never told that none was found. The goal decides
+  // which line is found, and never whether one is.
+  claim (result is :found(_)) == (try_pins(loaded, current).is_accepted() or proposal_fits(loaded))
 
   // Both sets of pins have been judged in full, so a quicker check of either has to agree.
   claim try_pins(loaded, current) returns _ and try_pins(loaded, result.trial().pins) returns _
@@ -62,6 +60,11 @@ pub fn search(loaded: Arch, current: Pins, goal: Goal) -> Outcome {
 
   if goal != :most_thrust { return :found(best) }
   :found(steadied(loaded, made_good(loaded, best, safest.ceiling), safest.ceiling))
+}
+
+// Whether a search from these pins finds a line, which is theirs or else its own proposal.
+pub fn search_succeeds(loaded: Arch, current: Pins) -> Bool {
+  search(loaded, current, :safest) is :found(_)
 }
 
 // Rounding the pins can make about this much difference to a line's thrust, and to what it uses.
@@ -101,7 +104,8 @@ fn times_weight(trial: Trial) -> F64 {
   read_joints(judged)[0].force.x / F64(judged.arch.total_weight())
 }
 
-spec fn finds_safest(loaded: Arch) -> Bool {
+// Whether the search comes to a line by itself, with no help from the present pins.
+spec fn proposal_fits(loaded: Arch) -> Bool {
   require loaded.stones.size >= 2
 
   proposed_pins(loaded) is some(pins) and try_pins(loaded, pins).is_accepted()

@@ -4,8 +4,8 @@ import ../study/analysis { Analysis, analyse }
 import ../study/masonry { is_as_if_rebuilt }
 import ../study/pins { Pins }
 import ../study/study { Study, max_load_kilonewtons }
-import ./greatest { arch_with, finds_line, greatest_load, is_within_reach, safest_pins }
-import ./search { Goal, Outcome, search }
+import ./greatest { arch_with, greatest_load, is_within_reach, safest_pins }
+import ./search { Goal, Outcome, search, search_succeeds }
 
 // `tested_load` is the load whose greatest weight the search was for, if it was for that.
 pub type Showing {
@@ -56,19 +56,13 @@ pub fn Showing.with_greatest_load(self, index: Int) -> Showing {
 
   // The harms to rule out are a limit that's less than a search would have found already, and one
   // that moving the slider and searching disproves, from the points as they were or as they are
-  // now.
-  claim if finds_line(@analysis.masonry.arch, before.pins) { is_carried and has >= had }
-  claim every other in (if is_carried { has + 1 } else { 1 })..=max_load_kilonewtons {
-    not finds_line(arch_with(@analysis, index, other), before.pins)
-      and not finds_line(arch_with(@analysis, index, other), after.pins)
-  }
-
-  // Nor does it help to search at other weights first, from either of those.
+  // now, however many weights are tried first.
+  claim if search_succeeds(@analysis.masonry.arch, before.pins) { is_carried and has >= had }
   claim is_within_reach(@analysis, index, after.pins)
   claim every other in (if is_carried { has + 1 } else { 1 })..=max_load_kilonewtons {
     every pins: Pins {
       if is_within_reach(@analysis, index, pins) {
-        not finds_line(arch_with(@analysis, index, other), pins)
+        not search_succeeds(arch_with(@analysis, index, other), pins)
       }
     }
   }
@@ -89,7 +83,7 @@ pub fn Showing.with_greatest_load(self, index: Int) -> Showing {
   prove shown.report == search(shown.analysis.masonry.arch, plan.pins, :safest)
   prove shown.analysis.study.loads[index].kilonewtons == weight
   prove shown.analysis.trial.is_accepted()
-    == finds_line(arch_with(@analysis, index, weight), plan.pins)
+    == search_succeeds(arch_with(@analysis, index, weight), plan.pins)
   prove shown.analysis.study.pins == safest_pins(arch_with(@analysis, index, weight), plan.pins)
   prove shown.analysis.trial.is_accepted() == (greatest_load(@analysis, index) is not none)
   Showing { ..shown, tested_load: index }

@@ -105,8 +105,9 @@ pub fn try_pins(arch: Arch, pins: Pins) -> Trial {
   }
 }
 
-// For trying many pins, most of which don't fit.
-pub fn fits(arch: Arch, pins: Pins) -> Bool {
+// Whether the line through just these pins is accepted. It's quicker than try_pins, for trying many
+// that mostly don't fit.
+pub fn pins_fit(arch: Arch, pins: Pins) -> Bool {
   require arch.stones.size >= 2
   claim if try_pins(arch, pins) returns trial { result == trial.is_accepted() }
 
