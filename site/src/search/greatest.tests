@@ -6,7 +6,7 @@ import ./model { most_slippery, thrust_range }
 import ./showing { Showing }
 
 fn limit(plan: Study, index: Int = 0) -> Int? {
-  (try greatest_load(analysed(plan), index)).loads[index].kilonewtons
+  (try greatest_load(analysed(plan), index)).study.loads[index].kilonewtons
 }
 
 fn with_a_load(plan: Study) -> Study {

@@ -1,10 +1,9 @@
 // What the page shows: an analysis, and the report of the search that chose its line, if one did.
 // They're one value so that no handler can leave a report beside a line that it isn't about.
-import ../study/analysis { Analysis, analyse }
-import ../study/masonry { is_as_if_rebuilt }
+import ../study/analysis { Analysis }
 import ../study/pins { Pins }
 import ../study/study { Study, max_load_kilonewtons }
-import ./greatest { arch_with, greatest_load, is_within_reach, safest_pins }
+import ./greatest { always_fails_at, greatest_load, is_within_reach }
 import ./search { Goal, Outcome, search, search_succeeds }
 
 // `tested_load` is the load whose greatest weight the search was for, if it was for that.
@@ -59,32 +58,10 @@ pub fn Showing.with_greatest_load(self, index: Int) -> Showing {
   // now, however many weights are tried first.
   claim if search_succeeds(@analysis.masonry.arch, before.pins) { is_carried and has >= had }
   claim is_within_reach(@analysis, index, after.pins)
-  claim every other in (if is_carried { has + 1 } else { 1 })..=max_load_kilonewtons {
-    every pins: Pins {
-      if is_within_reach(@analysis, index, pins) {
-        not search_succeeds(arch_with(@analysis, index, other), pins)
-      }
-    }
+  claim every heavier in (if is_carried { has + 1 } else { 1 })..=max_load_kilonewtons {
+    always_fails_at(@analysis, index, heavier)
   }
 
-  plan = greatest_load(@analysis, index) else @analysis.study
-  start = Showing(analyse(plan) else panic("a load's weight doesn't change the shape"))
-
-  // The arch on the page is the one that was tried at its weight, before and after.
-  spec weight = plan.loads[index].kilonewtons
-  prove before.with_weight(index, had) == before
-  prove arch_with(@analysis, index, had) == @analysis.masonry.arch
-  prove plan == Study { ..before.with_weight(index, weight), pins: plan.pins }
-  proof is_as_if_rebuilt(before, @analysis.masonry, plan)
-  prove arch_with(@analysis, index, weight) == start.analysis.masonry.arch
-
-  // So this search is one that greatest_load has already made.
-  shown = start.searched(:safest)
-  prove shown.report == search(shown.analysis.masonry.arch, plan.pins, :safest)
-  prove shown.analysis.study.loads[index].kilonewtons == weight
-  prove shown.analysis.trial.is_accepted()
-    == search_succeeds(arch_with(@analysis, index, weight), plan.pins)
-  prove shown.analysis.study.pins == safest_pins(arch_with(@analysis, index, weight), plan.pins)
-  prove shown.analysis.trial.is_accepted() == (greatest_load(@analysis, index) is not none)
-  Showing { ..shown, tested_load: index }
+  start = greatest_load(@analysis, index) else @analysis
+  Showing { ..Showing(start).searched(:safest), tested_load: index }
 }
