@@ -7,6 +7,7 @@ import ./search/search { Goal }
 import ./search/showing { Showing }
 import ./study/analysis { analyse }
 import ./study/presets
+import ./study/shelf { Version, is_worth_keeping }
 import ./study/study { Study }
 
 // Each tab has a bench of its own, which starts from the latest study of any of them.
@@ -28,54 +29,48 @@ pub var keeps_searching = false
 
 // An edit is worked out from the study that it began on, so it can only have one editor.
 pub type Editor = hand | slider(label: Text) | command
-data Edit { by: Editor, before: Study }
 
-var open_edit: Edit? = none
+pub var editor: Editor? = none
 
-// Opening a study begins a new series of edits, and a save never replaces one of another series.
-data Version { study: Study, series: Int }
-
-var series = 0
+// The study as it was last committed. While an edit is open, that's the one that it began on.
+var version = Version(@shown.analysis.study)
 var history = History<Version>.new()
 
-pub live editor = @open_edit?.by
-pub live committed = @open_edit?.before else @current.study
+pub live committed = @version.study
 pub live can_undo = @history.can_undo()
 pub live can_redo = @history.can_redo()
 
-// Another tab may edit the study that's open here, and this one still has to be kept.
-task hold_on {
+// Another tab may edit away or discard the study that's open here.
+task put_back_if_missing {
   restart on kept.studies
 
-  if @committed != presets.opening { kept.keep_spare(@committed) }
+  if is_worth_keeping(@committed) { kept.put_back(@committed) }
 }
 
 // If someone else is in the middle of an edit, that's committed as far as it has gone.
 pub fn begin(by: Editor) {
   if @editor == by { return }
   commit()
-  @open_edit = Edit { by, before: @current.study }
+  @editor = by
 }
 
 pub fn preview(plan: Study) {
-  if @open_edit is none { panic("a preview is part of an edit that has begun") }
+  if @editor is none { panic("a preview is part of an edit that has begun") }
   @is_blocked = not show(plan)
   if @keeps_searching and not @is_blocked { show_best_line() }
 }
 
 pub fn commit() {
   @is_blocked = false
-  before = @open_edit.take()?.before else return
-  if before != @current.study {
-    @history.record(Version { study: before, series: @series })
-    kept.save(@current.study, before)
-  }
+  @editor = none
+  if @current.study != @committed { record(@version.edited(@current.study)) }
 }
 
 pub fn cancel() {
-  before = @open_edit.take()?.before else return
+  if @editor is none { return }
+  @editor = none
   @is_blocked = false
-  show(before)
+  show(@committed)
 }
 
 // Commits an edit that may have been too brief to watch. If it was turned down, that's shown until
@@ -97,36 +92,33 @@ pub fn change(plan: Study) {
 // can't be built.
 pub fn open(plan: Study) -> Bool {
   commit()
-  before = present()
   if not show(plan) { return false }
-  if plan != before.study {
-    @history.record(before)
-    @series += 1
-    kept.save(plan, none)
-  }
-
+  if plan != @committed { record(@version.opened(plan)) }
   true
 }
 
 pub fn step_back() {
   commit()
-  var version = present()
-  if @history.undo(edit version) { go_to(version) }
+  var earlier = copy @version
+  if @history.undo(edit earlier) { go_to(earlier) }
 }
 
 pub fn step_forward() {
   commit()
-  var version = present()
-  if @history.redo(edit version) { go_to(version) }
+  var later = copy @version
+  if @history.redo(edit later) { go_to(later) }
 }
 
-fn present() -> Version { Version { study: @current.study, series: @series } }
+// Makes a new step for Undo to take back.
+fn record(next: Version) {
+  @history.record(@version)
+  go_to(next)
+}
 
-fn go_to(version: Version) {
-  before = present()
-  show(version.study)
-  @series = version.series
-  kept.save(version.study, if before.series == version.series { before.study } else { none })
+fn go_to(next: Version) {
+  show(next.study)
+  kept.save(@version, next)
+  @version = next
 }
 
 pub fn search_for(wanted: Goal) {

@@ -1,8 +1,8 @@
-// Keeps studies in the browser.
+// Keeps studies in the browser's storage. study/shelf.stet decides what a save replaces.
 import page
 import storage
 import ./study/presets
-import ./study/shelf { Entry, after_saving, studies_in, with_spare }
+import ./study/shelf { Entry, Tab, Version, studies_in, with_spare }
 import ./study/study { Study }
 
 // The page once kept a single study. That's still read, and never written.
@@ -12,23 +12,17 @@ live saved = storage.slot("studies", @first_entries)
 
 pub live studies = studies_in(@saved.value)
 
-// This is new at each load, and isn't kept for the session, which a duplicated tab would share.
-var this_tab = page.uuid()
+// The name is new at each load, and isn't kept for the session, which a duplicated tab would share.
+var this_tab = Tab(page.uuid())
 
-// The study that this tab saved last, which its next edit replaces. It's none if the latest edit
-// arrived by chance at another of this tab's studies.
-var replaceable: Study? = none
-
-pub fn save(plan: Study, made_from: Study?) {
-  (tab, replaced) = (@this_tab, if made_from == @replaceable { made_from } else { none })
-  is_met = made_from is not none and @saved.value.has(Entry(plan, tab))
-  @replaceable = if is_met { none } else { plan }
-  @saved.change(it => it = after_saving(it, tab, plan, replaced))
+pub fn save(from: Version, to: Version) {
+  tab = @this_tab
+  @this_tab = tab.after_save(@saved.value, from, to)
+  @saved.change(it => it = tab.save(it, from, to))
 }
 
-// A study doesn't become this tab's by being kept.
-pub fn keep_spare(plan: Study) {
-  spare = Entry(plan, if @replaceable == plan { @this_tab } else { none })
+pub fn put_back(plan: Study) {
+  spare = @this_tab.spare(plan)
   if not @studies.has(plan) { @saved.change(it => it = with_spare(it, spare)) }
 }
 

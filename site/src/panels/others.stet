@@ -3,13 +3,12 @@ import icons { Icon }
 import widgets/toasts
 import ../bench
 import ../kept
-import ../study/presets
+import ../study/shelf { is_worth_keeping }
 import ../study/study { Study }
 import ./controls { Thumbnail }
 
 pub view OtherStudies() {
-  live others =
-    kept.studies.reversed().filter(it => it != bench.committed and it != presets.opening)
+  live others = kept.studies.reversed().filter(it => it != bench.committed and is_worth_keeping(it))
 
   if @others.is_empty() { return }
 
@@ -42,5 +41,5 @@ action discard(plan: Study) {
   overlap if running
 
   kept.discard(plan)
-  if await toasts.show_with_button("Discarded a study.", "Bring it back") { kept.keep_spare(plan) }
+  if await toasts.show_with_button("Discarded a study.", "Bring it back") { kept.put_back(plan) }
 }
