@@ -125,9 +125,8 @@ fn pin_near(start: Analysis, index: Int, target: Vec) -> Study {
 }
 
 fn load_near(start: Analysis, index: Int, target: Vec) -> Study {
-  var plan = start.study
   (built, mounting) = (start.masonry, start.study.loads[index].mounting)
-  plan.loads[index].place = nearest_of(0, whole, place => {
+  nearest = nearest_of(0, whole, place => {
     match mounting {
       :hung => sideways_gap(hook_at(built.ring, place), target)
       :on_top => {
@@ -140,7 +139,7 @@ fn load_near(start: Analysis, index: Int, target: Vec) -> Study {
     }
   })
 
-  plan
+  start.study.with_place(index, nearest)
 }
 
 // Height counts for little, so that the weight stays under the pointer as it's drawn sideways.
@@ -153,17 +152,17 @@ pub fn nearest_of(first: Int, last: Int, distance: fn(Int) -> F64) -> Int {
 // The study after an arrow key. A step is a millimetre for a handle, and a thousandth for a pin
 // or a load. The surface has steps of its own.
 pub fn nudged(shown: Analysis, grip: Grip, steps: Point, mirrors: Bool) -> Study {
-  var plan = shown.study
+  plan = shown.study
   match grip {
     :pin(index) => {
       joint = shown.trial.waypoints[index].joint + steps.x.sign()
       plan.with_pin(index, joint, plan.pins[index].across + steps.y)
     }
     :load(index) => {
-      edit load = plan.loads[index]
-      load.place = (load.place + steps.x).clamp(0, whole)
-      load.kilonewtons = (load.kilonewtons + steps.y.sign()).clamp(1, max_load_kilonewtons)
-      plan
+      load = plan.loads[index]
+      place = (load.place + steps.x).clamp(0, whole)
+      kilonewtons = (load.kilonewtons + steps.y.sign()).clamp(1, max_load_kilonewtons)
+      plan.with_place(index, place).with_weight(index, kilonewtons)
     }
     :handle(face, index) => plan.reshaped([face], index, steps, mirrors)
     :pair(index) => plan.reshaped(Face.all, index, steps, mirrors)

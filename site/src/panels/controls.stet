@@ -174,7 +174,7 @@ pub view LoadControls() {
           <select
             aria-label="Position of load {index + 1}"
             value={load.mounting}
-            on.change={set_mounting(index, value)}
+            on.change={bench.change(@plan.with_mounting(index, value))}
           >
             for mounting in Mounting.all { <option value={mounting.name}>{mounting.label}</option> }
           </select>
@@ -198,12 +198,6 @@ pub view LoadControls() {
 fn find_greatest_load(index: Int) {
   bench.find_greatest_load(index)
   if screen.is_narrow or screen.is_short() { Window.scroll_to("verdict") }
-}
-
-fn set_mounting(index: Int, mounting: Mounting) {
-  var changed = copy @plan
-  changed.loads[index].mounting = mounting
-  bench.change(changed)
 }
 
 // The drawing follows the thumb, and the whole slide is one step to undo.

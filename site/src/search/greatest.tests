@@ -85,11 +85,7 @@ test "the greatest load is the weight that someone would reach by searching at e
 }
 
 // A load on a springing hardly moves the line, so a tight arch stays tight at every weight.
-fn loaded_on_springing(loose: Study) -> Study {
-  var plan = with_a_load(loose)
-  plan.loads[0].place = 0
-  plan
-}
+fn loaded_on_springing(loose: Study) -> Study { with_a_load(loose).with_place(0, 0) }
 
 fn barely_fitting(loose: Study, thickness: F64) -> Study {
   plan = loaded_on_springing(loose)

@@ -88,8 +88,20 @@ pub fn Study.with_weight(self, index: Int, kilonewtons: LoadSize) -> Study {
     result.loads[at] == if at == index { Load { ..load, kilonewtons } } else { load }
   }
 
+  @with_load(index, Load { ..@loads[index], kilonewtons })
+}
+
+pub fn Study.with_place(self, index: Int, place: Place) -> Study {
+  @with_load(index, Load { ..@loads[index], place })
+}
+
+pub fn Study.with_mounting(self, index: Int, mounting: Mounting) -> Study {
+  @with_load(index, Load { ..@loads[index], mounting })
+}
+
+fn Study.with_load(self, index: Int, load: Load) -> Study {
   var loads = copy @loads
-  loads[index].kilonewtons = kilonewtons
+  loads[index] = load
   Study { ..self, loads }
 }
 
