@@ -50,7 +50,7 @@ view PresetButton(preset: Preset) {
   <button
     class="plain"
     aria-pressed={@plan.shape == @shape}
-    on.click={bench.change(Study { ..@plan, shape: @shape, scaling: none, pins: preset.pins() })}
+    on.click={bench.change(@plan.with_new_arch(@shape, preset.pins()))}
   >
     <Thumbnail shape={@shape}/>
     {preset.label}

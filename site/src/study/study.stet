@@ -112,7 +112,9 @@ pub fn Study.with_thickness(self, centimetres: Thickness) -> Study {
   Study { ..self, shape, scaling: if shape == scaling.from { none } else { scaling } }
 }
 
-// A run is over once the shape has been changed in another way. A link may hold any scaling at all.
+// This alone decides whether a run goes on: it does while the shape is the one that the slider
+// left. So other edits needn't end it, and a handle that's moved and put back hasn't. A link may
+// hold any scaling at all.
 fn Study.unscaled_shape(self) -> Shape {
   last = @scaling else return @shape
   if Ring.from_shape(last.from) is not none and last.shape() == @shape { last.from } else { @shape }
@@ -135,6 +137,12 @@ pub proof fn is_like_one_slide(plan: Study, first: Thickness, edited: Study, las
   claim if edited.with_thickness(last) returns run {
     if plan.with_thickness(last) returns slide { run.shape == slide.shape }
   }
+}
+
+// Another arch, with the same stones, fill and loads. Nothing of the last one is left in it, so it
+// equals the same study however that was reached, and isn't kept beside it as a second.
+pub fn Study.with_new_arch(self, shape: Shape, start: Pins) -> Study {
+  Study { ..self, shape, scaling: none, pins: start }
 }
 
 // The surface moves by whole steps, and stops at the ends of its range.
