@@ -1,6 +1,6 @@
 // The things in the drawing that can be moved: where each is, and what moving it does.
 import ../geometry/curve { handle_count }
-import ../geometry/ring { Face }
+import ../geometry/ring { Face, encloses }
 import ../geometry/vec { Vec, nearest_int }
 import ../statics/arch { Point }
 import ../study/analysis { Analysis }
@@ -90,15 +90,6 @@ pub fn grip_at(shown: Analysis, point: Vec, reach: F64) -> Grip? {
 fn is_near_surface(shown: Analysis, point: Vec, reach: F64) -> Bool {
   (point.y - position(shown, :surface).y).abs() <= reach
     and point.x >= shown.masonry.top.leftmost() - reach
-}
-
-fn encloses(outline: [Vec], point: Vec) -> Bool {
-  var winding = 0.0
-  for at, corner in outline {
-    winding += (corner - point).angle_to(outline[(at + 1) % outline.size] - point)
-  }
-
-  winding.abs() > vec.pi
 }
 
 // The study after a grip has been dragged `by` so many millimetres.

@@ -134,15 +134,26 @@ pub fn Ring.is_left_by(self, from: Vec, to: Vec, limit: F64) -> Bool {
 
 // How far a point is from an outline. It's negative inside.
 fn distance_outside(outline: [Vec], point: Vec) -> F64 {
-  var nearest = F64.infinity(), is_inside = false
+  var nearest = F64.infinity()
   for at, from in outline {
     to = outline[(at + 1) % outline.size]
     nearest = min(nearest, Rung { inner: from, outer: to }.distance_to(point, 0.0, 1.0))
-    is_abreast = (from.y > point.y) != (to.y > point.y)
-    if is_abreast and (side(from, to, point) > 0.0) == (to.y > from.y) { is_inside = not is_inside }
   }
 
-  if is_inside { -nearest } else { nearest }
+  if encloses(outline, point) { -nearest } else { nearest }
+}
+
+// A point is inside if an odd number of edges pass to its right. One that's exactly on an upright
+// joint is in the stone on the left.
+pub fn encloses(outline: [Vec], point: Vec) -> Bool {
+  var is_inside = false, from = outline[outline.size - 1]
+  for to in outline {
+    is_abreast = (from.y >= point.y) != (to.y >= point.y)
+    if is_abreast and side(from, to, point) * (to.y - from.y) >= 0.0 { is_inside = not is_inside }
+    from = to
+  }
+
+  is_inside
 }
 
 // This goes anticlockwise: along the inner curve, and back along the outer.

@@ -1,3 +1,6 @@
+import ../study/assorted { random_study }
+import ../study/built { masonry_of }
+import ../study/slices { is_within }
 import ./compass { circular }
 
 fn semicircle() -> Shape { circular(3000.0, 500.0, 90.0, 0.0) }
@@ -37,4 +40,19 @@ test "a piece leaves a ring by its furthest point, which needn't be an end" {
   expect band.is_left_by(Vec(-half, height), Vec(half, height), 100.0) == is_left
   expect band.is_left_by(Vec(0.0, 3300.0), Vec(0.0, 6600.0 - height), 100.0) == is_left
   expect not band.is_left_by(Vec(0.0, 3300.0), Vec(0.0, 3300.0), 100.0)
+}
+
+test "on any ring, a stone encloses just the points that a slice finds in it" (seed: u32) {
+  stones = masonry_of(random_study(seed)).stones
+  for stone in stones {
+    for other in stones {
+      point = stone.centre.toward(other.centre, 0.37)
+      expect encloses(stone.outline, point) == is_within(stone.outline, point)
+    }
+  }
+}
+
+test "a point that's exactly on the joint between two blocks is in just one of them" {
+  blocks = [-1.0, 0.0].map(x => [Vec(x, 0.0), Vec(x + 1.0, 0.0), Vec(x + 1.0, 1.0), Vec(x, 1.0)])
+  expect blocks.map(block => encloses(block, Vec(0.0, 0.5))) == [true, false]
 }
