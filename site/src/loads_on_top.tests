@@ -16,7 +16,7 @@ fn open_with_load_on_top() -> BrowserTab {
 const on_the_bare_ring = [156.9, 29.8, 82.8, 74.1]
 
 fn foot(tab: BrowserTab) -> (F64, F64) {
-  (number(tab, "circle.hung", "cx"), number(tab, "circle.hung", "cy"))
+  (number(tab, "circle.iron", "cx"), number(tab, "circle.iron", "cy"))
 }
 
 // What the table adds from one joint to the next.
@@ -41,7 +41,7 @@ test "on a metre of fill, a load on top spreads over three stones, in a reload a
   tab.click("Fill over the arch")
   tab.type("Depth at the crown", "100")
   expect tab.is_visible("Spreads over 1.30 m") and foot(tab) == (-143.0, -460.0)
-  expect are_about(stacked(tab, "hung"), [4.3, 10.6, 5.1])
+  expect are_about(stacked(tab, "iron"), [4.3, 10.6, 5.1])
   expect main_forces(tab) == [386.6, 66.7, 197.6, 189.0]
 
   expect tab.count(css(".spread")) == 3
@@ -70,7 +70,7 @@ test "at the far left end, a load on top can't spread, and the first stone takes
     for _ in 0..19 { tab.press_in("Load 1 on top", "left") }
   }
 
-  expect foot(tab) == (-360.0, -390.0) and are_about(stacked(tab, "hung"), [20.0])
+  expect foot(tab) == (-360.0, -390.0) and are_about(stacked(tab, "iron"), [20.0])
   expect weight_so_far(tab, 1) == 34.0
   expect ["Total weight", "Left support", "Right support"].map(it => figure(tab, it))
     == [295.9, 158.9, 137.0]

@@ -47,7 +47,8 @@ svg polyline { fill: none; stroke-linecap: round; stroke-linejoin: round }
 .ray.escaping { stroke: var(--escapes) }
 .pole { fill: var(--line) }
 .forces .fill { fill: var(--earth); stroke: var(--earth-edge) }
-.hung { fill: var(--iron) }
+/* A load, whether hung or on top, here and in the main drawing */
+.iron { fill: var(--iron) }
 .guide { fill: none; stroke: var(--pencil); stroke-dasharray: 2 4 }
 
 /* The things that can be moved */

@@ -33,7 +33,7 @@ test "the stones and the hook are drawn where they're weighed, and the line wher
   expect corners(tab, 0) == ["-300.0,-100.0", "-100.0,-100.0", "-100.0,-150.0", "-300.0,-130.0"]
   expect corners(tab, 1) == ["-100.0,-100.0", "100.0,-100.0", "100.0,-170.0", "-100.0,-150.0"]
   expect corners(tab, 2) == ["100.0,-100.0", "300.0,-100.0", "300.0,-190.0", "100.0,-170.0"]
-  expect (number(tab, "circle.hung", "cx"), number(tab, "circle.hung", "cy")) == (-150.0, -100.0)
+  expect (number(tab, "circle.iron", "cx"), number(tab, "circle.iron", "cy")) == (-150.0, -100.0)
 
   crossings = [0, 1, 2, 3].map(joint => ".elevation .crossing[data-joint='{joint}']")
   expect crossings.map(it => (number(tab, it, "cx"), number(tab, it, "cy")))

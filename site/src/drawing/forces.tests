@@ -8,7 +8,7 @@ test "the polygon has each weight once, and its outer rays are the abutments' fo
   expect tab.count(css(".ray.escaping")) == 5
 
   // The one load is 20 kN.
-  scale = number(tab, ".forces .hung", "height") / 20.0
+  scale = number(tab, ".forces .iron", "height") / 20.0
   (x, y) = (number(tab, ".pole", "cx"), number(tab, ".pole", "cy"))
   expect is_about((number(tab, ".ray[data-joint='0']", "x2") - x) / scale, 30.4)
   expect is_about((y - number(tab, ".ray[data-joint='0']", "y2")) / scale, 82.0)

@@ -11,12 +11,12 @@ pub view Loads(shown: Analysis) {
   for index, load in shown.study.loads key index {
     (root, at) = (grips.root_of(shown, index), grips.position(shown, :load(index)))
     is_hung = load.mounting == :hung
-    <Bearings built={shown.masonry} load={index}/>
+    <Spread built={shown.masonry} load={index}/>
     <polyline
       class={if is_hung { "chain" } else { "post" }}
       points={sheet.points([root, Vec(root.x, at.y)])}
     />
-    <circle class="hung" cx={sheet.place(root).x} cy={sheet.place(root).y} r="3.5"/>
+    <circle class="iron" cx={sheet.place(root).x} cy={sheet.place(root).y} r="3.5"/>
     <Movable
       grip={:load(index)}
       at={at}
@@ -24,7 +24,7 @@ pub view Loads(shown: Analysis) {
     >
       <g class="weight">
         <path
-          class="knob hung"
+          class="knob iron"
           d="M -15 -17 H 15 L 21 17 H -21 Z"
           transform="scale({grips.weight_scale(load.kilonewtons)})"
         />
@@ -36,7 +36,7 @@ pub view Loads(shown: Analysis) {
 }
 
 // A load's spread through the fill, as a wedge down to each stone that takes a part of it.
-view Bearings(built: Masonry, load: Int) {
+view Spread(built: Masonry, load: Int) {
   footing = built.loads[load].footing else return
   ledges = footing.ledges(built.top)
 

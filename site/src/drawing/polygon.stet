@@ -16,7 +16,7 @@ const box_height = 280.0
 pub table Source | class: Literal {
   stone          | "stone"
   fill           | "fill"
-  loads          | "hung"
+  loads          | "iron"
 }
 
 // One stone's weight, its fill, or its part of the loads.

@@ -6,7 +6,7 @@ import ./vec { Vec }
 // An arch has to fit on the drawing sheet, and be thick enough to see. These are in millimetres.
 pub const max_reach = 4200
 pub const max_height = 4700
-const min_thickness = 50.0
+const min_local_thickness = 50.0
 
 // Weights are whole newtons, so the stones of a much shorter ring could weigh nothing.
 const min_length = 100.0
@@ -178,7 +178,7 @@ fn is_on_sheet(point: Vec) -> Bool {
 fn is_open_strip(left: Rung, right: Rung) -> Bool {
   [right.inner - left.inner, right.outer - left.outer].all(advance => {
     direction = advance.with_length(1.0)
-    [left, right].all(rung => direction.cross(rung.outer - rung.inner) >= min_thickness)
+    [left, right].all(rung => direction.cross(rung.outer - rung.inner) >= min_local_thickness)
   })
 }
 

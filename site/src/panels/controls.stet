@@ -10,7 +10,8 @@ import ../screen
 import ../study/presets { Preset }
 import ../study/study {
   Fill, Material, Mounting, Study, depth_step, max_depth, max_fill_weight, max_load_kilonewtons,
-  max_loads, max_stones, max_thickness, min_depth, min_fill_weight, min_stones, min_thickness,
+  max_loads, max_stones, max_thickness_setting, min_depth, min_fill_weight, min_stones,
+  min_thickness_setting,
 }
 import ./words
 
@@ -28,8 +29,8 @@ pub view ShapeControls() {
       label="Thickness"
       shown="{centimetres} cm"
       amount={centimetres}
-      low={min_thickness}
-      high={max_thickness}
+      low={min_thickness_setting}
+      high={max_thickness_setting}
       on.slide={bench.preview(@plan.with_thickness(value))}
     />
     <label>

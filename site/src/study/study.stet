@@ -11,10 +11,10 @@ pub const max_loads = 6
 pub const max_load_kilonewtons = 150
 
 // The ends of the thickness slider, in centimetres.
-pub const min_thickness = 10
-pub const max_thickness = 120
+pub const min_thickness_setting = 10
+pub const max_thickness_setting = 120
 
-pub type Thickness = Int where min_thickness <= it <= max_thickness
+pub type Thickness = Int where min_thickness_setting <= it <= max_thickness_setting
 pub type StoneCount = Int where min_stones <= it <= max_stones
 pub type LoadSize = Int where 1 <= it <= max_load_kilonewtons
 
