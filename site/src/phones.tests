@@ -1,5 +1,8 @@
 // The page on small touch screens.
-import test_tabs { BrowserTab, css, open_tab }
+import test_tabs { BrowserTab, css, open_tab, wait }
+import ./drawing/grips { weight_reach, weight_scale }
+import ./drawing/sheet { millimetres_per_pixel, millimetres_per_unit }
+import ./geometry/vec { Vec }
 import ./steps { drawing, figure, headline, link_to, open_touch_screen }
 import ./study/assorted { massive }
 import ./study/presets { Preset, opening }
@@ -64,9 +67,9 @@ test "on any screen, the drawing leaves a thumb's width beside it, or above and 
   for width in 320..=960 by 55 {
     for height in 320..=800 by 60 {
       tab.resize(width, height)
-      sheet = tab.bounding_box(drawing())
-      beside = max(sheet.x, F64(width) - sheet.x - sheet.width)
-      expect max(beside, F64(height) - sheet.height) >= 44.0
+      frame = tab.bounding_box(drawing())
+      beside = max(frame.x, F64(width) - frame.x - frame.width)
+      expect max(beside, F64(height) - frame.height) >= 44.0
     }
   }
 }
@@ -90,11 +93,27 @@ test "on a sideways phone, a finger drags a point, a handle, the stones, a load 
   }
 }
 
+test "on a sideways phone, the usual sheet fits the screen's height" {
+  size = each((667, 375), (740, 304), (568, 270))
+  expect open_touch_screen(size: size).bounding_box(drawing()).height <= F64(size.1)
+}
+
+test "a weight that's held on a phone is within a unit of the reach that the sheet allows for" {
+  tab = open_tab("/")
+  tab.resize(390, 800)
+  tab.hover("Hanging load 1")
+  wait(1s)
+  knob = tab.bounding_box(css(".weight .knob"))
+  scale = millimetres_per_pixel(tab.bounding_box(drawing()).width) / weight_scale(20)
+  spare = weight_reach - Vec(knob.width, knob.height) * (scale / 2.0)
+  expect [spare.x, spare.y].all(it => 0.0 <= it <= millimetres_per_unit)
+}
+
 // Whether the headline and the sentence with the limit are all on the screen, below the drawing.
 fn shows_answer(tab: BrowserTab, height: Int) -> Bool {
-  sheet = tab.bounding_box(drawing())
+  frame = tab.bounding_box(drawing())
   tab.bounding_boxes(css(".banner :is(h2, .load-limit)")).all(box => {
-    max(sheet.y + sheet.height, 0.0) <= box.y and box.y + box.height <= F64(height)
+    max(frame.y + frame.height, 0.0) <= box.y and box.y + box.height <= F64(height)
   })
 }
 

@@ -56,7 +56,7 @@ svg polyline { fill: none; stroke-linecap: round; stroke-linejoin: round }
 .movable, .elevation .stone, .surface { cursor: grab; outline: none }
 .elevation.dragging, .elevation.dragging * { cursor: grabbing }
 .movable > * { scale: calc(var(--knob-size, 1) * var(--lift, 1)); transition: scale 0.12s }
-.movable:is(:hover, .held, :focus-visible) { --lift: 1.2 }
+.movable:is(:hover, .held, :focus-visible) { --lift: 1.2 } /* This is held_lift in src/drawing/grips.stet. */
 .movable:focus-visible .knob { stroke: light-dark(#d97706, #fbbf24); stroke-width: 3 }
 .stalk { stroke: var(--pencil); opacity: 0.6 }
 .handle { fill: var(--paper); stroke: var(--pencil); stroke-width: 1.6 }

@@ -20,9 +20,18 @@ const chain_length = 950.0
 // A load on top stands on a post, which lifts it clear of the handles and the joints' numbers.
 pub const post_length = 750.0
 
-// How far a weight reaches from its middle before it's scaled, where it's largest: held, on a
-// phone.
-pub const weight_reach = Vec(430.0, 350.0)
+// Half the width and the height of the weight that loads.stet draws, in the sheet's units.
+const weight_half_size = Vec(21.0, 17.0)
+
+// The style sheets enlarge a knob by these: --knob-size in narrow.css, and --lift in drawing.css.
+const phone_knob_size = 1.7
+const held_lift = 1.2
+
+// How many millimetres a weight reaches from its middle before weight_scale, where it's largest:
+// held, on a phone. It's rounded up to whole units.
+const largest_half_size = weight_half_size * (phone_knob_size * held_lift)
+pub const weight_reach =
+  Vec(largest_half_size.x.ceil(), largest_half_size.y.ceil()) * sheet.millimetres_per_unit
 
 // The surface's knob is at the side of the sheet, where it's clear of the handles and the loads.
 const surface_knob_x = 4400.0

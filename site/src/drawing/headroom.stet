@@ -1,4 +1,7 @@
 // How far up the sheet has to go, to keep the fill's surface and the loads on top in view.
+//
+// The furthest is 750 units, over the highest ring with the deepest fill and a load on top.
+// styles/narrow.css leaves room for a sheet that tall, so it has to change if that does.
 import ../study/analysis { Analysis }
 import ../study/study { max_load_kilonewtons }
 import ./grips { post_length, weight_reach, weight_scale }

@@ -23,6 +23,7 @@ pub view Loads(shown: Analysis) {
       label={if is_hung { "Hanging load {index + 1}" } else { "Load {index + 1} on top" }}
     >
       <g class="weight">
+        // This outline's size is weight_half_size in grips.stet.
         <path
           class="knob iron"
           d="M -15 -17 H 15 L 21 17 H -21 Z"

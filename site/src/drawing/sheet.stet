@@ -1,4 +1,7 @@
 // The drawing sheet. One of its units is ten millimetres, and its y axis points down.
+//
+// If its width, its bottom or its usual top changes, so must the sizes at the end of
+// styles/narrow.css, which follow from its proportions.
 import ../geometry/vec { Vec }
 
 pub const left = -460.0

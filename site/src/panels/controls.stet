@@ -198,7 +198,7 @@ pub view LoadControls() {
 // On a phone the verdict is far above the loads. It may not all fit, and it starts with the answer.
 fn find_greatest_load(index: Int) {
   bench.find_greatest_load(index)
-  if screen.is_narrow or screen.is_short() { Window.scroll_to("verdict") }
+  if screen.is_narrow or screen.is_short { Window.scroll_to("verdict") }
 }
 
 // The drawing follows the thumb, and the whole slide is one step to undo.
