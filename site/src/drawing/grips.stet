@@ -30,6 +30,7 @@ const held_lift = 1.2
 // How many millimetres a weight reaches from its middle before weight_scale, where it's largest:
 // held, on a phone. It's rounded up to whole units.
 const largest_half_size = weight_half_size * (phone_knob_size * held_lift)
+
 pub const weight_reach =
   Vec(largest_half_size.x.ceil(), largest_half_size.y.ceil()) * sheet.millimetres_per_unit
 

@@ -132,28 +132,28 @@ pub fn Ring.is_left_by(self, from: Vec, to: Vec, limit: F64) -> Bool {
   }
 }
 
+pub fn encloses(outline: [Vec], point: Vec) -> Bool { locate(outline, point).is_inside }
+
 // How far a point is from an outline. It's negative inside.
 fn distance_outside(outline: [Vec], point: Vec) -> F64 {
-  var nearest = F64.infinity()
-  for at, from in outline {
-    to = outline[(at + 1) % outline.size]
-    nearest = min(nearest, Rung { inner: from, outer: to }.distance_to(point, 0.0, 1.0))
-  }
-
-  if encloses(outline, point) { -nearest } else { nearest }
+  Location { distance, is_inside } = locate(outline, point)
+  if is_inside { -distance } else { distance }
 }
 
+data Location { distance: F64, is_inside: Bool }
+
 // A point is inside if an odd number of edges pass to its right. One that's exactly on an upright
-// joint is in the stone on the left.
-pub fn encloses(outline: [Vec], point: Vec) -> Bool {
-  var is_inside = false, from = outline[outline.size - 1]
-  for to in outline {
+// joint is in the stone on the left. The distance is found in the same pass, which is quicker.
+fn locate(outline: [Vec], point: Vec) -> Location {
+  var distance = F64.infinity(), is_inside = false
+  for at, from in outline {
+    to = outline[(at + 1) % outline.size]
+    distance = min(distance, Rung { inner: from, outer: to }.distance_to(point, 0.0, 1.0))
     is_abreast = (from.y >= point.y) != (to.y >= point.y)
     if is_abreast and side(from, to, point) * (to.y - from.y) >= 0.0 { is_inside = not is_inside }
-    from = to
   }
 
-  is_inside
+  Location { distance, is_inside }
 }
 
 // This goes anticlockwise: along the inner curve, and back along the outer.
